@@ -1,0 +1,116 @@
+// Where a plate's stays are, what they're called, and where each one appears from either side.
+import json { Json }
+
+// Each row has a letter of the alphabet.
+pub const max_rows = 26
+pub const max_columns = 60
+
+pub type Row = Int where 0 <= it < max_rows
+pub type Column = Int where 0 <= it < max_columns
+pub type RowCount = Int where 1 <= it <= max_rows, "A plate has 1 to 26 rows."
+pub type ColumnCount = Int where 1 <= it <= max_columns, "A plate has 1 to 60 columns."
+
+// A stay's identity. Rows count from the top, and columns from the left as they're seen from inside
+// the firebox. It has no side in it, so nothing that's recorded depends on the view.
+pub data Stay is Json { row: Row, column: Column }
+
+pub table Side | label: Str {
+  inside       | "Inside"
+  outside      | "Outside"
+}
+
+Side is Json
+
+// An end of a row, known by its column numbers, since "left" changes with the side.
+pub type End = low | high
+End is Json
+
+// A grid of stays, without those in `gaps`. If it's staggered, every second row is moved along by
+// half a pitch.
+pub data Pattern is Json {
+  rows: RowCount,
+  columns: ColumnCount,
+  is_staggered: Bool = false,
+  gaps: Set<Stay> = Set(),
+}
+
+pub fn row_letter(row: Row) -> Text { "{Char(u8(65 + row))}" }
+
+pub fn Stay.name(self) -> Text { "{row_letter(@row)}{@column + 1}" }
+
+pub fn Side.other(self) -> Side {
+  if self == :inside { :outside } else { :inside }
+}
+
+pub fn Side.left_end(self) -> End {
+  if self == :inside { :low } else { :high }
+}
+
+pub fn End.other(self) -> End {
+  claim result != self
+
+  if self == :low { :high } else { :low }
+}
+
+pub fn Pattern.has(self, stay: Stay) -> Bool {
+  stay.row < @rows and stay.column < @columns and not @gaps.has(stay)
+}
+
+pub fn Pattern.stays_in(self, row: Row) -> List<Stay> {
+  claim every stay: Stay { result.has(stay) == (stay.row == row and @has(stay)) }
+  claim every later in 0..result.size {
+    every earlier in 0..later { result[earlier].column < result[later].column }
+  }
+
+  var stays = List<Stay>()
+  for column in 0..@columns {
+    stay = Stay { row, column }
+    if @has(stay) { stays.push(stay) }
+  }
+
+  stays
+}
+
+// Every stay, in reading order.
+pub fn Pattern.stays(self) -> List<Stay> {
+  claim every stay: Stay { result.has(stay) == @has(stay) }
+
+  var stays = List<Stay>()
+  for row in 0..@rows { stays.append(@stays_in(row)) }
+  stays
+}
+
+// A row's stays, in the order that a hammer meets them.
+pub fn Pattern.route(self, row: Row, from: End) -> List<Stay> {
+  claim result.size == @stays_in(row).size
+  claim every stay: Stay { result.has(stay) == (stay.row == row and @has(stay)) }
+
+  if from == :low { @stays_in(row) } else { @stays_in(row).reversed() }
+}
+
+// The distance between the outermost places for a stay, in half pitches.
+pub fn Pattern.span(self) -> Int {
+  2 * (@columns - 1) + (if @is_staggered and @rows > 1 { 1 } else { 0 })
+}
+
+// How far from the left a stay appears to someone on `side`, in half pitches.
+pub fn Pattern.across(self, stay: Stay, side: Side) -> Int {
+  claim if @has(stay) { 0 <= result <= @span() }
+
+  from_inside = 2 * stay.column + (if @is_staggered { stay.row % 2 } else { 0 })
+  if side == :inside { from_inside } else { @span() - from_inside }
+}
+
+// A stay has up to eight neighbors in a square pattern, and six in a staggered one.
+pub fn Pattern.are_neighbors(self, a: Stay, b: Stay) -> Bool {
+  a != b and (a.row - b.row).abs() <= 1 and (@across(a, :inside) - @across(b, :inside)).abs() <= 2
+}
+
+pub proof fn views_match(pattern: Pattern, a: Stay, b: Stay, side: Side) {
+  // A stay is as far from the left in one view as it is from the right in the other.
+  claim pattern.across(a, side) == pattern.span() - pattern.across(a, side.other())
+
+  // Neither view puts a stay where another one is, so nobody is sent to the wrong stay.
+  claim if a.row == b.row and pattern.across(a, side) == pattern.across(b, side) { a == b }
+  claim pattern.are_neighbors(a, b) == pattern.are_neighbors(b, a)
+}
