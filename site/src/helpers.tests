@@ -1,4 +1,6 @@
-import ./pattern { Stay }
+import ./call { Call }
+import ./logbook { Pass }
+import ./pattern { End, Stay }
 
 // Reads a name such as "C7".
 pub fn stay(name: Str) -> Stay {
@@ -7,3 +9,20 @@ pub fn stay(name: Str) -> Stay {
 }
 
 pub fn names(stays: [Stay]) -> Text { stays.map(it => it.name()).join(" ") }
+
+table call_for(initial: Char) -> Call {
+  'b'  => :broken
+  'd'  => :doubtful
+  else => :sound
+}
+
+// Reads calls by their initials, as in "ssdb".
+pub fn calls(initials: Str) -> List<Call> {
+  var found = List<Call>()
+  for initial in initials.chars { found.push(call_for(initial)) }
+  found
+}
+
+pub fn pass_on(letter: Str, initials: Str, from: End = :low) -> Pass {
+  Pass { round: 1, side: :inside, row: stay("{letter}1").row, from, calls: calls(initials) }
+}

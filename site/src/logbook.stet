@@ -1,0 +1,77 @@
+// Everything that's been heard on one plate, and what it says about each stay and each row.
+import json { Json }
+import ./call { Call, worst }
+import ./pattern { End, Pattern, Row, Side, Stay }
+
+// One trip along a row with the hammer. The calls are kept as they were heard, with no stays
+// attached, since nobody knows which stays they belong to until the count comes out right.
+pub data Pass is Json { round: Int, side: Side, row: Row, from: End, calls: List<Call> = [] }
+
+// One stay that was tapped again by itself.
+pub data Retest is Json { stay: Stay, side: Side, call: Call }
+
+// One test of one stay. A retest belongs to no round.
+pub data Reading { round: Int?, side: Side, call: Call }
+
+pub type RowState = untapped | unconfirmed(calls: Int) | confirmed
+
+pub data Logbook is Json { pattern: Pattern, passes: List<Pass> = [], retests: List<Retest> = [] }
+
+// How many more calls there are than stays. It's negative if there are too few.
+pub fn Pass.surplus(self, pattern: Pattern) -> Int { @calls.size - pattern.stays_in(@row).size }
+
+pub fn Pass.reading(self, pattern: Pattern, stay: Stay) -> Reading? {
+  // A pass that's miscounted gives no stay a result, and one that counts right misses none.
+  claim (result is not none)
+    == (stay.row == @row and pattern.has(stay) and @calls.size == pattern.stays_in(@row).size)
+  claim if result is some(reading) {
+    any at in 0..@calls.size {
+      pattern.route(@row, @from)[at] == stay and reading.call == @calls[at]
+    }
+  }
+
+  if stay.row != @row { return none }
+  route = pattern.route(@row, @from)
+  if @calls.size != route.size { return none }
+  Reading { round: @round, side: @side, call: @calls[try route.find(stay)] }
+}
+
+pub fn Logbook.readings(self, stay: Stay) -> List<Reading> {
+  retests = @retests.filter(retest => retest.stay == stay)
+  @passes.filter_map(pass => pass.reading(@pattern, stay))
+    + retests.map(retest => Reading { round: none, side: retest.side, call: retest.call })
+}
+
+// Whether any test, from either side, gave this stay this call.
+pub spec fn was_called(log: Logbook, stay: Stay, call: Call) -> Bool {
+  (any pass in log.passes { pass.reading(log.pattern, stay)?.call == some(call) })
+    or (any retest in log.retests { retest.stay == stay and retest.call == call })
+}
+
+// The result that's displayed for a stay.
+pub fn Logbook.verdict(self, stay: Stay) -> Call? {
+  claim if result is some(shown) { was_called(self, stay, shown) }
+  claim if was_called(self, stay, :broken) { result == some(Call.broken) }
+  claim if was_called(self, stay, :doubtful) { result is some(:doubtful | :broken) }
+  claim if was_called(self, stay, :sound) { result is not none }
+
+  worst(@readings(stay).map(reading => reading.call))
+}
+
+pub fn Logbook.is_disputed(self, stay: Stay) -> Bool {
+  readings = @readings(stay)
+  readings.any(reading => reading.call != readings[0].call)
+}
+
+// A row stands or falls by its latest pass, so an old good count can't cover for a new bad one.
+pub fn Logbook.row_state(self, row: Row) -> RowState {
+  claim (result == :untapped) == (every pass in @passes { pass.row != row })
+  claim every at, pass in @passes {
+    if pass.row == row and (every later in at + 1..@passes.size { @passes[later].row != row }) {
+      (result == :confirmed) == (pass.calls.size == @pattern.stays_in(row).size)
+    }
+  }
+
+  latest = @passes.last_where(pass => pass.row == row) else return :untapped
+  if latest.surplus(@pattern) == 0 { :confirmed } else { :unconfirmed(latest.calls.size) }
+}

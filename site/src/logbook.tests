@@ -1,0 +1,41 @@
+import ./helpers { pass_on, stay }
+
+fn logbook(passes: [Pass]) -> Logbook {
+  Logbook { pattern: Pattern { rows: 2, columns: 4, gaps: Set.of([stay("B2")]) }, passes }
+}
+
+fn verdicts(log: Logbook, row: Row) -> Text {
+  log.pattern.stays_in(row).map(it => log.verdict(it)?.name else "-").join(" ")
+}
+
+test "calls go to stays in the order of the pass, over any gap" {
+  log = logbook([pass_on("B", "bds", from: :high)])
+  expect verdicts(log, 1) == "sound doubtful broken"
+  expect log.verdict(stay("B2")) is none
+  expect log.row_state(0) == :untapped and log.row_state(1) == :confirmed
+}
+
+test "too few or too many calls confirm nothing" {
+  heard = each("s", "ssb", "ssbss")
+  log = logbook([pass_on("A", heard)])
+  expect verdicts(log, 0) == "- - - -"
+  expect log.row_state(0) == :unconfirmed(heard.size)
+}
+
+test "only a later pass that counts right confirms a miscounted row" {
+  expect logbook([pass_on("A", "sss"), pass_on("A", "ssss")]).row_state(0) == :confirmed
+
+  slipped = logbook([pass_on("A", "sbss"), pass_on("A", "sss")])
+  expect slipped.row_state(0) == :unconfirmed(3)
+  expect verdicts(slipped, 0) == "sound broken sound sound"
+}
+
+test "the worse of two tests is shown, whichever came first, and both are kept" {
+  var log = logbook([pass_on("A", "bsds"), pass_on("A", "sbds", from: :high)])
+  expect verdicts(log, 0) == "broken doubtful broken sound"
+  expect log.is_disputed(stay("A1")) and not log.is_disputed(stay("A4"))
+
+  log.retests.push(Retest { stay: stay("A1"), side: :outside, call: :doubtful })
+  expect log.readings(stay("A1")).map(it => it.call) == [:broken, :sound, :doubtful]
+  expect verdicts(log, 0) == "broken doubtful broken sound"
+}
