@@ -1,6 +1,7 @@
 import ./call { Call }
 import ./logbook { Pass }
 import ./pattern { End, Stay }
+import ./sounding { Sounding }
 
 // Reads a name such as "C7".
 pub fn stay(name: Str) -> Stay {
@@ -25,4 +26,11 @@ pub fn calls(initials: Str) -> List<Call> {
 
 pub fn pass_on(letter: Str, initials: Str, from: End = :low) -> Pass {
   Pass { round: 1, side: :inside, row: stay("{letter}1").row, from, calls: calls(initials) }
+}
+
+// Plays calls by their initials, with a full stop for the end of a row.
+pub fn play(edit sounding: Sounding, keys: Str) {
+  for key in keys.chars {
+    if key == '.' { sounding.end_row() } else { sounding.hear(call_for(key)) }
+  }
 }

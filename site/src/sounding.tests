@@ -1,0 +1,90 @@
+import ./helpers { play, stay }
+
+fn after(keys: Str, side: Side = :inside) -> Sounding {
+  var sounding = Sounding(Pattern { rows: 3, columns: 3, gaps: Set.of([stay("B2")]) }, side)
+  play(edit sounding, keys)
+  sounding
+}
+
+fn place(sounding: Sounding) -> Text { sounding.cursor()?.name() else "-" }
+
+test "the cursor snakes over the gaps, and waits at each row's end" {
+  keys = "sss.ss.sss."
+  places = List.filled_by(keys.size, played => place(after(keys[..played])))
+  expect places.join(" ") == "A1 A2 A3 - B3 B1 - C1 C2 C3 -"
+  expect after(keys).stage == :finished
+}
+
+test "from outside, the top left stay is the one with the highest number" {
+  expect place(after("", side: :outside)) == "A3"
+  expect after("bss.", side: :outside).log.verdict(stay("A3")) == some(Call.broken)
+}
+
+test "a miscount stops everything until someone says where to go" {
+  var sounding = after(each("ss.", "ssss."))
+  stopped = copy sounding
+  play(edit sounding, "sss.")
+  expect sounding == stopped and sounding.stage == :miscounted
+
+  sounding.go_on()
+  expect place(sounding) == "B3"
+  expect sounding.log.row_state(0) is :unconfirmed(_)
+}
+
+test "a row end that's pressed twice ends one row" { expect after("sss..") == after("sss.") }
+
+test "taking back stops at the start of the last row that was ended" {
+  var sounding = after("sss.sb.")
+  sounding.take_back()
+  expect sounding == after("sss.sb")
+  for _ in 0..9 { sounding.take_back() }
+  expect place(sounding) == "B3" and sounding.log.row_state(0) == :confirmed
+}
+
+test "the cursor comes back for rows that were jumped over, and skips those that are done" {
+  var sounding = after("sss.")
+  sounding.go_to(2, :low)
+  play(edit sounding, "sss.")
+  expect place(sounding) == "B3"
+}
+
+test "an empty round changes sides without using up a number" {
+  var sounding = after("sss.")
+  sounding.begin_round(:inside)
+  sounding.begin_round(:outside)
+  expect sounding.pass.round == 2 and place(sounding) == "A3"
+}
+
+type Step = tap(Call) | finish_row(Call) | end_row | go_on | go_to(u8, End) | begin(Side)
+
+test "a stay's tests are the calls made while the cursor was on it, in rows that counted right" (
+  steps: List<Step>,
+) {
+  var sounding = after("")
+  var heard = List<(Stay?, Call)>(), kept = List<(Stay?, Call)>()
+  for step in steps {
+    match step {
+      :tap(call) => {
+        if sounding.stage == :tapping { heard.push((sounding.cursor(), call)) }
+        sounding.hear(call)
+      }
+      :finish_row(call) => while sounding.cursor() is not none {
+        heard.push((sounding.cursor(), call))
+        sounding.hear(call)
+      }
+      :end_row => {
+        if sounding.cursor() is none and heard.all(it => it.0 is not none) { kept.extend(heard) }
+        heard.clear()
+        sounding.end_row()
+      }
+      :go_on => sounding.go_on()
+      :go_to(row, from) => sounding.go_to(Int(row % 4), from)
+      :begin(side) => sounding.begin_round(side)
+    }
+  }
+
+  for tapped in sounding.log.pattern.stays() {
+    expected = kept.filter(it => it.0 == some(tapped)).map(it => it.1)
+    expect sounding.log.readings(tapped).map(it => it.call) == expected
+  }
+}
