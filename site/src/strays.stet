@@ -22,7 +22,22 @@ fn candidates(route: [Stay], position: Size, call_count: Size) -> List<Stay> {
   route[first..end].sorted_by(stay => stay.column)
 }
 
-// The bad calls in a pass that hasn't counted right.
+// The bad calls in a pass that has, or is expected to have, `call_count` calls in all.
+fn bad_calls(pattern: Pattern, pass: Pass, call_count: Size) -> List<Stray> {
+  claim result.map(stray => stray.call) == pass.calls.filter(call => call != :sound)
+
+  var strays = List<Stray>()
+  route = pattern.route(pass.row, pass.from)
+  for position, call in pass.calls {
+    if call == :sound { continue }
+    near = candidates(route, position, call_count)
+    strays.push(Stray { round: pass.round, row: pass.row, position, call, near })
+  }
+
+  strays
+}
+
+// The bad calls in a pass that was ended with the wrong count.
 pub fn strays_in(pattern: Pattern, pass: Pass) -> List<Stray> {
   claim if pass.surplus(pattern) == 0 {
     result.is_empty()
@@ -30,14 +45,12 @@ pub fn strays_in(pattern: Pattern, pass: Pass) -> List<Stray> {
     result.map(stray => stray.call) == pass.calls.filter(call => call != :sound)
   }
 
-  var strays = List<Stray>()
-  if pass.surplus(pattern) == 0 { return strays }
-  route = pattern.route(pass.row, pass.from)
-  for position, call in pass.calls {
-    if call == :sound { continue }
-    near = candidates(route, position, pass.calls.size)
-    strays.push(Stray { round: pass.round, row: pass.row, position, call, near })
-  }
+  if pass.surplus(pattern) == 0 { [] } else { bad_calls(pattern, pass, pass.calls.size) }
+}
 
-  strays
+// A row that's still open isn't short yet, so its calls are taken to be where they were counted.
+pub fn strays_in_open(pattern: Pattern, pass: Pass) -> List<Stray> {
+  claim result.map(stray => stray.call) == pass.calls.filter(call => call != :sound)
+
+  bad_calls(pattern, pass, max(pass.calls.size, pattern.stays_in(pass.row).size))
 }

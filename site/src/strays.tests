@@ -14,3 +14,10 @@ test "in a short row, a call may belong further along" {
 test "in a long row, a call may belong further back, but never off the plate" {
   expect places(pass_on("A", "bsdssb")) == ["A1", "A2 A3", "A5"]
 }
+
+test "in an open row, a call is where it was counted until the row runs over" {
+  pattern = Pattern { rows: 1, columns: 3 }
+  expect strays_in_open(pattern, pass_on("A", each("sb", "sbs"))).map(it => names(it.near))
+    == ["A2"]
+  expect strays_in_open(pattern, pass_on("A", "sbss")).map(it => names(it.near)) == ["A1 A2"]
+}

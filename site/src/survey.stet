@@ -1,0 +1,43 @@
+// All that the screens and the report say about a plate, worked out once so that they agree.
+import ./call { Call }
+import ./logbook { RowState }
+import ./pattern { Pattern, Stay }
+import ./sounding { Sounding }
+import ./strays { Stray, strays_in, strays_in_open }
+import ./suspects { Cluster, Suspect, find_clusters, list_suspects }
+
+pub data Mark { key stay: Stay, call: Call?, is_disputed: Bool }
+
+pub data Survey {
+  pattern: Pattern,
+  marks: List<Mark>,
+  rows: List<RowState>,
+  clusters: List<Cluster>,
+  suspects: List<Suspect>,
+  strays: List<Stray>,
+}
+
+pub fn Survey.new(sounding: Sounding) -> Survey {
+  claim result.marks.map(mark => mark.stay) == sounding.log.pattern.stays()
+  claim every mark in result.marks { mark.call == sounding.log.verdict(mark.stay) }
+
+  log = sounding.log
+  clusters = find_clusters(log)
+  var strays = log.passes.flat_map(pass => strays_in(log.pattern, pass))
+  if sounding.is_mid_row() { strays.append(strays_in_open(log.pattern, sounding.pass)) }
+
+  Survey {
+    pattern: log.pattern,
+    marks: log.pattern.stays()
+      .map(stay => Mark { stay, call: log.verdict(stay), is_disputed: log.is_disputed(stay) }),
+    rows: List.filled_by(log.pattern.rows, row => log.row_state(row)),
+    suspects: list_suspects(log, clusters),
+    clusters,
+    strays,
+  }
+}
+
+// With none, this counts the stays that have no result yet.
+pub fn Survey.count(self, call: Call?) -> Int { @marks.count(mark => mark.call == call) }
+
+pub fn Survey.confirmed_rows(self) -> Int { @rows.count(state => state == :confirmed) }
