@@ -1,0 +1,121 @@
+// A plate as it's seen from one side. `Drawing` is the bare metal, and the rest are layers for it.
+import ./geometry { center, links, openings, outline, pitch, right_x, row_y }
+import ./kinds { Kind }
+import ./marks { DisputeGlyph, Glyph }
+import ./pattern { Pattern, Row, Side, Stay, row_letter }
+import ./strays { Stray }
+import ./survey { Survey }
+
+pub view Drawing(pattern: Pattern, kind: Kind, side: Side, children: view()) {
+  width = right_x(pattern) + 180
+  height = row_y(pattern.rows - 1) + 100
+
+  <svg
+    class="drawing seen-{side.name}"
+    viewBox="-90 -62 {width} {height}"
+    style.max-width="{width * 3 / 2}px"
+    role="img"
+    aria-label="The plate from {side.name}"
+  >
+    <Metal pattern={pattern} side={side}/>
+    <Labels pattern={pattern} kind={kind} side={side}/>
+    children()
+  </svg>
+}
+
+view Metal(pattern: Pattern, side: Side) {
+  live edge = outline(pattern, pattern.stays(), side)
+  live holes = openings(pattern).map(patch => outline(pattern, patch, side)).join("")
+
+  <path class="rim" d={@edge}/>
+  <path class="metal" d={@edge}/>
+  <path class="hole-rim" d={@holes}/>
+  <path class="hole" d={@holes}/>
+}
+
+view Labels(pattern: Pattern, kind: Kind, side: Side) {
+  right = right_x(pattern)
+  middle = row_y(pattern.rows - 1) / 2
+
+  for column in 0..pattern.columns {
+    <text class="column-number" x={center(pattern, Stay { row: 0, column }, side).x} y="-46">
+      "{column + 1}"
+    </text>
+  }
+  for row in 0..pattern.rows {
+    <text x="-50" y={row_y(row)}>{row_letter(row)}</text>
+    <text x={right + 50} y={row_y(row)}>{row_letter(row)}</text>
+  }
+  <text class="edge" transform="translate(-78 {middle}) rotate(-90)">
+    {kind.edge(side.left_end())}
+  </text>
+  <text class="edge" transform="translate({right + 78} {middle}) rotate(90)">
+    {kind.edge(side.left_end().other())}
+  </text>
+}
+
+pub view Findings(survey: Survey, side: Side, on.pick: Stay) {
+  pattern = survey.pattern
+
+  for row, state in survey.rows key row {
+    if state is :unconfirmed(_) { <UnconfirmedBand pattern={pattern} row={row}/> }
+  }
+  for cluster in survey.clusters {
+    halo = links(pattern, cluster.stays, side)
+    <path class="halo-edge" d={halo}/>
+    <path class="halo" d={halo}/>
+  }
+  for index, stray in survey.strays key index {
+    <StrayRing pattern={pattern} stray={stray} side={side}/>
+  }
+  for mark in survey.marks {
+    at = center(pattern, mark.stay, side)
+    <g
+      class="stay"
+      data-stay={mark.stay.name()}
+      data-call={mark.call}
+      transform="translate({at.x} {at.y})"
+      on.click={on.pick(mark.stay)}
+    >
+      <circle class="reach" r={pitch / 2}/>
+      <Glyph call={mark.call}/>
+      if mark.is_disputed {
+        <g class="disputed" transform="translate(11 -11)"><DisputeGlyph/></g>
+      }
+    </g>
+  }
+  for cluster in survey.clusters {
+    at = center(pattern, cluster.stays[0], side)
+    <g class="cluster-number" transform="translate({at.x - 20} {at.y - 20})">
+      <circle r="10"/>
+      <text>"{cluster.number}"</text>
+    </g>
+  }
+}
+
+view UnconfirmedBand(pattern: Pattern, row: Row) {
+  <rect
+    class="unconfirmed"
+    x="-64"
+    y={row_y(row) - 17}
+    width={right_x(pattern) + 128}
+    height="34"
+    rx="6"
+  />
+}
+
+view StrayRing(pattern: Pattern, stray: Stray, side: Side) {
+  across = stray.near.map(stay => center(pattern, stay, side).x)
+  left = across.min() else return
+  right = across.max() else return
+
+  <rect
+    class="stray"
+    data-heard={stray.call}
+    x={left - 16}
+    y={row_y(stray.row) - 14}
+    width={right - left + 32}
+    height="28"
+    rx="14"
+  />
+}
