@@ -1,7 +1,8 @@
 .welcome { display: grid; grid-template-columns: 2fr 3fr; align-items: center; gap: 2.5rem 3rem; padding-top: 1.5rem }
 .pitch { display: grid; gap: 1.25rem }
 h1 { font-size: clamp(1.9rem, 3.6vw, 2.9rem); line-height: 1.08 }
-.pitch p { color: var(--muted-foreground); font-size: 1.1rem }
+.pitch p { margin: 0; color: var(--muted-foreground); font-size: 1.1rem }
+.pitch .row button { min-height: 2.9rem; padding-inline: 1.3rem; font-size: 1rem }
 figure { justify-items: center }
 
 .promises { display: grid; grid-column: 1 / -1; grid-template-columns: repeat(3, 1fr); gap: 2rem; padding: 0; list-style: none }

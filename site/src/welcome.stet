@@ -3,6 +3,7 @@ import ./drawing { Drawing, Findings }
 import ./example { example_plate }
 import ./marks { Legend }
 import ./pattern { Side }
+import ./shelf
 import ./survey { Survey }
 import ./turning { SideSwitch, Turntable }
 
@@ -17,6 +18,9 @@ pub view Welcome() {
       <p>
         "Hundreds of stays hold a locomotive’s firebox. The inspector taps each one and calls what they hear. You press a key, and this page keeps the count."
       </p>
+      <div class="row">
+        <button on.click={shelf.add(@example)}>"Try the example"</button>
+      </div>
     </div>
     <figure class="stage dark">
       <SideSwitch side={@side} on.choose={@side = value}/>

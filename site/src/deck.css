@@ -1,0 +1,43 @@
+.counter { display: grid; gap: 0.3rem }
+p { margin: 0 }
+.heading { font-size: 1rem; font-weight: 600 }
+.place { font: 700 clamp(2.6rem, 5.5vw, 4.6rem) / 1.05 var(--font-heading); font-variant-numeric: lining-nums }
+.over .place { color: var(--broken) }
+
+/* There's always room for two lines, so that the keys never move under a finger. */
+.advice { min-height: 2lh; color: var(--muted-foreground) }
+
+.tape { display: flex; gap: 2px; height: 1.4rem; overflow: hidden }
+.leftward { flex-direction: row-reverse }
+.tape span { flex: 1; border-radius: 3px; background: var(--border) }
+.tape [data-heard="sound"] { background: var(--sound) }
+.tape [data-heard="doubtful"] { background: var(--doubtful) }
+.tape [data-heard="broken"] { background: var(--broken) }
+.tape .extra { background-image: repeating-linear-gradient(45deg, #0009 0 3px, transparent 3px 6px) }
+
+.keys, .row-keys { display: grid; grid-auto-columns: 1fr; grid-auto-flow: column; gap: 0.5rem }
+button { touch-action: manipulation; user-select: none }
+.row-keys button { min-height: 3rem; padding-inline: 0.5rem }
+
+.key {
+  display: grid;
+  place-content: center;
+  justify-items: center;
+  gap: 0.35rem;
+  min-height: clamp(6rem, 17vh, 9rem);
+  margin-bottom: 4px;
+  border: 2px solid var(--tone);
+  border-radius: 12px;
+  background: color-mix(in srgb, var(--tone) 15%, var(--card));
+  box-shadow: 0 4px 0 var(--tone);
+  font-size: 1.05rem;
+}
+.key:active { box-shadow: none; translate: 0 4px }
+.key :global(.call-icon) { font-size: 1.8rem }
+.key-sound { --tone: var(--sound) }
+.key-doubtful { --tone: var(--doubtful) }
+.key-broken { --tone: var(--broken) }
+
+@media (max-width: 480px) {
+  button :global(kbd) { display: none }
+}

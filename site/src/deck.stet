@@ -1,0 +1,78 @@
+// The count of the open row, and the keys that add to it.
+import widgets/shortcuts { KeyCaps, Keys }
+import ./call { Call }
+import ./marks { CallIcon }
+import ./moves { Move }
+import ./pattern { Side, row_letter }
+import ./plate { Plate }
+import ./sounding { Sounding }
+import ./wording { count_against }
+
+pub table key_for(call: Call) -> Keys {
+  :sound    => "1"
+  :doubtful => "2"
+  :broken   => "3"
+}
+
+pub view Counter(plate: Plate, side: Side) {
+  pass = plate.sounding.pass
+  stays = plate.sounding.log.pattern.stays_in(pass.row).size
+  surplus = pass.calls.size - stays
+
+  <div class="counter" class.over={surplus > 0}>
+    <p class="heading">"Row {row_letter(pass.row)}, from the {plate.kind.edge(pass.from)}"</p>
+    if plate.sounding.cursor() is some(stay) {
+      <p class="place">{stay.name()}</p>
+      <p class="advice">"Next is stay {pass.calls.size + 1} of {stays} in this row."</p>
+    } else if surplus == 0 {
+      <p class="place">"Row end"</p>
+      <p class="advice">"If the inspector has finished too, end the row. If not, keep pressing."</p>
+    } else {
+      <p class="place">"{surplus} over"</p>
+      <p class="advice">
+        "That’s {count_against(pass.calls.size, stays)}. End the row when the inspector does."
+      </p>
+    }
+    // The tape fills in the direction that the cursor moves in the drawing.
+    <div class="tape" class.leftward={pass.from != side.left_end()} aria-hidden="true">
+      for position in 0..max(stays, pass.calls.size) {
+        <span data-heard={pass.calls.get(position)} class.extra={position >= stays}></span>
+      }
+    </div>
+  </div>
+}
+
+pub view Keypad(sounding: Sounding, on.move: Move) {
+  <div class="keys">
+    for call in Call.all {
+      <button
+        class="plain key key-{call.name}"
+        aria-label={call.label}
+        on.click={on.move(:hear(call))}
+      >
+        <CallIcon call={call}/>
+        <strong>{call.label}</strong>
+        <KeyCaps keys={key_for(call)}/>
+      </button>
+    }
+  </div>
+  <div class="row-keys">
+    <button
+      aria-label="Take back"
+      disabled={not sounding.can_take_back()}
+      on.click={on.move(:take_back)}
+    >
+      "Take back"
+      <KeyCaps keys="backspace"/>
+    </button>
+    <button
+      aria-label="End row"
+      class.primary={sounding.cursor() is none}
+      disabled={not sounding.is_mid_row()}
+      on.click={on.move(:end_row)}
+    >
+      "End row"
+      <KeyCaps keys="enter"/>
+    </button>
+  </div>
+}

@@ -1,0 +1,28 @@
+// The plates that this browser has saved, and the one that's open in this tab.
+import page
+import storage
+import ./plate { Plate }
+
+const open_key = "open plate"
+
+live plates = storage.records<Plate>("plates")
+
+// Each tab remembers its own, so that opening a plate elsewhere never redirects this tab's calls.
+pub var open_id = Storage.get(:tab, open_key) else Storage.get(:local, open_key) else ""
+
+pub live is_loading = @plates.is_loading
+pub live open_plate: Plate? = @plates.all.get(@open_id)
+
+pub fn open(id: Str) {
+  @open_id = id
+  _ = Storage.set(:tab, open_key, id)
+  _ = Storage.set(:local, open_key, id)
+}
+
+pub fn add(take plate: Plate) {
+  id = page.uuid()
+  @plates.set(id, plate)
+  open(id)
+}
+
+pub fn change(make_change: fn(edit Plate)) { @plates.change(@open_id, make_change) }

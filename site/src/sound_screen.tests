@@ -1,0 +1,104 @@
+import test_tabs { css, open_tab }
+import ./page_helpers { drawn_call, open_example, place, press_all, totals }
+
+with test_tabs
+
+test "calls become results only when their row is ended, and the cursor snakes on" {
+  tab = open_example()
+  expect place(tab) == "E7" and tab.is_visible("Next is stay 12 of 18 in this row.")
+  expect tab.is_visible("Row E, from the front")
+
+  press_all(tab, "1131112")
+  expect place(tab) == "Row end" and totals(tab) == "137, 7, 3, 15, 2, 9 of 10"
+  expect tab.count(css(".pending")) == 2 and tab.count(css("[data-pending=E5]")) == 1
+
+  press_all(tab, ".")
+  expect place(tab) == "F1" and tab.is_visible("Row F, from the back")
+  expect drawn_call(tab, "E5") == "broken" and drawn_call(tab, "E1") == "doubtful"
+  expect totals(tab) == "135, 8, 4, 15, 2, 9 of 10"
+}
+
+test "a sound call never covers a worse one, even while its row is open" {
+  tab = open_example()
+  press_all(tab, "1111111.1111")
+  expect tab.count(css(".pending")) == 0
+  press_all(tab, "1".repeat(14) + ".")
+  expect drawn_call(tab, "F3") == "doubtful" and tab.count(css("[data-stay=F3] .disputed")) == 1
+}
+
+test "turning the plate mid-row leaves the cursor on its stay" {
+  tab = open_example()
+  expect tab.count(css(".cursor[style*='440px 160px'] path:not(.leftward)")) == 1
+  tab.click("Inside view")
+  expect tab.count(css(".cursor[style*='240px 160px'] .leftward")) == 1
+  press_all(tab, "3111111.")
+  expect drawn_call(tab, "E7") == "broken"
+}
+
+test "a short row turns the keys off, and is confirmed by tapping it again" {
+  tab = open_example()
+  press_all(tab, "111111.111.")
+  expect tab.is_visible("Row E is unconfirmed")
+    and tab.has_text(css(".miscount"), "17 calls for 18 stays")
+  expect totals(tab) == "137, 7, 3, 15, 2, 8 of 10"
+
+  tab.click("Tap row E again")
+  expect place(tab) == "E18" and tab.count(css("rect.unconfirmed")) == 2
+  press_all(tab, "1".repeat(18) + ".")
+  expect place(tab) == "F1" and tab.count(css("rect.unconfirmed")) == 1
+}
+
+test "extra calls don't spill into the next row" {
+  tab = open_example()
+  press_all(tab, "111111113")
+  expect place(tab) == "2 over" and tab.count(css(".tape .extra")) == 2
+  press_all(tab, ".")
+  tab.click("Leave it and go on")
+  expect place(tab) == "F1" and totals(tab) == "137, 7, 3, 15, 2, 8 of 10"
+}
+
+test "a wrong key and an early row end can both be taken back" {
+  tab = open_example()
+  press_all(tab, "3<11.")
+  tab.click("I ended it by mistake")
+  expect place(tab) == "E5"
+  press_all(tab, "11111.")
+  expect totals(tab) == "137, 7, 3, 15, 2, 9 of 10"
+}
+
+test "Enter after a click ends the row, and doesn't press that button again" {
+  tab = open_example()
+  for _ in 0..7 { tab.click("Sound") }
+  tab.press("enter")
+  expect place(tab) == "F1"
+}
+
+test "a key that's held down counts once" {
+  tab = open_example()
+  tab.key_down("1")
+  tab.key_repeat("1")
+  tab.key_up("1")
+  expect place(tab) == "E6"
+}
+
+test "the place outlasts a reload, and two tabs add to the same row" {
+  tab = open_example()
+  press_all(tab, "131")
+  other = open_tab("/")
+  press_all(other, "11")
+  press_all(tab, "11")
+  tab.reload()
+  press_all(tab, ".")
+  expect place(other) == "F1" and drawn_call(other, "E6") == "broken"
+}
+
+test "the end of a round offers the unconfirmed rows, and then the other side" {
+  tab = open_example()
+  press_all(tab, ".")
+  tab.click("Leave it and go on")
+  for stays in [18, 18, 15, 12, 9] { press_all(tab, "1".repeat(stays) + ".") }
+  expect tab.texts(css("#deck button")) == ["Tap row E again", "Sound it from inside"]
+  tab.click("Sound it from inside")
+  expect place(tab) == "A1" and tab.is_visible("Round 3, with the hammer inside")
+  expect tab.count(css(".seen-inside")) == 1
+}

@@ -1,0 +1,2 @@
+.plate-bar { display: flex; flex-wrap: wrap; align-items: end; justify-content: space-between; gap: 0 1rem; margin-bottom: 0.7rem }
+h1 { font-size: clamp(1.2rem, 3vw, 1.8rem); overflow-wrap: anywhere }
