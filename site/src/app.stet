@@ -1,8 +1,11 @@
 import icons { Icon }
 import site
 import ./shelf
+import ./speaker { BrowserSpeaker, Speaker }
 import ./welcome { Welcome }
 import ./workspace { Workspace }
+
+with Speaker = BrowserSpeaker {}
 
 const config = site.Config { base: "./" }
 

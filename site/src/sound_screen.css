@@ -4,7 +4,7 @@ figure { grid-template-rows: auto 1fr auto; align-items: center }
 .round { margin: 0 0.4rem; font-weight: 600 }
 .controls { display: grid; align-content: start; gap: 0.8rem }
 #deck { display: grid; gap: 0.7rem; padding: 1rem; outline: none }
-.totals { padding: 0 1rem }
+.tools, .totals { padding: 0 1rem }
 
 @media (max-width: 860px) {
   .sound-screen { --drawing-height: 36dvh; grid-template-columns: minmax(0, 1fr); gap: 0.6rem }

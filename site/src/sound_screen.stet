@@ -1,5 +1,7 @@
 // The screen that the assistant works at while the inspector taps.
+import icons { Icon }
 import widgets/shortcuts { Command }
+import ./announcements { announcement, spoken_place }
 import ./call { Call }
 import ./cursor { Cursor, Trail }
 import ./deck { Counter, Keypad, key_for }
@@ -9,16 +11,26 @@ import ./moves { Move }
 import ./plate { Plate }
 import ./prompts { Miscount, RoundOver }
 import ./shelf
+import ./speaker { Speaker }
 import ./survey { Survey }
 import ./tally { Tally }
 import ./turning { SideSwitch, Turntable }
+import ./voice { VoiceSwitches }
 
 var listener = shortcuts.Listener()
 
-// The focus goes to the deck, so that Enter ends the row and doesn't press the last button again.
+// Each control hands the focus back, so that Enter ends the row and doesn't press it again.
+fn focus_deck() { Window.focus("deck") }
+
 fn make(move: Move) {
-  shelf.change(plate => move.apply(edit plate.sounding))
-  Window.focus("deck")
+  before = shelf.open_plate else return
+  var after = copy before.sounding
+  move.apply(edit after)
+  shelf.change(plate => plate.sounding = copy after)
+  focus_deck()
+
+  if move is :hear(call) and after.stage == :tapping { voice.ring(call) }
+  if announcement(move, before.sounding, after, before.kind) is some(words) { voice.say(words) }
 }
 
 fn commands() -> List<Command<Move>> {
@@ -52,7 +64,13 @@ pub view SoundScreen(plate: Plate, survey: Survey) {
     <figure class="stage dark">
       <div class="stage-bar">
         <p class="round">"Round {sounding.pass.round}, with the hammer {@hammer_side.name}"</p>
-        <SideSwitch side={@side} on.choose={@side = value}/>
+        <SideSwitch
+          side={@side}
+          on.choose={
+            @side = value
+            focus_deck()
+          }
+        />
       </div>
       <Turntable side={@side}>
         <Drawing pattern={survey.pattern} kind={plate.kind} side={@side}>
@@ -80,6 +98,18 @@ pub view SoundScreen(plate: Plate, survey: Survey) {
           :finished => <RoundOver sounding={sounding} survey={survey} on.move={make(value)}/>
         }
       </section>
+      <div class="row tools" on.change={focus_deck()}>
+        <button
+          class="small"
+          on.click={
+            Speaker.say(spoken_place(sounding, plate.kind))
+            focus_deck()
+          }
+        >
+          <Icon name={icons.megaphone}/>"Say my place"
+        </button>
+        <VoiceSwitches/>
+      </div>
       <div class="totals"><Tally survey={survey}/></div>
     </div>
   </div>

@@ -1,0 +1,55 @@
+import test_tabs
+import ./page_helpers { open_example, place, press_all }
+
+data Listener {}
+
+Listener is Speaker {
+  fn say(self, _words: Str) {}
+  fn ring(self, _call: Call) {}
+}
+
+with test_tabs, Speaker = Listener {}
+
+fn spoken() -> List<Text> { Speaker.say.calls.map(it => it.args.words) }
+
+test "the page is quiet until the last stay, and then names the row's end and the next row" {
+  tab = open_example()
+  press_all(tab, "111111")
+  expect spoken().is_empty() and Speaker.ring.calls.size == 6
+  press_all(tab, "1..")
+  expect spoken() == ["End of row Echo.", "Count agrees. Row Foxtrot, 18 stays, from the back."]
+}
+
+test "bad calls are read back, and each extra call is counted aloud" {
+  tab = open_example()
+  press_all(tab, "21111131.")
+  expect spoken()
+    == ["Doubtful.", "Broken. End of row Echo.", "1 over.", "Stop. Row Echo is 1 over."]
+}
+
+test "a key that's refused says stop again, and doesn't ring as if it had counted" {
+  tab = open_example()
+  press_all(tab, ".1")
+  tab.click("Tap row E again")
+  stop = "Stop. Row Echo is 7 short."
+  expect spoken() == [stop, stop, "Row Echo, 18 stays, from the front."]
+  expect Speaker.ring.calls.is_empty()
+}
+
+test "with the voice and tones off, the page speaks only when it's asked to" {
+  tab = open_example()
+  tab.click("Voice")
+  tab.click("Tones")
+  tab.reload()
+  tab.click("Say my place")
+  press_all(tab, "3111111.")
+  expect spoken() == ["Row Echo. Next is stay 12 from the front."] and Speaker.ring.calls.is_empty()
+}
+
+test "Enter still ends the row after another control has been used" {
+  tab = open_example()
+  press_all(tab, "1111111")
+  tab.click(each("Say my place", "Tones", "Inside view"))
+  press_all(tab, ".")
+  expect place(tab) == "F1"
+}
