@@ -1,5 +1,4 @@
 .trail { fill: none; stroke: rgb(255 255 255 / 0.11); stroke-width: 34; stroke-linecap: round }
-.pending { opacity: 0.7 }
 .cursor { filter: drop-shadow(0 0 5px rgb(255 255 255 / 0.6)) }
 .cursor circle { fill: none; stroke: white; stroke-width: 3.5 }
 .cursor path { fill: white }

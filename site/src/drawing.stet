@@ -85,7 +85,8 @@ pub view Findings(survey: Survey, side: Side, on.pick: Stay) {
     </g>
   }
   for cluster in survey.clusters {
-    at = center(pattern, cluster.stays[0], side)
+    centers = cluster.stays.map(stay => center(pattern, stay, side))
+    at = centers.min_by(point => (point.y, point.x)) else continue
     <g class="cluster-number" transform="translate({at.x - 20} {at.y - 20})">
       <circle r="10"/>
       <text>"{cluster.number}"</text>

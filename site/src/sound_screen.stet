@@ -7,7 +7,9 @@ import ./cursor { Cursor, Trail }
 import ./deck { Counter, Keypad, key_for }
 import ./drawing { Drawing, Findings }
 import ./marks { Legend }
+import ./move_dialog { MoveDialog }
 import ./moves { Move }
+import ./pattern { Side }
 import ./plate { Plate }
 import ./prompts { Miscount, RoundOver }
 import ./shelf
@@ -58,59 +60,87 @@ pub view SoundScreen(plate: Plate, survey: Survey) {
     @side = @hammer_side
   }
 
-  sounding = plate.sounding
+  fn turn_to(chosen: Side) {
+    @side = chosen
+    focus_deck()
+  }
 
   <div class="sound-screen">
-    <figure class="stage dark">
-      <div class="stage-bar">
-        <p class="round">"Round {sounding.pass.round}, with the hammer {@hammer_side.name}"</p>
-        <SideSwitch
-          side={@side}
-          on.choose={
-            @side = value
-            focus_deck()
-          }
-        />
-      </div>
-      <Turntable side={@side}>
-        <Drawing pattern={survey.pattern} kind={plate.kind} side={@side}>
-          <Trail sounding={sounding} side={@side}/>
-          <Findings survey={survey} side={@side}/>
-          <Cursor sounding={sounding} side={@side}/>
-        </Drawing>
-      </Turntable>
-      <div class="wide-only"><Legend/></div>
-    </figure>
+    <LivePlate plate={plate} survey={survey} side={@side} on.turn={turn_to(value)}/>
     <div class="controls">
-      <section
-        id="deck"
-        class="card"
-        aria-label="Keys"
-        tabindex="-1"
-        on.keydown.enter={press_key(event)}
-      >
-        match sounding.stage {
-          :tapping => {
-            <Counter plate={plate} side={@side}/>
-            <Keypad sounding={sounding} on.move={make(value)}/>
-          }
-          :miscounted => <Miscount sounding={sounding} on.move={make(value)}/>
-          :finished => <RoundOver sounding={sounding} survey={survey} on.move={make(value)}/>
-        }
-      </section>
-      <div class="row tools" on.change={focus_deck()}>
-        <button
-          class="small"
-          on.click={
-            Speaker.say(spoken_place(sounding, plate.kind))
-            focus_deck()
-          }
-        >
-          <Icon name={icons.megaphone}/>"Say my place"
-        </button>
-        <VoiceSwitches/>
-      </div>
+      <Deck plate={plate} survey={survey} side={@side}/>
+      <Tools plate={plate}/>
       <div class="totals"><Tally survey={survey}/></div>
     </div>
   </div>
+}
+
+view LivePlate(plate: Plate, survey: Survey, side: Side, on.turn: Side) {
+  pass = plate.sounding.pass
+
+  <figure class="stage dark">
+    <div class="stage-bar">
+      <p class="round">"Round {pass.round}, with the hammer {pass.side.name}"</p>
+      <SideSwitch side={side} on.choose={on.turn(value)}/>
+    </div>
+    <Turntable side={side}>
+      <Drawing pattern={survey.pattern} kind={plate.kind} side={side}>
+        <Trail sounding={plate.sounding} side={side}/>
+        <Findings survey={survey} side={side}/>
+        <Cursor sounding={plate.sounding} side={side}/>
+      </Drawing>
+    </Turntable>
+    <div class="wide-only"><Legend/></div>
+  </figure>
+}
+
+view Deck(plate: Plate, survey: Survey, side: Side) {
+  sounding = plate.sounding
+
+  <section
+    id="deck"
+    class="card"
+    aria-label="Keys"
+    tabindex="-1"
+    on.keydown.enter={press_key(event)}
+  >
+    match sounding.stage {
+      :tapping => {
+        <Counter plate={plate} side={side}/>
+        <Keypad sounding={sounding} on.move={make(value)}/>
+      }
+      :miscounted => <Miscount sounding={sounding} on.move={make(value)}/>
+      :finished => <RoundOver sounding={sounding} survey={survey} on.move={make(value)}/>
+    }
+  </section>
+}
+
+view Tools(plate: Plate) {
+  var is_moving = false
+
+  fn say_place() {
+    Speaker.say(spoken_place(plate.sounding, plate.kind))
+    focus_deck()
+  }
+
+  fn close_dialog() {
+    @is_moving = false
+    focus_deck()
+  }
+
+  <div class="tools">
+    <button on.click={say_place()}><Icon name={icons.megaphone}/>"Say my place"</button>
+    <button on.click={@is_moving = true}><Icon name={icons.move}/>"Move the cursor…"</button>
+  </div>
+  <div class="tools switches" on.change={focus_deck()}><VoiceSwitches/></div>
+  if @is_moving {
+    <MoveDialog
+      plate={plate}
+      on.move={
+        make(value)
+        close_dialog()
+      }
+      on.close={close_dialog()}
+    />
+  }
 }
