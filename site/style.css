@@ -37,6 +37,9 @@ html, body { background: light-dark(#f6f1e9, #0e0c0b) }
   color: var(--foreground);
 }
 
+/* This leaves room for the zoom buttons, which would cover a corner's stays. */
+.with-zoom .drawing { padding-bottom: 2.2rem }
+
 /* A new view starts out as the mirror image of itself, so the plate seems to turn round. */
 .turning { width: 100% }
 

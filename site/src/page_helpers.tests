@@ -22,3 +22,11 @@ pub fn totals(tab: BrowserTab) -> Text { tab.texts(css(".tally dd")).join(", ") 
 pub fn drawn_call(tab: BrowserTab, name: Str) -> Text {
   tab.attribute(css("[data-stay={name}]"), "data-call") else "none"
 }
+
+// Goes from the first screen to the form, and asks for a plain grid.
+pub fn set_up(tab: BrowserTab, rows: Int, columns: Int) {
+  tab.click("Set up a plate")
+  tab.type("Kind of plate", "Other plate")
+  tab.type("Rows", "{rows}")
+  tab.type("Columns", "{columns}")
+}

@@ -80,6 +80,18 @@ pub fn Pattern.stays(self) -> List<Stay> {
   stays
 }
 
+// Every place in the grid, whether or not it has a stay.
+pub fn Pattern.places(self) -> List<Stay> { Pattern { rows: @rows, columns: @columns }.stays() }
+
+// A row with no stays could never be confirmed, so the page takes no pattern that has one.
+pub fn Pattern.empty_row(self) -> Row? {
+  for row in 0..@rows {
+    if @stays_in(row).is_empty() { return row }
+  }
+
+  none
+}
+
 // A row's stays, in the order that a hammer meets them.
 pub fn Pattern.route(self, row: Row, from: End) -> List<Stay> {
   claim result.size == @stays_in(row).size

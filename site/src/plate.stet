@@ -17,3 +17,9 @@ pub data Plate is Json {
 pub fn Plate.title(self) -> Text {
   if @details.engine.is_empty() { @details.name } else { "{@details.engine} · {@details.name}" }
 }
+
+// A plate that's given no name goes by its kind.
+pub fn Details.tidied(self, kind: Kind) -> Details {
+  name = if @name.is_blank() { kind.label } else { @name.trim() }
+  Details { name, engine: @engine.trim(), inspector: @inspector.trim() }
+}

@@ -13,11 +13,16 @@ pub var open_id = Storage.get(:tab, open_key) else Storage.get(:local, open_key)
 pub live is_loading = @plates.is_loading
 pub live open_plate: Plate? = @plates.all.get(@open_id)
 
+pub live newest_first =
+  @plates.all.map((id, plate) => (id, plate)).sorted_by(it => -it.1.begun.ms())
+
 pub fn open(id: Str) {
   @open_id = id
   _ = Storage.set(:tab, open_key, id)
   _ = Storage.set(:local, open_key, id)
 }
+
+pub fn close() { open("") }
 
 pub fn add(take plate: Plate) {
   id = page.uuid()

@@ -1,4 +1,4 @@
-// The first screen, for someone who has no plates yet.
+// The first screen, which shows while no plate is open.
 import ./drawing { Drawing, Findings }
 import ./example { example_plate }
 import ./marks { Legend }
@@ -7,7 +7,7 @@ import ./shelf
 import ./survey { Survey }
 import ./turning { SideSwitch, Turntable }
 
-pub view Welcome() {
+pub view Welcome(on.set_up) {
   var example = example_plate(Clock.now())
   var side = Side.inside
   live survey = Survey(@example.sounding)
@@ -19,6 +19,7 @@ pub view Welcome() {
         "Hundreds of stays hold a locomotive’s firebox. The inspector taps each one and calls what they hear. You press a key, and this page keeps the count."
       </p>
       <div class="row">
+        <button class="primary" on.click={on.set_up()}>"Set up a plate"</button>
         <button on.click={shelf.add(@example)}>"Try the example"</button>
       </div>
     </div>
