@@ -38,7 +38,7 @@ html, body { background: light-dark(#f6f1e9, #0e0c0b) }
 }
 
 /* This leaves room for the zoom buttons, which would cover a corner's stays. */
-.with-zoom .drawing { padding-bottom: 2.2rem }
+.with-zoom .drawing { padding-bottom: 2.6rem }
 
 /* A new view starts out as the mirror image of itself, so the plate seems to turn round. */
 .turning { width: 100% }

@@ -1,6 +1,7 @@
 // The whole record of one plate, as it's saved.
 import json { Json }
 import ./kinds { Kind }
+import ./pattern { Stay }
 import ./sounding { Sounding }
 
 pub data Details is Json { name: Text, engine: Text = "", inspector: Text = "" }
@@ -23,3 +24,5 @@ pub fn Details.tidied(self, kind: Kind) -> Details {
   name = if @name.is_blank() { kind.label } else { @name.trim() }
   Details { name, engine: @engine.trim(), inspector: @inspector.trim() }
 }
+
+pub fn Plate.note(self, stay: Stay) -> Text { @notes.get(stay.name()) else "" }

@@ -1,5 +1,25 @@
 // Phrases that the screens and the report share.
+import ./kinds { Kind }
+import ./logbook { Reading }
+import ./pattern { End, Pattern, Stay }
+import ./strays { Stray }
 
 pub fn count_against(calls: Int, stays: Int) -> Text {
   "{calls.with_noun("call", "calls")} for {stays.with_noun("stay", "stays")}"
+}
+
+pub fn source_of(reading: Reading) -> Text {
+  occasion = if reading.round is some(round) { "Round {round}" } else { "Retest" }
+  "{occasion}, {reading.side.name}"
+}
+
+// How to find a stay by counting along its row, which comes out the same from either side.
+pub fn whereabouts(pattern: Pattern, kind: Kind, stay: Stay, from: End) -> Text {
+  position = pattern.route(stay.row, from).find(stay) else panic("the stay is on the plate")
+  "stay {position + 1} from the {kind.edge(from)}"
+}
+
+pub fn stray_place(stray: Stray) -> Text {
+  names = stray.near.map(stay => stay.name())
+  if names.size <= 2 { names.join(" or ") } else { "{names[0]} to {names[names.size - 1]}" }
 }

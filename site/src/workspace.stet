@@ -1,15 +1,48 @@
 // The open plate, with a tab for each part of the job.
+import widgets/tabs
 import ./plate { Plate }
+import ./review_screen { ReviewScreen }
+import ./shelf
 import ./sound_screen { SoundScreen }
 import ./survey { Survey }
 
-pub fn press_key(event: KeyEvent) { sound_screen.press_key(event) }
+table Screen | label: Str {
+  sounding   | "Sounding"
+  review     | "Both sides"
+}
+
+var screen = Screen.sounding
+
+task open_at_the_keys {
+  restart on shelf.open_id
+
+  @screen = :sounding
+}
+
+// A key is a call only while the cursor is in sight.
+pub fn press_key(event: KeyEvent) {
+  if @screen == :sounding { sound_screen.press_key(event) }
+}
 
 pub view Workspace(plate: Plate) {
   live survey = Survey(plate.sounding)
 
   <div class="plate-bar">
     <h1>{plate.title()}</h1>
+    <tabs.Tabs
+      id="screens"
+      aria-label="Screens"
+      items={Screen.all}
+      selected={@screen}
+      on.select={@screen = value}
+    >
+      view label(choice) { {choice.label} }
+    </tabs.Tabs>
   </div>
-  <SoundScreen plate={plate} survey={@survey}/>
+  <tabs.Panel id="screens" class="panel">
+    match @screen {
+      :sounding => <SoundScreen plate={plate} survey={@survey}/>
+      :review => <ReviewScreen plate={plate} survey={@survey}/>
+    }
+  </tabs.Panel>
 }

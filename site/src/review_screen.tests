@@ -1,0 +1,80 @@
+import test_tabs { BrowserTab, css, open_tab }
+import ./page_helpers { open_example, place, press_all, set_up, totals }
+
+with test_tabs
+
+fn open_review() -> BrowserTab {
+  tab = open_example()
+  tab.click("Both sides")
+  tab
+}
+
+test "a stay that's picked in either view is ringed in both, and shows all its tests" {
+  tab = open_review()
+  tab.click(css(".seen-{each("inside", "outside")} [data-stay=B16]"))
+  expect tab.attribute(css(".seen-inside .picked"), "cx") == "600"
+  expect tab.attribute(css(".seen-outside .picked"), "cx") == "80"
+  expect tab.texts(css("h2")) == ["B16 Doubtful"]
+  expect tab.is_visible("Row B: stay 16 from the back, stay 3 from the front.")
+  expect tab.texts(css(".readings li")) == ["Round 1, inside: doubtful", "Round 2, outside: sound"]
+}
+
+test "suspects are listed by cluster" {
+  tab = open_review()
+  expect tab.texts(css("h3"))
+    == ["Cluster 1 5 stays, 3 broken", "Cluster 2 3 stays, 0 broken", "On their own", "Not placed"]
+  expect tab.texts(css(".chips button")).join(" ") == "B15 C15 C16 B16 C14 F3 F4 G3 B6 J17"
+  expect tab.is_visible("Doubtful, near H12 or H13.")
+  tab.click("J17")
+  expect tab.is_visible("Row J: stay 8 from the back, stay 2 from the front.")
+}
+
+test "a stay's card owns up to a bad call that might be its own" {
+  tab = open_review()
+  warning = "A doubtful call that isn’t placed may belong to this stay."
+  expect not tab.is_visible(warning)
+  tab.click(css(".seen-inside [data-stay=H12]"))
+  expect tab.is_visible(warning)
+}
+
+test "a sound retest is kept, but doesn't clear a broken stay" {
+  tab = open_review()
+  tab.type("Retest from", "Inside")
+  tab.click("Retest as sound")
+  expect tab.texts(css("h2")) == ["B15 Broken"]
+  expect tab.texts(css(".readings li")).last() == "Retest, inside: sound"
+}
+
+test "a retest can make a cluster, and only the last one can be taken back" {
+  tab = open_review()
+  tab.type("Find a stay", "a7")
+  tab.click("Find")
+  tab.click("Retest as doubtful")
+  tab.click("Retest as broken")
+  expect tab.texts(css("h3"))[1] == "Cluster 2 2 stays, 1 broken"
+  tab.click("Take back that retest")
+  expect tab.texts(css("h2")) == ["A7 Doubtful"] and not tab.is_visible("Take back that retest")
+  tab.click("Sounding")
+  expect totals(tab) == "136, 8, 3, 15, 3, 9 of 10"
+}
+
+test "a note stays with its stay, and keys aren't calls on this screen" {
+  tab = open_review()
+  press_all(tab, "13")
+  tab.type("Note for the work list", "Weeping at the head")
+  tab.click("C15")
+  expect tab.value("Note for the work list") == ""
+  tab.reload()
+  expect place(tab) == "E7"
+  tab.click("Both sides")
+  expect tab.value("Note for the work list") == "Weeping at the head"
+}
+
+test "a new plate has nothing to review" {
+  tab = open_tab("/")
+  set_up(tab, 1, 1)
+  tab.click("Begin sounding")
+  tab.click("Both sides")
+  expect tab.texts(css("h2")) == ["A1 No result"]
+  expect tab.is_visible("Nothing has been called doubtful or broken so far.")
+}

@@ -1,0 +1,75 @@
+// All that's known about one stay, with a way to test it again.
+import ./call { Call, worst }
+import ./logbook { Retest }
+import ./marks { CallIcon }
+import ./pattern { Side, Stay, row_letter }
+import ./plate { Plate }
+import ./shelf
+import ./strays { Stray }
+import ./wording { source_of, whereabouts }
+
+pub view StayCard(plate: Plate, stay: Stay, strays: List<Stray>) {
+  log = plate.sounding.log
+  verdict = log.verdict(stay)
+  from_low = whereabouts(log.pattern, plate.kind, stay, :low)
+  from_high = whereabouts(log.pattern, plate.kind, stay, :high)
+
+  <section class="card" aria-label="The chosen stay">
+    <div class="record">
+      <h2>
+        "{stay.name()} " <small><CallIcon call={verdict}/>{verdict?.label else "No result"}</small>
+      </h2>
+      <p class="muted">"Row {row_letter(stay.row)}: {from_low}, {from_high}."</p>
+      <ol class="readings">
+        for index, reading in log.readings(stay) key index {
+          <li><CallIcon call={reading.call}/>"{source_of(reading)}: {reading.call.name}"</li>
+        }
+      </ol>
+      if log.is_disputed(stay) {
+        <p class="muted">"These tests disagree, so the worst is shown."</p>
+      }
+      if worst(strays.filter(it => it.near.has(stay)).map(it => it.call)) is some(call) {
+        <p class="warning">"A {call.name} call that isn’t placed may belong to this stay."</p>
+      }
+    </div>
+    <div class="record">
+      <RetestKeys plate={plate} stay={stay}/>
+      <label key={stay}>
+        "Note for the work list"
+        <input
+          maxlength="200"
+          value={plate.note(stay)}
+          on.input={shelf.change(it => it.notes[stay.name()] = copy value)}
+        />
+      </label>
+    </div>
+  </section>
+}
+
+view RetestKeys(plate: Plate, stay: Stay) {
+  var side = plate.sounding.pass.side
+
+  fn record(call: Call) {
+    retest = Retest { stay, side: @side, call }
+    shelf.change(it => it.sounding.retest(retest))
+  }
+
+  <label>
+    "Retest from"
+    <select value={edit @side}>
+      for choice in Side.all { <option value={choice.name}>{choice.label}</option> }
+    </select>
+  </label>
+  <div class="row">
+    for call in Call.all {
+      <button aria-label="Retest as {call.name}" on.click={record(call)}>
+        <CallIcon call={call}/>{call.label}
+      </button>
+    }
+    if plate.sounding.can_take_back_retest(stay) {
+      <button class="link" on.click={shelf.change(it => it.sounding.take_back_retest(stay))}>
+        "Take back that retest"
+      </button>
+    }
+  </div>
+}
