@@ -22,7 +22,9 @@
   --cluster-edge: light-dark(#a3201a, #ffb4a3);
 }
 
-html, body { background: light-dark(#f6f1e9, #0e0c0b) }
+@media screen {
+  html, body { background: light-dark(#f6f1e9, #0e0c0b) }
+}
 
 /* The dark panel that a plate is drawn on. */
 .stage {

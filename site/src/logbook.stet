@@ -75,3 +75,7 @@ pub fn Logbook.row_state(self, row: Row) -> RowState {
   latest = @passes.last_where(pass => pass.row == row) else return :untapped
   if latest.surplus(@pattern) == 0 { :confirmed } else { :unconfirmed(latest.calls.size) }
 }
+
+pub fn Logbook.row_states(self) -> List<RowState> {
+  List.filled_by(@pattern.rows, row => @row_state(row))
+}

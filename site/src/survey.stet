@@ -30,7 +30,7 @@ pub fn Survey.new(sounding: Sounding) -> Survey {
     pattern: log.pattern,
     marks: log.pattern.stays()
       .map(stay => Mark { stay, call: log.verdict(stay), is_disputed: log.is_disputed(stay) }),
-    rows: List.filled_by(log.pattern.rows, row => log.row_state(row)),
+    rows: log.row_states(),
     suspects: list_suspects(log, clusters),
     clusters,
     strays,

@@ -1,6 +1,7 @@
 // The open plate, with a tab for each part of the job.
 import widgets/tabs
 import ./plate { Plate }
+import ./report { Report }
 import ./review_screen { ReviewScreen }
 import ./shelf
 import ./sound_screen { SoundScreen }
@@ -9,6 +10,7 @@ import ./survey { Survey }
 table Screen | label: Str {
   sounding   | "Sounding"
   review     | "Both sides"
+  report     | "Report"
 }
 
 var screen = Screen.sounding
@@ -43,6 +45,7 @@ pub view Workspace(plate: Plate) {
     match @screen {
       :sounding => <SoundScreen plate={plate} survey={@survey}/>
       :review => <ReviewScreen plate={plate} survey={@survey}/>
+      :report => <Report plate={plate} survey={@survey}/>
     }
   </tabs.Panel>
 }

@@ -1,0 +1,103 @@
+// The sheet that's printed for the inspector. It leaves every decision blank.
+import icons { Icon }
+import locale
+import extra/data_table
+import ./drawing { Drawing, Findings }
+import ./marks { CallIcon, Legend }
+import ./pattern { Side }
+import ./plate { Plate }
+import ./survey { Survey }
+import ./tally { Tally }
+import ./work_list { Item, round_summaries, unfinished_rows, work_items }
+
+pub view Report(plate: Plate, survey: Survey) {
+  <article class="paper light">
+    <header>
+      <div>
+        <p class="kicker">"Hammer test of stays"</p>
+        <h2>{plate.title()}</h2>
+        <p class="muted">"Begun {locale.moment_date(plate.begun)}"</p>
+        <p class="muted rounds">{round_summaries(plate.sounding.log).join(" ")}</p>
+      </div>
+      <button class="primary" on.click={Window.print()}><Icon name={icons.printer}/>"Print"</button>
+    </header>
+    <Tally survey={survey}/>
+    <Unfinished lines={unfinished_rows(plate, survey)}/>
+    for side in Side.all {
+      <figure>
+        <h3>"Seen from {side.name}"</h3>
+        <Drawing pattern={survey.pattern} kind={plate.kind} side={side}>
+          <Findings survey={survey} side={side}/>
+        </Drawing>
+      </figure>
+    }
+    <Legend/>
+    <section class="work">
+      <h3>"Work list for {plate.title()}"</h3>
+      <WorkTable items={work_items(plate, survey)}/>
+    </section>
+    <footer>
+      <p class="muted">
+        "Where tests disagree, the worst is shown. This sheet records what was called, and doesn’t say whether the boiler is fit for steam."
+      </p>
+      <div class="signature">
+        <span>"Inspector " <strong>{plate.details.inspector}</strong></span>
+        <span>"Signed"</span>
+        <span>"Date"</span>
+      </div>
+    </footer>
+  </article>
+}
+
+view Unfinished(lines: List<Text>) {
+  if lines.is_empty() { return }
+
+  <div class="unfinished">
+    <strong>"This test isn’t complete."</strong>
+    for line in lines { <span>{line}</span> }
+  </div>
+}
+
+view WorkTable(items: List<Item>) {
+  live columns = [
+    data_table.column("place", "Stay", width: 140, cell_class: "wrap"),
+    data_table.column("call", "Called", width: 115),
+    data_table.column("cluster", "Cluster", width: 95),
+    data_table.column("evidence", "Tests and notes", sortable: false, cell_class: "wrap"),
+    data_table.column(
+      "decision",
+      "Inspector’s decision",
+      width: 160,
+      cell_class: "wrap",
+      has_data: false,
+    ),
+  ]
+  live table = data_table.table(items, item => "{item.number}", @columns, is_paged: false)
+
+  <data_table.Table
+    table={@table}
+    label="Work list"
+    empty="Nothing has been called doubtful or broken."
+  >
+    view cell(item, field) { <WorkCell item={item} field={field}/> }
+  </data_table.Table>
+}
+
+view WorkCell(item: Item, field: Str) {
+  match field {
+    "place" => <div>
+      <strong class="item-place">{item.place}</strong> <small>{item.directions}</small>
+    </div>
+    "call" => <span class="item-call">
+      <CallIcon call={item.call}/>{item.call?.label else "No result"}
+    </span>
+    "cluster" => <span class="item-cluster">{item.cluster.map(it => "{it}") else "–"}</span>
+    "evidence" => <div class="evidence">
+      for index, line in item.evidence.lines() key index { <div>{line}</div> }
+      if not item.note.is_empty() { <em>{item.note}</em> }
+    </div>
+    else => <span class="boxes">
+      <span>"Renew"</span> <span>"Watch"</span> <span>"Accept"</span>
+    </span>
+  }
+}

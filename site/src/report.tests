@@ -1,0 +1,72 @@
+import test_tabs { BrowserTab, css, open_tab, role }
+import ./page_helpers { open_example, press_all, set_up, totals }
+
+with test_tabs
+
+fn column(tab: BrowserTab, name: Str) -> Text { tab.texts(css(".item-{name}")).join(", ") }
+
+test "the example's report, worked out by hand" {
+  tab = open_example()
+  tab.click("Report")
+  expect totals(tab) == "137, 7, 3, 15, 2, 9 of 10"
+  expect tab.texts(css(".unfinished span")) == [
+    "Row E is still open, with 11 calls for 18 stays.",
+    "Row H is unconfirmed, with 14 calls for 15 stays.",
+  ]
+  expect tab.texts(css(".rounds"))
+    == ["Round 1, from inside, confirmed 9 rows. Round 2, from outside, confirmed 4 rows."]
+  expect column(tab, "place") == "B15, C15, C16, B16, C14, F3, F4, G3, B6, J17, H12 or H13"
+  expect column(tab, "call") == "Broken, Broken, Broken" + ", Doubtful".repeat(8)
+  expect column(tab, "cluster") == "1, 1, 1, 1, 1, 2, 2, 2, –, –, –"
+  expect tab.texts(css("td small"))[8..10] == ["stay 6 from the back", "stay 2 from the front"]
+  expect tab.texts(css(".evidence div"))[4..6]
+    == ["Round 1, inside: doubtful", "Round 2, outside: broken"]
+  expect tab.attribute(css(".seen-inside [data-stay=J17]"), "transform") == "translate(640 360)"
+  expect tab.attribute(css(".seen-outside [data-stay=J17]"), "transform") == "translate(40 360)"
+}
+
+test "a broken call is listed while its row is open, and after the row is tapped again as sound" {
+  tab = open_example()
+  press_all(tab, "3")
+  tab.click("Report")
+  expect column(tab, "place").ends_with(", E7") and column(tab, "call").ends_with("Broken")
+
+  tab.click("Sounding")
+  press_all(tab, "1111.")
+  tab.click("Tap row E again")
+  press_all(tab, "1".repeat(18) + ".")
+  tab.click("Report")
+  expect column(tab, "place").ends_with(", E5 to E7") and column(tab, "call").ends_with("Broken")
+  expect tab.is_visible("Round 2: call 12 of an unconfirmed count")
+}
+
+test "a plate is incomplete until its last row, and a sound stay is listed only for its note" {
+  tab = open_tab("/")
+  set_up(tab, 3, 2)
+  tab.click("Begin sounding")
+  press_all(tab, "11.")
+  tab.click("Report")
+  expect tab.texts(css(".unfinished span")) == ["Rows not tapped: B, C."]
+  expect tab.is_visible("Nothing has been called doubtful or broken.")
+
+  tab.click("Sounding")
+  press_all(tab, "11.11.")
+  tab.click("Both sides")
+  tab.type("Note for the work list", "Wasted head")
+  tab.click("Report")
+  expect tab.count(css(".unfinished")) == 0
+  expect column(tab, "place") == "A1" and tab.texts(css(".evidence em")) == ["Wasted head"]
+}
+
+test "a long work list is printed whole, without the page's controls" {
+  set_time_limit(120s)
+  tab = open_tab("/")
+  set_up(tab, 2, 60)
+  tab.click("Begin sounding")
+  press_all(tab, ("2".repeat(60) + ".").repeat(2))
+  tab.click("Report")
+  expect tab.is_visible("Print") and tab.is_visible(role(:tab, "Report"))
+  tab.set_printing(true)
+  expect tab.count(css(".item-place")) == 120
+  expect not tab.is_visible("Print") and not tab.is_visible(role(:tab, "Report"))
+}
