@@ -1,7 +1,10 @@
 import icons { Icon }
 import site
+import widgets/dialog
+import widgets/toasts
 import ./draft { Draft }
 import ./plate_list { PlateList }
+import ./plate_menu { OpenBackup, PlateMenu }
 import ./setup { Setup }
 import ./shelf
 import ./speaker { BrowserSpeaker, Speaker }
@@ -12,6 +15,8 @@ with Speaker = BrowserSpeaker {}
 
 const config = site.Config { base: "./" }
 
+claim before shelf.remove(_) { dialog.confirm returned true }
+
 // While a plate is being set up, this is what its form started from.
 var setting_up: Draft? = none
 
@@ -19,13 +24,13 @@ live is_at_work = @setting_up is none and shelf.open_plate is not none
 
 view Page() {
   <div class="app" on.keydown={if @is_at_work { workspace.press_key(event) }}>
-    <header class="masthead">
-      <span class="name"><Icon name={icons.hammer}/>"Boiler Stay Sounding"</span>
-      if @is_at_work {
-        <button class="ghost" on.click={shelf.close()}>"All plates"</button>
-      }
-    </header>
+    <Masthead/>
     <main>
+      if shelf.cannot_save {
+        <p class="alert danger" role="alert">
+          "This browser isn’t saving your work. Download a backup before you leave."
+        </p>
+      }
       if @setting_up is some(start) {
         <Setup start={start} on.close={@setting_up = none}/>
       } else if shelf.open_plate is some(plate) {
@@ -35,5 +40,21 @@ view Page() {
         <Welcome on.set_up={@setting_up = Draft(:left_side)}/>
       }
     </main>
+    <dialog.ConfirmDialog/>
+    <toasts.ToastList/>
   </div>
+}
+
+view Masthead() {
+  <header class="masthead" class.at-work={@is_at_work}>
+    <span class="name"><Icon name={icons.hammer}/><span>"Boiler Stay Sounding"</span></span>
+    if @setting_up is none {
+      if shelf.open_plate is some(plate) {
+        <PlateMenu plate={plate} on.copy_pattern={@setting_up = Draft.like(plate)}/>
+        <button class="ghost" on.click={shelf.close()}>"All plates"</button>
+      } else {
+        <OpenBackup/>
+      }
+    }
+  </header>
 }

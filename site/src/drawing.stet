@@ -54,6 +54,7 @@ view Labels(pattern: Pattern, kind: Kind, side: Side) {
   </text>
 }
 
+// `on.pick` is for the pointer. A screen that uses it also has a StayField, for the keyboard.
 pub view Findings(survey: Survey, side: Side, on.pick: Stay) {
   pattern = survey.pattern
 
@@ -72,6 +73,7 @@ pub view Findings(survey: Survey, side: Side, on.pick: Stay) {
     at = center(pattern, mark.stay, side)
     <g
       class="stay"
+      role="presentation"
       data-stay={mark.stay.name()}
       data-call={mark.call}
       transform="translate({at.x} {at.y})"

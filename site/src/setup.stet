@@ -92,6 +92,7 @@ view Places(pattern: Pattern, side: Side, on.pick: Stay) {
     at = center(pattern, place, side)
     <g
       class.gap={not pattern.has(place)}
+      role="presentation"
       data-place={place.name()}
       transform="translate({at.x} {at.y})"
       on.click={on.pick(place)}

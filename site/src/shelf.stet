@@ -5,12 +5,13 @@ import ./plate { Plate }
 
 const open_key = "open plate"
 
-live plates = storage.records<Plate>("plates")
+live plates = storage.records<Plate>("plates", shows_notice: false)
 
 // Each tab remembers its own, so that opening a plate elsewhere never redirects this tab's calls.
 pub var open_id = Storage.get(:tab, open_key) else Storage.get(:local, open_key) else ""
 
 pub live is_loading = @plates.is_loading
+pub live cannot_save = @plates.has_failed or @plates.is_unavailable
 pub live open_plate: Plate? = @plates.all.get(@open_id)
 
 pub live newest_first =
@@ -31,3 +32,5 @@ pub fn add(take plate: Plate) {
 }
 
 pub fn change(make_change: fn(edit Plate)) { @plates.change(@open_id, make_change) }
+
+pub fn remove(id: Str) { @plates.remove(id) }

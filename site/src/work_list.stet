@@ -87,7 +87,11 @@ pub fn unfinished_rows(plate: Plate, survey: Survey) -> List<Text> {
 pub fn round_summaries(log: Logbook) -> List<Text> {
   sides = Map.of(log.passes, pass => (pass.round, pass.side))
   sides.map((round, side) => {
-    alone = Logbook { pattern: log.pattern, passes: log.passes.filter(pass => pass.round == round) }
+    alone = Logbook {
+      pattern: copy log.pattern,
+      passes: log.passes.filter(pass => pass.round == round),
+    }
+
     confirmed = alone.row_states().count(state => state == :confirmed)
     "Round {round}, from {side.name}, confirmed {confirmed.with_noun("row", "rows")}."
   })

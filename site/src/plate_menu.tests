@@ -1,0 +1,65 @@
+import test_tabs { BrowserTab, css, open_tab }
+import ./page_helpers { open_example, place, press_all, totals }
+
+with test_tabs
+
+fn choose(tab: BrowserTab, item: Str) {
+  tab.click("This plate")
+  tab.click(item)
+}
+
+fn open_file(tab: BrowserTab, contents: [u8]) {
+  tab.add_file("plate.json", "application/json", contents)
+  tab.type(css("input[type=file]"), "plate.json")
+}
+
+test "a backup carries the tests and the place to another device, even if saving has failed" {
+  tab = open_example()
+  tab.set_storage_full(true)
+  press_all(tab, "11")
+  expect tab.has_text(css(".alert"), "isn’t saving")
+  choose(tab, "Download a backup")
+
+  phone = open_tab("/", browser: "phone")
+  open_file(phone, tab.downloads()[0].body)
+  expect place(phone) == "E5" and totals(phone) == "137, 7, 3, 15, 2, 9 of 10"
+}
+
+test "some other file is refused" {
+  tab = open_tab("/")
+  open_file(tab, "[1, 2]".bytes)
+  expect tab.is_visible("That file isn’t a backup of a plate.")
+}
+
+test "a copy has the pattern and none of the results, and the original is kept" {
+  tab = open_example()
+  choose(tab, "New plate with this pattern…")
+  press_all(tab, "3")
+  tab.click("Begin sounding")
+  expect totals(tab) == "0, 0, 0, 162, 0, 0 of 10"
+  tab.click("All plates")
+  expect tab.texts(css(".progress")).sorted()
+    == ["0 of 10 rows confirmed, 0 to judge", "9 of 10 rows confirmed, 11 to judge"]
+}
+
+test "names change only on Save, and digits in them aren't calls" {
+  tab = open_example()
+  choose(tab, "Edit the names…")
+  tab.type("Plate name", "Forgotten")
+  tab.click("Cancel")
+  choose(tab, "Edit the names…")
+  tab.type("Locomotive", "")
+  press_all(tab, "123.")
+  expect tab.texts(css("h1")) == ["123 · Left side"] and place(tab) == "E7"
+}
+
+test "a plate is deleted only after a yes" {
+  tab = open_example()
+  choose(tab, "Delete…")
+  tab.click("Cancel")
+  expect place(tab) == "E7"
+  choose(tab, "Delete…")
+  tab.click("Delete")
+  tab.reload()
+  expect tab.is_visible("Set up a plate") and tab.count(css(".progress")) == 0
+}
