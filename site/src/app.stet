@@ -22,8 +22,13 @@ var setting_up: Draft? = none
 
 live is_at_work = @setting_up is none and shelf.open_plate is not none
 
+// Enter is left to any control that has the focus.
+fn press_key(event: KeyEvent) {
+  if @is_at_work and (event.key != "Enter" or event.target_is_self) { workspace.press_key(event) }
+}
+
 view Page() {
-  <div class="app" on.keydown={if @is_at_work { workspace.press_key(event) }}>
+  <div class="app" on.keydown={press_key(event)}>
     <Masthead/>
     <main>
       if shelf.cannot_save {

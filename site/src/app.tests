@@ -1,4 +1,5 @@
 import test_tabs { css, open_tab }
+import ./page_helpers { open_example, press_all }
 
 with test_tabs
 
@@ -16,4 +17,27 @@ test "a stay keeps its name and its mark when the plate is turned round" {
   expect tab.attribute(fifteen, "x") == "120"
   expect tab.attribute(css("rect.stray"), "x") == "184"
   expect tab.texts(css(".edge")) == ["front", "back"]
+}
+
+test "every screen fits a phone, and the keys never move under a finger" {
+  set_time_limit(120s)
+  tab = open_example()
+  tab.resize(360, 780)
+  top = tab.bounding_box("Broken").y
+  for keys in ["1111111", "1", "<."] {
+    press_all(tab, keys)
+    expect tab.bounding_box("Broken").y == top
+  }
+
+  end_row = tab.bounding_box("End row")
+  expect end_row.y + end_row.height <= 780.0
+  for button in ["Both sides", "Report", "All plates", "Set up a plate", "Begin sounding"] {
+    tab.click(button)
+    expect not tab.overflows_horizontally(css("html"))
+  }
+}
+
+test "nothing that's clicked or typed makes the page panic" {
+  set_time_limit(120s)
+  open_example().run_random_steps(150)
 }

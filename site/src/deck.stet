@@ -23,7 +23,10 @@ pub view Counter(plate: Plate, side: Side) {
     <p class="heading">"Row {row_letter(pass.row)}, from the {plate.kind.edge(pass.from)}"</p>
     if plate.sounding.cursor() is some(stay) {
       <p class="place">{stay.name()}</p>
-      <p class="advice">"Next is stay {pass.calls.size + 1} of {stays} in this row."</p>
+      <p class="advice">
+        "Next is stay {pass.calls.size + 1} of {stays} in this row."
+        if pass.calls.is_empty() { " Press one key for each of the inspector’s calls." }
+      </p>
     } else if surplus == 0 {
       <p class="place">"Row end"</p>
       <p class="advice">"If the inspector has finished too, end the row. If not, keep pressing."</p>

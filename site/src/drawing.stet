@@ -23,12 +23,17 @@ pub view Drawing(pattern: Pattern, kind: Kind, side: Side, children: view()) {
   </svg>
 }
 
+// A staggered plate is two square ones, half a pitch apart, so that its edges don't zigzag.
 view Metal(pattern: Pattern, side: Side) {
-  live edge = outline(pattern, pattern.stays(), side)
+  live edge = outline(Pattern { ..pattern, is_staggered: false }, pattern.stays(), side)
   live holes = openings(pattern).map(patch => outline(pattern, patch, side)).join("")
 
+  stagger = right_x(pattern) % pitch
+
   <path class="rim" d={@edge}/>
+  <path class="rim" d={@edge} transform="translate({stagger} 0)"/>
   <path class="metal" d={@edge}/>
+  <path class="metal" d={@edge} transform="translate({stagger} 0)"/>
   <path class="hole-rim" d={@holes}/>
   <path class="hole" d={@holes}/>
 }

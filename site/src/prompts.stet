@@ -25,14 +25,12 @@ pub view Miscount(sounding: Sounding, on.move: Move) {
   }
 }
 
-pub view RoundOver(sounding: Sounding, survey: Survey, on.move: Move) {
+pub view RoundOver(sounding: Sounding, survey: Survey, on.move: Move, on.report) {
   side = sounding.pass.side
 
   <div class="prompt" role="status">
     <h2>"Round {sounding.pass.round} is over"</h2>
-    <p>
-      "Rows confirmed: {survey.confirmed_rows()} of {survey.rows.size}. The report has the work list."
-    </p>
+    <p>"Rows confirmed: {survey.confirmed_rows()} of {survey.rows.size}."</p>
   </div>
   for row, state in survey.rows key row {
     if state != :confirmed {
@@ -47,4 +45,10 @@ pub view RoundOver(sounding: Sounding, survey: Survey, on.move: Move) {
   >
     "Sound it from {side.other().name}"
   </button>
+  <button on.click={on.report()}>"See the report"</button>
+  if sounding.can_take_back() {
+    <button class="ghost" on.click={on.move(:take_back)}>
+      "Reopen row {row_letter(sounding.pass.row)}"
+    </button>
+  }
 }

@@ -2,7 +2,7 @@
 .paper > :global(* + *) { margin-top: 1rem }
 header { display: flex; align-items: start; justify-content: space-between; gap: 1rem; padding-bottom: 0.6rem; border-bottom: 2px solid }
 p, h2, h3, figure { margin: 0 }
-h2 { font: 700 1.9rem / 1.2 var(--font-heading); overflow-wrap: anywhere }
+h2 { font: 700 clamp(1.2rem, 5vw, 1.9rem) / 1.2 var(--font-heading); overflow-wrap: anywhere }
 .kicker, h3 { font-size: 0.78rem; font-weight: 700; letter-spacing: 0.1em; text-transform: uppercase }
 h3 { margin-bottom: 0.3rem }
 

@@ -51,6 +51,8 @@ test "a plate is incomplete until its last row, and a sound stay is listed only 
 
   tab.click("Sounding")
   press_all(tab, "11.11.")
+  tab.click("See the report")
+  expect tab.is_visible("Round 1, from inside, confirmed 3 rows.")
   tab.click("Both sides")
   tab.type("Note for the work list", "Wasted head")
   tab.click("Report")

@@ -3,7 +3,7 @@ figure { grid-template-rows: auto 1fr auto; align-items: center }
 .stage-bar { display: flex; flex-wrap: wrap; align-items: center; justify-content: space-between; gap: 0.4rem }
 .round { margin: 0 0.4rem; font-weight: 600 }
 .controls { display: grid; align-content: start; gap: 0.8rem }
-#deck { display: grid; align-content: start; min-height: 26rem; gap: 0.7rem; padding: 1rem; outline: none }
+#deck { display: grid; align-content: start; min-height: 26.9rem; gap: 0.7rem; padding: 1rem; outline: none }
 .totals { padding: 0 1rem }
 .tools { display: grid; grid-template-columns: 1fr 1fr; gap: 0.5rem }
 .switches { justify-items: center }
@@ -11,6 +11,6 @@ figure { grid-template-rows: auto 1fr auto; align-items: center }
 @media (max-width: 860px) {
   .sound-screen { --drawing-height: 36dvh; grid-template-columns: minmax(0, 1fr); gap: 0.6rem }
   figure { gap: 0.2rem; padding: 0.4rem }
-  .round { flex: 1; font-size: 0.8rem; line-height: 1.2 }
+  .round { flex: 1; margin-right: 0; font-size: 0.72rem; line-height: 1.2 }
   #deck { min-height: 0; padding: 0.7rem }
 }

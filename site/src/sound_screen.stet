@@ -22,7 +22,7 @@ import ./voice { VoiceSwitches }
 var listener = shortcuts.Listener()
 
 // Each control hands the focus back, so that Enter ends the row and doesn't press it again.
-fn focus_deck() { Window.focus("deck") }
+pub fn focus_deck() { Window.focus("deck") }
 
 fn make(move: Move) {
   before = shelf.open_plate else return
@@ -43,14 +43,13 @@ fn commands() -> List<Command<Move>> {
   all
 }
 
-// Enter is left to any control that has the focus. A key that's held down counts once.
+// A key that's held down counts once.
 pub fn press_key(event: KeyEvent) {
-  if event.key == "Enter" and not event.target_is_self { return }
   move = @listener.press(event, commands()) else return
   if not event.repeat { make(move) }
 }
 
-pub view SoundScreen(plate: Plate, survey: Survey) {
+pub view SoundScreen(plate: Plate, survey: Survey, on.report) {
   var side = plate.sounding.pass.side
   live hammer_side = plate.sounding.pass.side
 
@@ -68,7 +67,7 @@ pub view SoundScreen(plate: Plate, survey: Survey) {
   <div class="sound-screen">
     <LivePlate plate={plate} survey={survey} side={@side} on.turn={turn_to(value)}/>
     <div class="controls">
-      <Deck plate={plate} survey={survey} side={@side}/>
+      <Deck plate={plate} survey={survey} side={@side} on.report={on.report()}/>
       <Tools plate={plate}/>
       <div class="totals"><Tally survey={survey}/></div>
     </div>
@@ -94,7 +93,7 @@ view LivePlate(plate: Plate, survey: Survey, side: Side, on.turn: Side) {
   </figure>
 }
 
-view Deck(plate: Plate, survey: Survey, side: Side) {
+view Deck(plate: Plate, survey: Survey, side: Side, on.report) {
   sounding = plate.sounding
 
   <section
@@ -102,7 +101,7 @@ view Deck(plate: Plate, survey: Survey, side: Side) {
     class="card"
     aria-label="Keys"
     tabindex="-1"
-    on.keydown.enter={press_key(event)}
+    on.keydown.enter={if event.target_is_self { press_key(event) }}
   >
     match sounding.stage {
       :tapping => {
@@ -110,7 +109,12 @@ view Deck(plate: Plate, survey: Survey, side: Side) {
         <Keypad sounding={sounding} on.move={make(value)}/>
       }
       :miscounted => <Miscount sounding={sounding} on.move={make(value)}/>
-      :finished => <RoundOver sounding={sounding} survey={survey} on.move={make(value)}/>
+      :finished => <RoundOver
+        sounding={sounding}
+        survey={survey}
+        on.move={make(value)}
+        on.report={on.report()}
+      />
     }
   </section>
 }

@@ -73,6 +73,21 @@ test "Enter after a click ends the row, and doesn't press that button again" {
   expect place(tab) == "F1"
 }
 
+test "Enter on a button that has the focus presses it, and leaves the row open" {
+  tab = open_example()
+  tab.press_in("Inside view", "enter")
+  expect place(tab) == "E7" and tab.count(css(".seen-inside")) == 1
+}
+
+test "Enter ends the row after a look at another screen" {
+  tab = open_example()
+  press_all(tab, "1111111")
+  tab.click("Report")
+  tab.click("Sounding")
+  tab.press("enter")
+  expect place(tab) == "F1"
+}
+
 test "a key that's held down counts once" {
   tab = open_example()
   tab.key_down("1")
@@ -93,11 +108,13 @@ test "the place outlasts a reload, and two tabs add to the same row" {
 }
 
 test "the end of a round offers the unconfirmed rows, and then the other side" {
+  set_time_limit(120s)
   tab = open_example()
   press_all(tab, ".")
   tab.click("Leave it and go on")
   for stays in [18, 18, 15, 12, 9] { press_all(tab, "1".repeat(stays) + ".") }
-  expect tab.texts(css("#deck button")) == ["Tap row E again", "Sound it from inside"]
+  expect tab.texts(css("#deck button"))
+    == ["Tap row E again", "Sound it from inside", "See the report", "Reopen row J"]
   tab.click("Sound it from inside")
   expect place(tab) == "A1" and tab.is_visible("Round 3, with the hammer inside")
   expect tab.count(css(".seen-inside")) == 1

@@ -1,4 +1,4 @@
-import test_tabs
+import test_tabs { css, role }
 import ./page_helpers { open_example, place, press_all }
 
 data Listener {}
@@ -49,7 +49,9 @@ test "with the voice and tones off, the page speaks only when it's asked to" {
 test "Enter still ends the row after another control has been used" {
   tab = open_example()
   press_all(tab, "1111111")
-  tab.click(each("Say my place", "Tones", "Inside view"))
+  tab.click(
+    each("Say my place", "Tones", "Inside view", role(:tab, "Sounding"), css("[data-stay=A1]"))
+  )
   press_all(tab, ".")
   expect place(tab) == "F1"
 }

@@ -26,6 +26,14 @@ pub fn press_key(event: KeyEvent) {
   if @screen == :sounding { sound_screen.press_key(event) }
 }
 
+// A tab that's clicked would otherwise keep the focus, and Enter wouldn't end the row.
+action return_to_the_keys() {
+  restart if running
+
+  await until @screen == :sounding
+  sound_screen.focus_deck()
+}
+
 pub view Workspace(plate: Plate) {
   live survey = Survey(plate.sounding)
 
@@ -37,13 +45,20 @@ pub view Workspace(plate: Plate) {
       items={Screen.all}
       selected={@screen}
       on.select={@screen = value}
+      on.pointerup={return_to_the_keys()}
     >
       view label(choice) { {choice.label} }
     </tabs.Tabs>
   </div>
-  <tabs.Panel id="screens" class="panel">
+
+  // A click on the drawing leaves the focus on this panel.
+  <tabs.Panel
+    id="screens"
+    class="panel"
+    on.keydown.enter={if event.target_is_self { press_key(event) }}
+  >
     match @screen {
-      :sounding => <SoundScreen plate={plate} survey={@survey}/>
+      :sounding => <SoundScreen plate={plate} survey={@survey} on.report={@screen = :report}/>
       :review => <ReviewScreen plate={plate} survey={@survey}/>
       :report => <Report plate={plate} survey={@survey}/>
     }
