@@ -37,6 +37,10 @@ pub fn Pass.reading(self, pattern: Pattern, stay: Stay) -> Reading? {
 }
 
 pub fn Logbook.readings(self, stay: Stay) -> List<Reading> {
+  claim every call: Call {
+    was_called(self, stay, call) == (any reading in result { reading.call == call })
+  }
+
   retests = @retests.filter(retest => retest.stay == stay)
   @passes.filter_map(pass => pass.reading(@pattern, stay))
     + retests.map(retest => Reading { round: none, side: retest.side, call: retest.call })

@@ -95,6 +95,10 @@ pub fn Pattern.empty_row(self) -> Row? {
 // A row's stays, in the order that a hammer meets them.
 pub fn Pattern.route(self, row: Row, from: End) -> List<Stay> {
   claim result.size == @stays_in(row).size
+  claim every at in 1..result.size {
+    (result[at - 1].column < result[at].column) == (from == :low)
+  }
+
   claim every stay: Stay { result.has(stay) == (stay.row == row and @has(stay)) }
 
   if from == :low { @stays_in(row) } else { @stays_in(row).reversed() }

@@ -49,7 +49,8 @@ pub fn Sounding.cursor(self) -> Stay? {
 pub fn Sounding.hear(edit self, call: Call) {
   claim identical(@log, old @log) and @stage == old @stage
   claim if @stage == :tapping {
-    @pass.row == old @pass.row and @pass.calls == old @pass.calls + [call]
+    identical(@pass, Pass { ..old @pass, calls: @pass.calls })
+      and @pass.calls == old @pass.calls + [call]
   } else {
     identical(self, old self)
   }

@@ -24,6 +24,7 @@ fn candidates(route: [Stay], position: Size, call_count: Size) -> List<Stay> {
 
 // The bad calls in a pass that has, or is expected to have, `call_count` calls in all.
 fn bad_calls(pattern: Pattern, pass: Pass, call_count: Size) -> List<Stray> {
+  claim every stray in result { stray.row == pass.row }
   claim result.map(stray => stray.call) == pass.calls.filter(call => call != :sound)
 
   var strays = List<Stray>()

@@ -20,6 +20,19 @@ pub data Survey {
 pub fn Survey.new(sounding: Sounding) -> Survey {
   claim result.marks.map(mark => mark.stay) == sounding.log.pattern.stays()
   claim every mark in result.marks { mark.call == sounding.log.verdict(mark.stay) }
+  claim result.rows.size == sounding.log.pattern.rows
+  claim every row in 0..sounding.log.pattern.rows {
+    result.rows[row] == sounding.log.row_state(row)
+  }
+
+  // A miscount never buries a bad call, even after the row has been tapped again.
+  claim every pass in sounding.log.passes {
+    every call in pass.calls {
+      if call != :sound and pass.surplus(sounding.log.pattern) != 0 {
+        any stray in result.strays { stray.row == pass.row and stray.call == call }
+      }
+    }
+  }
 
   log = sounding.log
   clusters = find_clusters(log)
