@@ -4,6 +4,11 @@ import ./shelf
 import ./survey { Survey }
 
 pub view PlateList() {
+  if shelf.unreadable_count > 0 {
+    <p class="alert warning">
+      "{shelf.unreadable_count.with_noun("saved plate", "saved plates")} couldn’t be read. Open a backup if you have one."
+    </p>
+  }
   <ul aria-label="Your plates">
     for (id, plate) in shelf.newest_first key id {
       survey = Survey(plate.sounding)

@@ -63,3 +63,10 @@ test "a plate is deleted only after a yes" {
   tab.reload()
   expect tab.is_visible("Set up a plate") and tab.count(css(".progress")) == 0
 }
+
+test "a saved plate that's damaged doesn't vanish without a word" {
+  tab = open_tab("/")
+  tab.store_file("plates/damaged", "[".bytes)
+  tab.reload()
+  expect tab.is_visible("1 saved plate couldn’t be read. Open a backup if you have one.")
+}

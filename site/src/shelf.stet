@@ -12,6 +12,7 @@ pub var open_id = Storage.get(:tab, open_key) else Storage.get(:local, open_key)
 
 pub live is_loading = @plates.is_loading
 pub live cannot_save = @plates.has_failed or @plates.is_unavailable
+pub live unreadable_count = @plates.unreadable.size
 pub live open_plate: Plate? = @plates.all.get(@open_id)
 
 pub live newest_first =
