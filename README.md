@@ -73,4 +73,5 @@ It's all in site/src. Read the rules first: `pattern`, `call`, `logbook`, `sound
 
 The page uses Stet's look, icons, tabs, menus, dialogs, toasts, shortcuts, uploads, data table and
 zoomable frame. The sounding screen does without that frame, since a zoomed plate could hide the
-cursor.
+cursor. A stay is found with a plain field and not the combobox, since its whole name is at most three
+characters.

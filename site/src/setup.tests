@@ -59,3 +59,14 @@ test "opening another plate in another tab doesn't redirect this one's calls" {
   other.click(css("strong", text: "Example 0-6-0 · Left side"))
   expect place(other) == "E6"
 }
+
+test "the pattern is edited as it looks from the first side, with its stagger" {
+  tab = open_tab("/")
+  set_up(tab, 2, 3)
+  tab.click("Staggered rows")
+  expect tab.attribute(css("[data-place=B1]"), "transform") == "translate(20 40)"
+  tab.type("Tapped first from", "Outside")
+  expect tab.attribute(css("[data-place=B1]"), "transform") == "translate(80 40)"
+  tab.click("Begin sounding")
+  expect tab.attribute(css("[data-stay=B1]"), "transform") == "translate(80 40)"
+}

@@ -29,7 +29,9 @@ test "a sound call never covers a worse one, even while its row is open" {
 test "turning the plate mid-row leaves the cursor on its stay" {
   tab = open_example()
   expect tab.count(css(".cursor[style*='440px 160px'] path:not(.leftward)")) == 1
+  expect tab.count(css(".tape:not(.leftward) [data-heard=sound]")) == 11
   tab.click("Inside view")
+  expect tab.count(css(".tape.leftward [data-heard=sound]")) == 11
   expect tab.count(css(".cursor[style*='240px 160px'] .leftward")) == 1
   press_all(tab, "3111111.")
   expect drawn_call(tab, "E7") == "broken"
@@ -115,6 +117,10 @@ test "the end of a round offers the unconfirmed rows, and then the other side" {
   for stays in [18, 18, 15, 12, 9] { press_all(tab, "1".repeat(stays) + ".") }
   expect tab.texts(css("#deck button"))
     == ["Tap row E again", "Sound it from inside", "See the report", "Reopen row J"]
+  tab.click("Tap row E again")
+  expect place(tab) == "E18"
+  press_all(tab, "1".repeat(18) + ".")
+  expect tab.is_visible("Rows confirmed: 10 of 10.")
   tab.click("Sound it from inside")
   expect place(tab) == "A1" and tab.is_visible("Round 3, with the hammer inside")
   expect tab.count(css(".seen-inside")) == 1
