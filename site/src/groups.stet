@@ -24,7 +24,7 @@ fn take_group(pattern: Pattern, edit rest: List<Stay>) -> List<Stay> {
   var group: List<Stay> = [rest.remove(0)]
   var searched = 0
   while searched < group.size {
-    invariant 0 <= searched <= group.size and not group.is_empty()
+    // The members that have been searched have no neighbors left in `rest`.
     invariant is_joined(pattern, group) and are_apart(pattern, group[..searched], rest)
     invariant is_permutation(group + rest, old rest)
 
