@@ -39,3 +39,10 @@ test "the worse of two tests is shown, whichever came first, and both are kept" 
   expect log.readings(stay("A1")).map(it => it.call) == [:broken, :sound, :doubtful]
   expect verdicts(log, 0) == "broken doubtful broken sound"
 }
+
+test "one test that differs makes a dispute, wherever it comes" {
+  heard = each("bss", "sbs", "ssb", "bdb")
+  log = logbook(List.filled_by(3, at => pass_on("A", "{heard[at..at + 1]}ddd")))
+  expect log.is_disputed(stay("A1"))
+  expect not log.is_disputed(stay("A2")) and not log.is_disputed(stay("B1"))
+}

@@ -1,0 +1,104 @@
+import ./helpers { play, stay }
+import ./logbook { Retest }
+import ./pattern { Pattern }
+import ./plate { Details }
+import ./sounding { Sounding }
+
+// Three rows of four stays, sounded from inside. The cursor runs along row B from B4 to B1.
+fn plate_after(keys: Str) -> Plate {
+  var sounding = Sounding(Pattern { rows: 3, columns: 4 }, :inside)
+  play(edit sounding, keys)
+  Plate { details: Details { name: "Test" }, kind: :left_side, begun: Clock.now(), sounding }
+}
+
+fn items(plate: Plate) -> List<Item> { work_items(plate, Survey(plate.sounding)) }
+
+fn headings(plate: Plate) -> List<Text> {
+  items(plate).map(item => {
+    cluster = item.cluster.map(number => " in cluster {number}") else ""
+    "{item.number}. {item.place}: {item.call?.name else "no result"}{cluster}"
+  })
+}
+
+fn warnings(keys: Str) -> List<Text> {
+  plate = plate_after(keys)
+  unfinished_rows(plate, Survey(plate.sounding))
+}
+
+expect headings(plate_after(each("", "ssss.ssss.ssss."))).is_empty()
+
+test "a bad stay is listed whether or not it's in a cluster" {
+  expect headings(plate_after("dssb.ssss.sdbs.")) == [
+    "1. C3: broken in cluster 1",
+    "2. C2: doubtful in cluster 1",
+    "3. A4: broken",
+    "4. A1: doubtful",
+  ]
+}
+
+test "a stay's line has every test and retest, each with its round and side" {
+  var plate = plate_after("ssss.")
+  plate.sounding.begin_round(:outside)
+  play(edit plate.sounding, "sssb.")
+  plate.sounding.begin_round(:inside)
+  play(edit plate.sounding, "dsss.")
+  for name in ["A1", "A4", "A1"] {
+    plate.sounding.retest(Retest { stay: stay(name), side: :outside, call: :sound })
+  }
+
+  expect headings(plate) == ["1. A1: broken"]
+  expect items(plate)[0].evidence.lines() == [
+    "Round 1, inside: sound",
+    "Round 2, outside: broken",
+    "Round 3, inside: doubtful",
+    "Retest, outside: sound",
+    "Retest, outside: sound",
+  ]
+}
+
+test "a retest alone puts a stay on the list" {
+  var plate = plate_after("")
+  plate.sounding.retest(Retest { stay: stay("C3"), side: :inside, call: :broken })
+  expect headings(plate) == ["1. C3: broken"]
+  expect items(plate)[0].evidence == "Retest, inside: broken"
+  expect items(plate)[0].directions == "stay 2 from the front"
+}
+
+test "calls that aren't placed follow the suspects, and stays with only a note come last" {
+  var plate = plate_after("ssds.sbssd.")
+  plate.sounding.go_on()
+  play(edit plate.sounding, "b")
+  for (name, note) in [("A1", " Weeping "), ("A2", "  "), ("A3", "Wasted"), ("C4", "Hidden")] {
+    plate.notes[name] = note
+  }
+
+  expect headings(plate) == [
+    "1. A3: doubtful",
+    "2. B3 or B4: broken",
+    "3. B1: doubtful",
+    "4. C1: broken",
+    "5. A1: sound",
+    "6. C4: no result",
+  ]
+  expect items(plate).map(item => item.note) == ["Wasted", "", "", "", "Weeping", "Hidden"]
+}
+
+test warnings {
+  ""                 => ["Rows not tapped: A, B, C."]
+  "ssss.ssss.sss."   => ["Row C is unconfirmed, with 3 calls for 4 stays."]
+  "ssss.ssss.sssss." => ["Row C is unconfirmed, with 5 calls for 4 stays."]
+  "ssss.s"           => ["Row B is still open, with 1 call for 4 stays.", "Rows not tapped: C."]
+  "ssss.ssss.ssss"   => ["Row C is still open, with 4 calls for 4 stays."]
+  "ssss.ssss.sssss"  => ["Row C is still open, with 5 calls for 4 stays."]
+  "ssss.ssss.ssss."  => []
+}
+
+test "a miscounted row that's being tapped again is both unconfirmed and open" {
+  var plate = plate_after("ssss.ssss.sssss.")
+  plate.sounding.go_to(2, :low)
+  play(edit plate.sounding, "ss")
+  expect unfinished_rows(plate, Survey(plate.sounding)) == [
+    "Row C is unconfirmed, with 5 calls for 4 stays.",
+    "Row C is still open, with 2 calls for 4 stays.",
+  ]
+}
