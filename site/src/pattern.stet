@@ -130,3 +130,6 @@ pub proof fn views_match(pattern: Pattern, a: Stay, b: Stay, side: Side) {
   claim if a.row == b.row and pattern.across(a, side) == pattern.across(b, side) { a == b }
   claim pattern.are_neighbors(a, b) == pattern.are_neighbors(b, a)
 }
+
+// Notes are kept by name, and a name is all that the work list gives to go by.
+pub proof fn names_differ(a: Stay, b: Stay) { claim (a.name() == b.name()) == (a == b) }

@@ -26,3 +26,13 @@ pub fn Details.tidied(self, kind: Kind) -> Details {
 }
 
 pub fn Plate.note(self, stay: Stay) -> Text { @notes.get(stay.name()) else "" }
+
+pub fn Plate.set_note(edit self, stay: Stay, note: Str) {
+  claim identical(self, Plate { ..old self, notes: @notes })
+  claim @note(stay) == note
+  claim every other: Stay {
+    if other != stay { @note(other) == old @note(other) }
+  }
+
+  @notes[stay.name()] = note
+}

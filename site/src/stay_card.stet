@@ -39,7 +39,7 @@ pub view StayCard(plate: Plate, stay: Stay, strays: List<Stray>) {
         <input
           maxlength="200"
           value={plate.note(stay)}
-          on.input={shelf.change(it => it.notes[stay.name()] = copy value)}
+          on.input={shelf.change(it => it.set_note(stay, value))}
         />
       </label>
     </div>

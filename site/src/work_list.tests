@@ -69,7 +69,7 @@ test "calls that aren't placed follow the suspects, and stays with only a note c
   plate.sounding.go_on()
   play(edit plate.sounding, "b")
   for (name, note) in [("A1", " Weeping "), ("A2", "  "), ("A3", "Wasted"), ("C4", "Hidden")] {
-    plate.notes[name] = note
+    plate.set_note(stay(name), note)
   }
 
   expect headings(plate) == [
