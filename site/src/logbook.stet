@@ -24,6 +24,7 @@ pub fn Pass.reading(self, pattern: Pattern, stay: Stay) -> Reading? {
   // A pass that's miscounted gives no stay a result, and one that counts right misses none.
   claim (result is not none)
     == (stay.row == @row and pattern.has(stay) and @calls.size == pattern.stays_in(@row).size)
+  claim if result is some(reading) { reading.round == some(@round) and reading.side == @side }
   claim if result is some(reading) {
     any at in 0..@calls.size {
       pattern.route(@row, @from)[at] == stay and reading.call == @calls[at]
@@ -37,6 +38,13 @@ pub fn Pass.reading(self, pattern: Pattern, stay: Stay) -> Reading? {
 }
 
 pub fn Logbook.readings(self, stay: Stay) -> List<Reading> {
+  claim every reading: Reading { result.has(reading) == was_read(self, stay, reading) }
+
+  // Two tests that came out alike are still two.
+  claim result.size
+    == @passes.count(pass => pass.reading(@pattern, stay) is not none)
+      + @retests.count(retest => retest.stay == stay)
+
   claim every call: Call {
     was_called(self, stay, call) == (any reading in result { reading.call == call })
   }
@@ -44,6 +52,13 @@ pub fn Logbook.readings(self, stay: Stay) -> List<Reading> {
   retests = @retests.filter(retest => retest.stay == stay)
   @passes.filter_map(pass => pass.reading(@pattern, stay))
     + retests.map(retest => Reading { round: none, side: retest.side, call: retest.call })
+}
+
+// Whether a test of this stay had this round, side and call.
+pub spec fn was_read(log: Logbook, stay: Stay, reading: Reading) -> Bool {
+  (any pass in log.passes { pass.reading(log.pattern, stay) == some(reading) })
+    or (reading.round is none
+      and log.retests.has(Retest { stay, side: reading.side, call: reading.call }))
 }
 
 // Whether any test, from either side, gave this stay this call.
@@ -63,6 +78,12 @@ pub fn Logbook.verdict(self, stay: Stay) -> Call? {
 }
 
 pub fn Logbook.is_disputed(self, stay: Stay) -> Bool {
+  claim result == any one: Call {
+    any other: Call {
+      one != other and was_called(self, stay, one) and was_called(self, stay, other)
+    }
+  }
+
   readings = @readings(stay)
   readings.any(reading => reading.call != readings[0].call)
 }
@@ -72,7 +93,11 @@ pub fn Logbook.row_state(self, row: Row) -> RowState {
   claim (result == :untapped) == (every pass in @passes { pass.row != row })
   claim every at, pass in @passes {
     if pass.row == row and (every later in at + 1..@passes.size { @passes[later].row != row }) {
-      (result == :confirmed) == (pass.calls.size == @pattern.stays_in(row).size)
+      if pass.calls.size == @pattern.stays_in(row).size {
+        result == :confirmed
+      } else {
+        result == :unconfirmed(pass.calls.size)
+      }
     }
   }
 
