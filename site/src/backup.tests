@@ -1,9 +1,22 @@
 import ./example { example_plate }
+import ./helpers { play, stay }
+import ./logbook { Retest }
+import ./pattern { Pattern }
+import ./sounding { Sounding, Stage }
 
 test "a plate reads back as it was" {
   var plate = example_plate(Clock.now())
   plate.notes["B15"] = "A \"dull\" note"
   expect read(write(plate)) == plate
+}
+
+test "a backup can be made at a miscount, or at the end of a round" {
+  (keys, stage) = each(("sbs.", Stage.miscounted), ("sb.", Stage.finished))
+  var plate = example_plate(Clock.now())
+  plate.sounding = Sounding(Pattern { rows: 1, columns: 2 }, :outside)
+  play(edit plate.sounding, keys)
+  plate.sounding.retest(Retest { stay: stay("A2"), side: :inside, call: :doubtful })
+  expect plate.sounding.stage == stage and read(write(plate)) == plate
 }
 
 test "a file that contradicts itself is refused" {
@@ -12,6 +25,8 @@ test "a file that contradicts itself is refused" {
     (`"rows":10`, `"rows":27`),
     (`"columns":18`, `"columns":2`),
     (`"broken"`, `"cracked"`),
+    (`"tapping"`, `"finished"`),
+    (`"retests":[]`, `"retests":[{"stay":{"row":9,"column":0},"side":"inside","call":"broken"}]`),
   )
   expect read(write(example_plate(Clock.now())).replace(good, bad)) is none
 }

@@ -25,8 +25,58 @@ pub type Sounding {
   claim @pass.row < @log.pattern.rows
   claim if @fresh == :row_end { not @log.passes.is_empty() }
   claim every ended in @log.passes { ended.row < @log.pattern.rows }
+  // No call is held where the findings wouldn't look for it.
+  claim if @stage != :tapping { @log.passes.last() == some(@pass) }
+  claim every retest in @log.retests { @log.pattern.has(retest.stay) }
+  // This binds any method that's added later, too.
+  claim every method { keeps_tests(old self, self) }
 
 pub Sounding is Json
+
+// The pattern is fixed, and so is every test but the one that has only just been entered.
+spec fn keeps_tests(was: Sounding, now: Sounding) -> Bool {
+  passes = was.log.passes.size - (if was.fresh == :row_end { 1 } else { 0 })
+  retests = was.log.retests.size - (if was.fresh == :retest { 1 } else { 0 })
+  identical(now.log.pattern, was.log.pattern)
+    and (every at in 0..passes { now.log.passes.get(at) == some(was.log.passes[at]) })
+    and (every at in 0..retests { now.log.retests.get(at) == some(was.log.retests[at]) })
+}
+
+// The keys are on, and the cursor is at the start of this row with no calls counted.
+pub spec fn is_starting(now: Sounding, round: Int, side: Side, row: Row, from: End) -> Bool {
+  now.stage == :tapping
+    and now.pass.calls.is_empty()
+    and now.pass.round == round
+    and now.pass.side == side
+    and now.pass.row == row
+    and now.pass.from == from
+}
+
+// Whether the round that `ended` belongs to has yet to go along this row.
+spec fn is_waiting(log: Logbook, ended: Pass, row: Int) -> Bool {
+  every pass in log.passes { pass.round != ended.round or pass.row != row }
+}
+
+// How many rows down from `ended` this one is, going on at the top after the last.
+spec fn rows_on(log: Logbook, ended: Pass, row: Int) -> Int {
+  if row > ended.row { row - ended.row } else { row - ended.row + log.pattern.rows }
+}
+
+// After `ended`, the cursor comes back the other way along the nearest row that's waiting. The
+// round is over only if there's none.
+pub spec fn has_turned(ended: Pass, now: Sounding) -> Bool {
+  if now.stage == :finished {
+    return every row in 0..now.log.pattern.rows { not is_waiting(now.log, ended, row) }
+  }
+
+  is_starting(now, ended.round, ended.side, now.pass.row, ended.from.other())
+    and is_waiting(now.log, ended, now.pass.row)
+    and every row in 0..now.log.pattern.rows {
+      if is_waiting(now.log, ended, row) {
+        rows_on(now.log, ended, now.pass.row) <= rows_on(now.log, ended, row)
+      }
+    }
+}
 
 // A round begins at the top left, as the inspector sees it.
 fn first_pass(round: Int, side: Side) -> Pass {
@@ -34,6 +84,9 @@ fn first_pass(round: Int, side: Side) -> Pass {
 }
 
 pub fn Sounding.new(take pattern: Pattern, side: Side) -> Sounding {
+  claim identical(result.log, Logbook { pattern: old pattern })
+  claim is_starting(result, 1, side, 0, side.left_end())
+
   Sounding { log: Logbook { pattern }, pass: first_pass(1, side) }
 }
 
@@ -41,8 +94,21 @@ pub fn Sounding.is_mid_row(self) -> Bool { @stage == :tapping and not @pass.call
 
 // The stay that the next call is for. There's none once a row has a call for each of its stays.
 pub fn Sounding.cursor(self) -> Stay? {
+  claim (result is not none)
+    == (@stage == :tapping and @pass.calls.size < @log.pattern.stays_in(@pass.row).size)
+
   if @stage != :tapping { return none }
   @log.pattern.route(@pass.row, @pass.from).get(@pass.calls.size)
+}
+
+// However its row goes on from here, if the count comes out right, the next call becomes a test of
+// the stay that the cursor is on.
+pub proof fn call_lands_at_cursor(sounding: Sounding, stay: Stay, ended: Pass) {
+  require sounding.cursor() == some(stay)
+  require ended.row == sounding.pass.row and ended.from == sounding.pass.from
+  require ended.calls.size == sounding.log.pattern.stays_in(ended.row).size
+  claim ended.reading(sounding.log.pattern, stay)?.call
+    == some(ended.calls[sounding.pass.calls.size])
 }
 
 // A call past the end of the row stays in that row, so that a slip never spreads to the next one.
@@ -70,6 +136,8 @@ pub fn Sounding.end_row(edit self) {
     identical(self, old self)
   }
 
+  claim if old @is_mid_row() and @stage != :miscounted { has_turned(old @pass, self) }
+
   if not @is_mid_row() { return }
   @log.passes.push(@pass)
   @fresh = :row_end
@@ -79,6 +147,10 @@ pub fn Sounding.end_row(edit self) {
 // Snakes on to the next row that this round hasn't been along, coming back for any that were
 // missed.
 fn Sounding.turn(edit self) {
+  proved require @log.passes.last() == some(@pass)
+  claim identical(@log, old @log) and @fresh == old @fresh
+  claim has_turned(old @pass, self)
+
   rows = @log.pattern.rows
   for step in 1..rows {
     row: Row = (@pass.row + step) % rows
@@ -95,6 +167,11 @@ fn Sounding.turn(edit self) {
 // Leaves a miscounted row as it is, and carries on.
 pub fn Sounding.go_on(edit self) {
   claim identical(@log, old @log)
+  claim if old @stage == :miscounted {
+    has_turned(old @pass, self)
+  } else {
+    identical(self, old self)
+  }
 
   if @stage == :miscounted { @turn() }
 }
@@ -102,7 +179,11 @@ pub fn Sounding.go_on(edit self) {
 // The cursor can't leave a row halfway, since the calls in it would be lost.
 pub fn Sounding.go_to(edit self, row: Row, from: End) {
   claim identical(@log, old @log)
-  claim if old @is_mid_row() { identical(self, old self) }
+  claim if old @is_mid_row() or row >= @log.pattern.rows {
+    identical(self, old self)
+  } else {
+    is_starting(self, old @pass.round, old @pass.side, row, from)
+  }
 
   if @is_mid_row() or row >= @log.pattern.rows { return }
   @pass = Pass { ..@pass, row, from, calls: [] }
@@ -112,7 +193,11 @@ pub fn Sounding.go_to(edit self, row: Row, from: End) {
 // Starts over the whole plate again. A round that has nothing in it yet just changes sides.
 pub fn Sounding.begin_round(edit self, side: Side) {
   claim identical(@log, old @log)
-  claim if old @is_mid_row() { identical(self, old self) }
+  claim if old @is_mid_row() {
+    identical(self, old self)
+  } else {
+    is_starting(self, (@log.passes.last()?.round else 0) + 1, side, 0, side.left_end())
+  }
 
   if @is_mid_row() { return }
   @pass = first_pass((@log.passes.last()?.round else 0) + 1, side)
@@ -129,6 +214,13 @@ pub fn Sounding.take_back(edit self) {
   } else {
     @log.passes == old @log.passes and @fresh == old @fresh
   }
+
+  claim if old @is_mid_row() {
+    @pass.calls == (old @pass.calls)[..old @pass.calls.size - 1]
+      and identical(@pass, Pass { ..old @pass, calls: @pass.calls })
+  }
+
+  claim if old @can_take_back() { @stage == :tapping } else { identical(self, old self) }
 
   if @is_mid_row() {
     _ = @pass.calls.pop()
