@@ -6,15 +6,46 @@ import ./pattern { Pattern, Row, Stay }
 // The call at `position` in its pass. `near` has the stays that it could belong to.
 pub data Stray { round: Int, row: Row, position: Int, call: Call, near: List<Stay> }
 
-// If two calls were missed, a call may be for its own place or for either of the next two. If two
-// were doubled, it may be for either of the two before.
-fn candidates(route: [Stay], position: Size, call_count: Size) -> List<Stay> {
-  claim every at, stay in route {
-    if 0 <= at - position <= route.size - call_count
-        or 0 <= position - at <= call_count - route.size {
-      result.has(stay)
+// Whether the call at `position` may be for the stay that the hammer meets `at`. If two calls were
+// missed, it may be for its own place or for either of the next two. If two were doubled, it may be
+// for either of the two before.
+spec fn is_in_reach(position: Int, at: Int, surplus: Int) -> Bool {
+  0 <= at - position <= -surplus or 0 <= position - at <= surplus
+}
+
+// The stray is one of this pass's bad calls, with just the stays that it could belong to.
+pub spec fn is_stray_of(stray: Stray, pattern: Pattern, pass: Pass, surplus: Int) -> Bool {
+  stray.round == pass.round
+    and stray.row == pass.row
+    and stray.call != :sound
+    and pass.calls.get(stray.position) == some(stray.call)
+    and are_candidates(stray.near, pattern.route(pass.row, pass.from), stray.position, surplus)
+}
+
+spec fn are_candidates(near: [Stay], route: [Stay], position: Int, surplus: Int) -> Bool {
+  (every at, stay in route {
+    if is_in_reach(position, at, surplus) { near.has(stay) }
+  })
+    and every listed in near {
+      any at, stay in route { stay == listed and is_in_reach(position, at, surplus) }
+    }
+}
+
+// Each bad call in this pass is among the strays.
+pub spec fn has_bad_calls(strays: [Stray], pattern: Pattern, pass: Pass, surplus: Int) -> Bool {
+  every position, call in pass.calls {
+    call == :sound or any stray in strays {
+      stray.position == position and is_stray_of(stray, pattern, pass, surplus)
     }
   }
+}
+
+fn candidates(route: [Stay], position: Size, call_count: Size) -> List<Stay> {
+  proved require position < call_count
+  claim are_candidates(result, route, position, call_count - route.size)
+
+  // However bad the count is, the inspector is given somewhere to look.
+  claim result.is_empty() == route.is_empty()
 
   surplus = call_count - route.size
   first = max(position - max(surplus, 0), 0)
@@ -24,7 +55,10 @@ fn candidates(route: [Stay], position: Size, call_count: Size) -> List<Stay> {
 
 // The bad calls in a pass that has, or is expected to have, `call_count` calls in all.
 fn bad_calls(pattern: Pattern, pass: Pass, call_count: Size) -> List<Stray> {
-  claim every stray in result { stray.row == pass.row }
+  proved require pass.calls.size <= call_count
+  spec surplus = call_count - pattern.stays_in(pass.row).size
+  claim has_bad_calls(result, pattern, pass, surplus)
+  claim every stray in result { is_stray_of(stray, pattern, pass, surplus) }
   claim result.map(stray => stray.call) == pass.calls.filter(call => call != :sound)
 
   var strays = List<Stray>()
@@ -46,12 +80,21 @@ pub fn strays_in(pattern: Pattern, pass: Pass) -> List<Stray> {
     result.map(stray => stray.call) == pass.calls.filter(call => call != :sound)
   }
 
+  claim if pass.surplus(pattern) != 0 {
+    has_bad_calls(result, pattern, pass, pass.surplus(pattern))
+  }
+
+  claim every stray in result { is_stray_of(stray, pattern, pass, pass.surplus(pattern)) }
+
   if pass.surplus(pattern) == 0 { [] } else { bad_calls(pattern, pass, pass.calls.size) }
 }
 
 // A row that's still open isn't short yet, so its calls are taken to be where they were counted.
 pub fn strays_in_open(pattern: Pattern, pass: Pass) -> List<Stray> {
   claim result.map(stray => stray.call) == pass.calls.filter(call => call != :sound)
+  spec surplus = max(pass.surplus(pattern), 0)
+  claim has_bad_calls(result, pattern, pass, surplus)
+  claim every stray in result { is_stray_of(stray, pattern, pass, surplus) }
 
   bad_calls(pattern, pass, max(pass.calls.size, pattern.stays_in(pass.row).size))
 }

@@ -1,4 +1,5 @@
-import ./helpers { names, pass_on }
+import ./helpers { names, pass_on, stay }
+import ./pattern { End }
 
 fn places(pass: Pass) -> List<Text> {
   strays_in(Pattern { rows: 1, columns: 5 }, pass).map(stray => names(stray.near))
@@ -20,4 +21,18 @@ test "in an open row, a call is where it was counted until the row runs over" {
   expect strays_in_open(pattern, pass_on("A", each("sb", "sbs"))).map(it => names(it.near))
     == ["A2"]
   expect strays_in_open(pattern, pass_on("A", "sbss")).map(it => names(it.near)) == ["A1 A2"]
+}
+
+// This acts out the slips, and knows nothing of how the stays are worked out.
+test "wherever calls are missed, or doubled, the stay that's really broken is listed" {
+  pattern = Pattern { rows: 1, columns: 5, gaps: Set.of([stay("A2")]) }
+  (from, route) = each((End.low, ["A1", "A3", "A4", "A5"]), (End.high, ["A5", "A4", "A3", "A1"]))
+  (broken, slips, presses) = (each(0..4), [each(0..4), each(0..4)], each(0, 2))
+  keys = List.filled_by(4, at => {
+    (if at == broken { "b" } else { "s" }).repeat(if slips.has(at) { presses } else { 1 })
+  })
+
+  strays = strays_in(pattern, pass_on("A", keys.join(""), from: from))
+  expect strays.size == keys[broken].size
+  expect strays.all(stray => stray.near.has(stay(route[broken])))
 }
