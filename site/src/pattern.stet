@@ -71,9 +71,16 @@ pub fn Pattern.stays_in(self, row: Row) -> List<Stay> {
   stays
 }
 
+pub spec fn has_no_repeats(stays: [Stay]) -> Bool {
+  every later in 0..stays.size {
+    every earlier in 0..later { stays[earlier] != stays[later] }
+  }
+}
+
 // Every stay, in reading order.
 pub fn Pattern.stays(self) -> List<Stay> {
   claim every stay: Stay { result.has(stay) == @has(stay) }
+  claim has_no_repeats(result)
 
   var stays = List<Stay>()
   for row in 0..@rows { stays.append(@stays_in(row)) }
@@ -119,6 +126,15 @@ pub fn Pattern.across(self, stay: Stay, side: Side) -> Int {
 
 // A stay has up to eight neighbors in a square pattern, and six in a staggered one.
 pub fn Pattern.are_neighbors(self, a: Stay, b: Stay) -> Bool {
+  // Rows B, D and so on are the ones that a stagger moves toward the high end.
+  spec along = b.column - a.column
+  claim result == match (a.row - b.row).abs() {
+    0 => along.abs() == 1
+    1 if @is_staggered => along == 0 or along == (if a.row % 2 == 1 { 1 } else { -1 })
+    1 => along.abs() <= 1
+    else => false
+  }
+
   a != b and (a.row - b.row).abs() <= 1 and (@across(a, :inside) - @across(b, :inside)).abs() <= 2
 }
 
