@@ -3,7 +3,7 @@ import ./call { Call }
 import ./logbook { RowState }
 import ./pattern { Pattern, Stay }
 import ./sounding { Sounding }
-import ./strays { Stray, strays_in, strays_in_open }
+import ./strays { Stray, has_bad_calls, is_stray_of, strays_in, strays_in_open }
 import ./suspects { Cluster, Suspect, find_clusters, list_suspects }
 
 pub data Mark { key stay: Stay, call: Call?, is_disputed: Bool }
@@ -18,20 +18,37 @@ pub data Survey {
 }
 
 pub fn Survey.new(sounding: Sounding) -> Survey {
-  claim result.marks.map(mark => mark.stay) == sounding.log.pattern.stays()
+  spec pattern = sounding.log.pattern
+  claim identical(result.pattern, pattern)
+  claim result.marks.map(mark => mark.stay) == pattern.stays()
   claim every mark in result.marks { mark.call == sounding.log.verdict(mark.stay) }
+  claim every mark in result.marks { mark.is_disputed == sounding.log.is_disputed(mark.stay) }
   claim result.rows.size == sounding.log.pattern.rows
   claim every row in 0..sounding.log.pattern.rows {
     result.rows[row] == sounding.log.row_state(row)
   }
 
+  claim result.clusters == find_clusters(sounding.log)
+  claim result.suspects == list_suspects(sounding.log, result.clusters)
+
   // A miscount never buries a bad call, even after the row has been tapped again.
   claim every pass in sounding.log.passes {
-    every call in pass.calls {
-      if call != :sound and pass.surplus(sounding.log.pattern) != 0 {
-        any stray in result.strays { stray.row == pass.row and stray.call == call }
-      }
+    if pass.surplus(pattern) != 0 {
+      has_bad_calls(result.strays, pattern, pass, pass.surplus(pattern))
     }
+  }
+
+  // Nor does a row that's left open.
+  spec overrun = max(sounding.pass.surplus(pattern), 0)
+  claim if sounding.stage == :tapping {
+    has_bad_calls(result.strays, pattern, sounding.pass, overrun)
+  }
+
+  claim every stray in result.strays {
+    (sounding.stage == :tapping and is_stray_of(stray, pattern, sounding.pass, overrun))
+      or any pass in sounding.log.passes {
+        pass.surplus(pattern) != 0 and is_stray_of(stray, pattern, pass, pass.surplus(pattern))
+      }
   }
 
   log = sounding.log
