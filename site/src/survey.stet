@@ -1,6 +1,6 @@
 // All that the screens and the report say about a plate, worked out once so that they agree.
 import ./call { Call }
-import ./logbook { RowState }
+import ./logbook { RowState, was_called }
 import ./pattern { Pattern, Stay }
 import ./sounding { Sounding }
 import ./strays { Stray, has_bad_calls, is_stray_of, strays_in, strays_in_open }
@@ -30,6 +30,17 @@ pub fn Survey.new(sounding: Sounding) -> Survey {
 
   claim result.clusters == find_clusters(sounding.log)
   claim result.suspects == list_suspects(sounding.log, result.clusters)
+
+  // Every bad stay is a suspect, under the call that it got or a worse one.
+  claim every stay: Stay {
+    every call: Call {
+      if call != :sound and was_called(sounding.log, stay, call) {
+        any listed in result.suspects {
+          listed.stay == stay and (listed.call == call or listed.call == :broken)
+        }
+      }
+    }
+  }
 
   // A miscount never buries a bad call, even after the row has been tapped again.
   claim every pass in sounding.log.passes {

@@ -1,8 +1,8 @@
 // The lines of the report: what the inspector has to judge, and which rows aren't finished.
 import fields
 import ./call { Call }
-import ./logbook { Logbook }
-import ./pattern { Stay, row_letter }
+import ./logbook { Logbook, Reading, was_called }
+import ./pattern { Row, Stay, row_letter }
 import ./plate { Plate }
 import ./strays { Stray }
 import ./survey { Survey }
@@ -20,7 +20,24 @@ pub data Item {
 
 pub Item is fields.Fields
 
+spec fn written(reading: Reading) -> Text {
+  match reading.round {
+    some(round) => "Round {round}, {reading.side.name}: {reading.call.name}"
+    none => "Retest, {reading.side.name}: {reading.call.name}"
+  }
+}
+
+// The item names this stay, and has its note and a line for each of its tests.
+spec fn is_about(item: Item, plate: Plate, stay: Stay) -> Bool {
+  item.place == stay.name()
+    and item.note == plate.note(stay).trim()
+    and item.evidence == plate.sounding.log.readings(stay).map(written).join("\n")
+}
+
 fn stay_item(plate: Plate, stay: Stay, call: Call?, cluster: Int?) -> Item {
+  claim is_about(result, plate, stay)
+  claim result.call == call and result.cluster == cluster
+
   log = plate.sounding.log
   is_in_low_half = stay.column * 2 < log.pattern.columns
   Item {
@@ -49,6 +66,29 @@ fn stray_item(stray: Stray) -> Item {
 
 // The suspects, then the bad calls that aren't placed, and then any other stay that has a note.
 pub fn work_items(plate: Plate, survey: Survey) -> List<Item> {
+  spec bad_count = survey.suspects.size + survey.strays.size
+  claim result.size >= bad_count
+  claim every at, suspect in survey.suspects {
+    is_about(result[at], plate, suspect.stay)
+      and result[at].call == some(suspect.call)
+      and result[at].cluster == suspect.cluster
+  }
+
+  claim every at, stray in survey.strays {
+    item = result[survey.suspects.size + at]
+    item.place == stray_place(stray) and item.call == some(stray.call)
+  }
+
+  claim every at in bad_count..result.size { result[at].call is none | some(:sound) }
+  claim every mark in survey.marks {
+    if mark.call is none | some(:sound) and not plate.note(mark.stay).is_blank() {
+      any item in result { is_about(item, plate, mark.stay) }
+    }
+  }
+
+  // The table tells its rows apart by these numbers.
+  claim every at, item in result { item.number == at + 1 }
+
   var items = survey.suspects.map(it => stay_item(plate, it.stay, it.call, it.cluster))
   items.append(survey.strays.map(stray_item))
   for mark in survey.marks {
@@ -61,10 +101,27 @@ pub fn work_items(plate: Plate, survey: Survey) -> List<Item> {
   items
 }
 
+spec fn names_unconfirmed(lines: [Text], row: Row) -> Bool {
+  any line in lines { line.starts_with("Row {row_letter(row)} is unconfirmed") }
+}
+
 pub fn unfinished_rows(plate: Plate, survey: Survey) -> List<Text> {
+  spec has_open_row = plate.sounding.is_mid_row() and plate.sounding.pass.row < survey.rows.size
+  claim result.is_empty()
+    == (not has_open_row and every state in survey.rows { state == :confirmed })
+  claim every row, state in survey.rows {
+    if state is :unconfirmed(_) { names_unconfirmed(result, row) }
+  }
+
   open_row = if plate.sounding.is_mid_row() { some(plate.sounding.pass.row) } else { none }
   var lines = List<Text>(), untapped = List<Text>()
   for row, state in survey.rows {
+    invariant (lines.is_empty() and untapped.is_empty())
+      == every above in 0..row { survey.rows[above] == :confirmed and open_row != some(above) }
+    invariant every above in 0..row {
+      if survey.rows[above] is :unconfirmed(_) { names_unconfirmed(lines, above) }
+    }
+
     (letter, stays) = (row_letter(row), survey.pattern.stays_in(row).size)
     if state is :unconfirmed(calls) {
       lines.push("Row {letter} is unconfirmed, with {count_against(calls, stays)}.")
@@ -95,4 +152,24 @@ pub fn round_summaries(log: Logbook) -> List<Text> {
     confirmed = alone.row_states().count(state => state == :confirmed)
     "Round {round}, from {side.name}, confirmed {confirmed.with_noun("row", "rows")}."
   })
+}
+
+// From the calls to the sheet: no stay that ever sounded bad is left off it, or looks better there.
+pub proof fn sheet_has_bad_stay(plate: Plate, stay: Stay, call: Call) {
+  require call != :sound and was_called(plate.sounding.log, stay, call)
+  claim if Survey(plate.sounding) returns survey and work_items(plate, survey) returns items {
+    any item in items {
+      is_about(item, plate, stay) and (item.call == some(call) or item.call == some(Call.broken))
+    }
+  }
+}
+
+// The sheet looks complete just when no row is open, and every row's latest count was right.
+pub proof fn sheet_owns_up(plate: Plate) {
+  spec log = plate.sounding.log
+  claim if Survey(plate.sounding) returns survey and unfinished_rows(plate, survey) returns lines {
+    lines.is_empty()
+      == (not plate.sounding.is_mid_row()
+        and every row in 0..log.pattern.rows { log.row_state(row) == :confirmed })
+  }
 }
