@@ -29,7 +29,9 @@ pub type Sounding {
   claim if @stage != :tapping { @log.passes.last() == some(@pass) }
   claim every retest in @log.retests { @log.pattern.has(retest.stay) }
   // This binds any method that's added later, too.
-  claim every method { keeps_tests(old self, self) }
+  claim every method {
+    keeps_tests(old self, self) and freshens_only_new(old self, self)
+  }
 
 pub Sounding is Json
 
@@ -40,6 +42,14 @@ spec fn keeps_tests(was: Sounding, now: Sounding) -> Bool {
   identical(now.log.pattern, was.log.pattern)
     and (every at in 0..passes { now.log.passes.get(at) == some(was.log.passes[at]) })
     and (every at in 0..retests { now.log.retests.get(at) == some(was.log.retests[at]) })
+}
+
+// An entry that has been settled never becomes fresh again.
+spec fn freshens_only_new(was: Sounding, now: Sounding) -> Bool {
+  now.fresh == :nothing
+    or (now.fresh == was.fresh and identical(now.log, was.log))
+    or (now.fresh == :row_end and now.log.passes.size > was.log.passes.size)
+    or (now.fresh == :retest and now.log.retests.size > was.log.retests.size)
 }
 
 // The keys are on, and the cursor is at the start of this row with no calls counted.
@@ -117,6 +127,7 @@ pub fn Sounding.hear(edit self, call: Call) {
   claim if @stage == :tapping {
     identical(@pass, Pass { ..old @pass, calls: @pass.calls })
       and @pass.calls == old @pass.calls + [call]
+      and @fresh == :nothing
   } else {
     identical(self, old self)
   }
@@ -130,6 +141,7 @@ pub fn Sounding.end_row(edit self) {
   claim identical(@log, Logbook { ..old @log, passes: @log.passes })
   claim if old @is_mid_row() {
     @log.passes == old @log.passes + [old @pass]
+      and @fresh == :row_end
       and (@stage == :miscounted)
         == (old @pass.calls.size != @log.pattern.stays_in(old @pass.row).size)
   } else {
@@ -182,7 +194,7 @@ pub fn Sounding.go_to(edit self, row: Row, from: End) {
   claim if old @is_mid_row() or row >= @log.pattern.rows {
     identical(self, old self)
   } else {
-    is_starting(self, old @pass.round, old @pass.side, row, from)
+    is_starting(self, old @pass.round, old @pass.side, row, from) and @fresh == :nothing
   }
 
   if @is_mid_row() or row >= @log.pattern.rows { return }
@@ -197,6 +209,7 @@ pub fn Sounding.begin_round(edit self, side: Side) {
     identical(self, old self)
   } else {
     is_starting(self, (@log.passes.last()?.round else 0) + 1, side, 0, side.left_end())
+      and @fresh == :nothing
   }
 
   if @is_mid_row() { return }
