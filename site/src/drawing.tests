@@ -19,3 +19,8 @@ test "a cluster's halo and number go with its stays, and the band lies along row
   expect tab.texts(css("text[y='280']")) == ["H", "H"]
   expect tab.attribute(css("rect.unconfirmed"), "y") == "263"
 }
+
+test "the ring for a call that isn't placed takes in both H12 and H13" {
+  tab = open_tab("/")
+  expect tab.count(css("rect.stray[data-heard=doubtful][x='424'][y='266'][width='72']")) == 1
+}

@@ -63,24 +63,44 @@ test "a plate is incomplete until its last row, and a sound stay is listed only 
 test "the sheet has a lone broken stay with all its tests, and owns up to a row that ran over" {
   tab = open_tab("/")
   set_up(tab, 2, 3)
+  tab.type("Inspector", "J. Smith")
   tab.click("Begin sounding")
   press_all(tab, "111.1111.")
   tab.click("Both sides")
+  tab.type("Note for the work list", "Weeping")
+  tab.click("Retest as doubtful")
   tab.click("Retest as broken")
   tab.type("Retest from", "Outside")
   tab.click("Retest as sound")
   tab.click("Report")
   tab.set_printing(true)
   expect column(tab, "place") == "A1" and column(tab, "call") == "Broken"
-  expect tab.texts(css(".evidence div"))
-    == ["Round 1, inside: sound", "Retest, inside: broken", "Retest, outside: sound"]
+  expect tab.texts(css(".evidence div")) == [
+    "Round 1, inside: sound",
+    "Retest, inside: doubtful",
+    "Retest, inside: broken",
+    "Retest, outside: sound",
+  ]
+  expect tab.texts(css(".evidence em")) == ["Weeping"]
+  expect tab.texts(css(".signature strong")) == ["J. Smith"]
   expect tab.is_visible("This test isn’t complete.")
   expect tab.is_visible("Row B is unconfirmed, with 4 calls for 3 stays.")
   for side in ["inside", "outside"] {
+    expect tab.texts(css("figure:has(.seen-{side}) h3")) == ["Seen from {side}"]
     expect tab.count(css(".seen-{side} [data-stay=A1] .glyph-broken")) == 1
     expect tab.count(css(".seen-{side} [data-stay=A1] .disputed")) == 1
     expect tab.attribute(css(".seen-{side} rect.unconfirmed"), "y") == "23"
   }
+}
+
+test "a stay that has a note but no test isn't printed as sound" {
+  tab = open_tab("/")
+  set_up(tab, 1, 1)
+  tab.click("Begin sounding")
+  tab.click("Both sides")
+  tab.type("Note for the work list", "Behind the arch")
+  tab.click("Report")
+  expect column(tab, "place") == "A1" and column(tab, "call") == "No result"
 }
 
 test "a long work list is printed whole, without the page's controls" {

@@ -1,5 +1,5 @@
 import test_tabs { BrowserTab, css, open_tab }
-import ./page_helpers { open_example, place, press_all, set_up, totals }
+import ./page_helpers { drawn_call, open_example, place, press_all, set_up, totals }
 
 with test_tabs
 
@@ -14,6 +14,7 @@ test "a stay that's picked in either view is ringed in both, and shows all its t
   tab.click(css(".seen-{each("inside", "outside")} [data-stay=B16]"))
   expect tab.attribute(css(".seen-inside .picked"), "cx") == "600"
   expect tab.attribute(css(".seen-outside .picked"), "cx") == "80"
+  expect tab.texts(css("figure:has(.seen-inside) figcaption")) == ["From inside"]
   expect tab.texts(css("h2")) == ["B16 Doubtful"]
   expect tab.is_visible("Row B: stay 16 from the back, stay 3 from the front.")
   expect tab.texts(css(".readings li")) == ["Round 1, inside: doubtful", "Round 2, outside: sound"]
@@ -35,6 +36,57 @@ test "a stay's card owns up to a bad call that might be its own" {
   expect not tab.is_visible(warning)
   tab.click(css(".seen-inside [data-stay=H12]"))
   expect tab.is_visible(warning)
+}
+
+test "a card warns of the worst call that may be its own, just as far as the slip could reach" {
+  tab = open_tab("/")
+  set_up(tab, 2, 5)
+  tab.click("Begin sounding")
+  press_all(tab, "31111.2311.")
+  tab.click("Both sides")
+  expect tab.texts(css(".chips button")) == ["A1"]
+  expect tab.is_visible("Doubtful, near B4 or B5. Broken, near B3 or B4.")
+  for (name, call) in [("B5", "doubtful"), ("B4", "broken"), ("B3", "broken")] {
+    tab.click(css(".seen-outside [data-stay={name}]"))
+    expect tab.texts(css(".warning"))
+      == ["A {call} call that isn’t placed may belong to this stay."]
+  }
+
+  tab.click(css(".seen-outside [data-stay=B2]"))
+  expect tab.count(css(".warning")) == 0
+}
+
+test "a card lists every test, and says that they disagree only once they do" {
+  tab = open_review()
+  tab.click(css(".seen-inside [data-stay=A1]"))
+  notice = "These tests disagree, so the worst is shown."
+  expect not tab.is_visible(notice)
+  tab.click("Retest as broken")
+  tab.click("Retest as sound")
+  expect tab.is_visible(notice) and tab.texts(css("h2")) == ["A1 Broken"]
+  expect tab.texts(css(".readings li")) == [
+    "Round 1, inside: sound",
+    "Round 2, outside: sound",
+    "Retest, outside: broken",
+    "Retest, outside: sound",
+  ]
+}
+
+test "a retest and a note from one tab outlast the calls that another goes on making" {
+  keys = open_example()
+  review = open_tab("/")
+  review.click("Both sides")
+  press_all(keys, "31")
+  review.click("Retest as doubtful")
+  press_all(keys, "11")
+  review.type("Note for the work list", "Weeping")
+  press_all(keys, "111.")
+
+  review.reload()
+  expect place(review) == "F1" and drawn_call(review, "E7") == "broken"
+  review.click("Both sides")
+  expect review.texts(css(".readings li")).last() == "Retest, outside: doubtful"
+  expect review.value("Note for the work list") == "Weeping"
 }
 
 test "a sound retest is kept, but doesn't clear a broken stay" {
