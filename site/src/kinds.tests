@@ -16,6 +16,11 @@ test "both side plates are cut away at the back" {
   expect Kind.left_side.edge(:low) == "back" and Kind.right_side.edge(:high) == "back"
 }
 
+test "from inside, the engine's left is on your left at the throat, and your right at the door" {
+  expect End.all.map(end => Kind.throat.edge(end)) == ["engine’s left", "engine’s right"]
+  expect End.all.map(end => Kind.door.edge(end)) == ["engine’s right", "engine’s left"]
+}
+
 test "a door plate has shoulders and a firehole" {
   rows = picture(Kind.door.pattern(11, 13))
   expect rows[0] == "..ooooooooo.." and rows[4] == "ooooooooooooo" and rows[6] == "oooo.....oooo"

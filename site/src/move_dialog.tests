@@ -19,8 +19,9 @@ test "a new round keeps the earlier results" {
   tab = open_example()
   press_all(tab, "3111111.")
   tab.click("Move the cursor…")
-  tab.click("New round from outside")
-  expect place(tab) == "A18" and drawn_call(tab, "E7") == "broken"
+  (side, top_left) = each(("outside", "A18"), ("inside", "A1"))
+  tab.click("New round from {side}")
+  expect place(tab) == top_left and drawn_call(tab, "E7") == "broken"
 }
 
 test "an open row can't be left, and keys in the dialog aren't calls" {

@@ -1,5 +1,5 @@
 import test_tabs { css, open_tab }
-import ./page_helpers { drawn_call, open_example, place, press_all, totals }
+import ./page_helpers { drawn_call, open_example, place, press_all, set_up, totals }
 
 with test_tabs
 
@@ -24,6 +24,36 @@ test "a sound call never covers a worse one, even while its row is open" {
   expect tab.count(css(".pending")) == 0
   press_all(tab, "1".repeat(14) + ".")
   expect drawn_call(tab, "F3") == "doubtful" and tab.count(css("[data-stay=F3] .disputed")) == 1
+}
+
+test "an open row's calls are drawn on their stays if they're worse, and go at a miscount" {
+  tab = open_tab("/")
+  set_up(tab, 1, 3)
+  tab.click("Begin sounding")
+  press_all(tab, "321.")
+  tab.click("Sound it from outside")
+  press_all(tab, "232")
+  expect tab.count(css("[data-pending=A3] .glyph-doubtful")) == 1
+  expect tab.count(css("[data-pending=A2] .glyph-broken")) == 1
+  expect tab.count(css(".pending")) == 2
+  expect tab.attribute(css("[data-pending=A3]"), "transform") == "translate(0 0)"
+
+  tab.click("Inside view")
+  expect tab.attribute(css("[data-pending=A3]"), "transform") == "translate(80 0)"
+  press_all(tab, "1.")
+  expect tab.count(css(".pending")) == 0 and drawn_call(tab, "A3") == "sound"
+}
+
+test "a row that ran over is offered again, from the end where it was begun" {
+  tab = open_tab("/")
+  set_up(tab, 2, 2)
+  tab.click("Begin sounding")
+  press_all(tab, "11.111.")
+  tab.click("Tap row B again")
+  expect place(tab) == "B2"
+  press_all(tab, "111.")
+  tab.click("Leave it and go on")
+  expect tab.is_visible("Rows confirmed: 1 of 2.") and tab.is_visible("Tap row B again")
 }
 
 test "turning the plate mid-row leaves the cursor on its stay" {
