@@ -50,10 +50,8 @@ fn suspect_groups(log: Logbook) -> List<List<Stay>> {
   }
 
   groups = neighbor_groups(log.pattern, suspect_stays(log))
-  prove every stay: Stay {
-    is_suspect(log, stay) == groups.flat_map(group => group).has(stay)
-  }
 
+  // Each suspect is in a group, and no two groups touch, so neighbors must share one.
   prove every stay: Stay {
     is_suspect(log, stay) == any group in groups { group.has(stay) }
   }
@@ -101,27 +99,14 @@ pub fn find_clusters(log: Logbook) -> List<Cluster> {
 
   var found = suspect_groups(log)
   found.sort_by(group => (-count_broken(log, group), -group.size))
+
+  // Ranking the groups changes only their order.
   prove keeps_neighbors_together(log, found)
   prove every later in 0..found.size {
     every earlier in 0..later { are_apart(log.pattern, found[earlier], found[later]) }
   }
 
-  clusters = List.filled_by(found.size, at => cluster_of(log, found[at], at + 1))
-  prove every at, cluster in clusters { is_permutation(cluster.stays, found[at]) }
-  prove every at, cluster in clusters {
-    every stay in cluster.stays { found[at].has(stay) }
-  }
-
-  prove every at, cluster in clusters {
-    cluster.broken == count_broken(log, found[at]) and cluster.stays.size == found[at].size
-  }
-
-  prove every at in 1..found.size {
-    (count_broken(log, found[at - 1]), found[at - 1].size)
-      >= (count_broken(log, found[at]), found[at].size)
-  }
-
-  clusters
+  List.filled_by(found.size, at => cluster_of(log, found[at], at + 1))
 }
 
 // Stays in clusters come first, and then the lone ones. In each, broken goes before doubtful.

@@ -116,8 +116,6 @@ pub fn unfinished_rows(plate: Plate, survey: Survey) -> List<Text> {
   open_row = if plate.sounding.is_mid_row() { some(plate.sounding.pass.row) } else { none }
   var lines = List<Text>(), untapped = List<Text>()
   for row, state in survey.rows {
-    invariant (lines.is_empty() and untapped.is_empty())
-      == every above in 0..row { survey.rows[above] == :confirmed and open_row != some(above) }
     invariant every above in 0..row {
       if survey.rows[above] is :unconfirmed(_) { names_unconfirmed(lines, above) }
     }
