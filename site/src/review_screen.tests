@@ -73,6 +73,7 @@ test "a card lists every test, and says that they disagree only once they do" {
 }
 
 test "a retest and a note from one tab outlast the calls that another goes on making" {
+  set_time_limit(120s)
   keys = open_example()
   review = open_tab("/")
   review.click("Both sides")

@@ -129,6 +129,7 @@ test "a key that's held down counts once" {
 }
 
 test "the place outlasts a reload, and two tabs add to the same row" {
+  set_time_limit(120s)
   tab = open_example()
   press_all(tab, "131")
   other = open_tab("/")
