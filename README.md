@@ -27,27 +27,58 @@ the next examination.
 
 **A stay keeps its identity from either side.** Its name is its row's letter and its column's number,
 counted from the left inside the firebox. It's proved that a stay's positions in the two views are
-mirror images, and that no two stays share one. Drawing it at that position is only tested.
+mirror images, that no two stays share a position or a name, and that writing one stay's note changes
+no other's.
 
-**A row with too many or too few calls stays unconfirmed.** It's proved that a row is confirmed just
-when its latest pass has one call for each stay, that a miscounted pass gives no stay a result, and
-that an extra call never spills into the next row. It's also proved that a doubtful or broken call in
-a miscounted pass stays among the findings for its row, even after the row is tapped again. That each
-call lands on the stay that the cursor showed is tested on generated sessions.
+**The page keeps the inspector's place.** It's proved that:
+- A call adds just that call, and taking one back removes just the last. No other move of the cursor
+  adds, loses or alters a call.
+- In a row that counts right, each call becomes a test of the stay that the cursor was on.
+- The next row starts with no calls, from the other end. It's the next one down that the round hasn't
+  been along, going on at the top after the last, and the round is over only when there's none.
 
-**When two tests disagree, both are kept and the worse is displayed.** It's proved that a stay's
-result is the worst call that any of its tests gave it, and that every stay that a test called
-doubtful or broken is among the suspects. It's proved that no step of sounding removes a test, except
-for taking back the row end or the retest that has only just been entered. A whole plate is deleted
-only after a yes.
+**A row with too many or too few calls stays unconfirmed.** It's proved that:
+- A row is confirmed just when its latest pass has one call for each stay.
+- A miscounted pass gives no stay a result, and no call is taken until someone chooses what to do. An
+  extra call never spills into the next row.
+- Each doubtful or broken call in a miscounted or open row is among the findings, even after the row
+  is tapped again, with just the stays that it could belong to. That supposes that the row's slips
+  were all missed calls or all doubled ones, and that an open row has missed none.
 
-**Neighboring suspects are grouped.** It's proved that the grouping loses and repeats no stay, that
-each group is in one piece, and that no two groups touch. Which stays count as neighbors, and how the
-groups become ranked clusters, are only tested.
+**When two tests disagree, both are kept and the worse is displayed.** It's proved that:
+- A stay's record has each of its tests and retests, with its round, side and call, and nothing else.
+- Its result is the worst of those calls, and it's marked as disputed just when any two differ.
+- No step of sounding changes the pattern or a test, except for taking back the row end or the retest
+  that has only just been entered.
+- A whole plate is deleted only after a yes. This one relies on Stet's experimental model of a page.
 
-All the rest is only tested: the cursor's path, the keys, the words that are spoken, the totals, the
-drawings, the work list, saving and backups. The tests check what's sent to the browser's voice, but
-nobody has listened to it, so try "Say my place" before you start.
+**Neighboring suspects are grouped.** It's proved that a stay's neighbors are the eight round it, or
+six if the rows are staggered, and that any two neighboring suspects are in the same cluster. Each
+cluster is two or more suspects in one piece, and touches no other. They're numbered by most broken
+stays, and then by size.
+
+**The report leaves nothing out.** It's proved that:
+- Every stay that a test called doubtful or broken is on the work list, with its worst call, its
+  cluster, its note and a line for each of its tests.
+- Every bad call that isn't placed is on it too, and so is every stay that has a note.
+- There's a warning that the test isn't complete just when a row is unconfirmed, open or not tapped,
+  and the warning names each unconfirmed row.
+
+**Where the proofs stop.** Apart from deleting, they're about the values that the screens are given,
+and about calls that return, so they don't rule out a panic. These are only tested:
+- that a key or a button makes its move, and that the result is saved
+- that the screens and the printed sheet draw what they're given, in the right place
+- how a name is spelled, and that a round begins at the inspector's top left
+- the totals, the order of the suspects, the directions to a stay and the summary of each round
+- the wording for a call that isn't placed, such as "E5 to E7", and the rest of the warning's words
+- setting up a pattern, backups, and the words that are spoken
+
+The tests check what's sent to the browser's voice, but nobody has listened to it, so try "Say my
+place" before you start.
+
+**Checked at run time.** A saved plate or a backup is refused as it's read if it's larger than 26 by
+60, has a test of a row or a stay that isn't on the plate, or has an ended row that's missing from its
+logbook. A new plate or a backup is also refused if a row has no stays.
 
 ## Choices that the brief left open
 
@@ -60,6 +91,7 @@ nobody has listened to it, so try "Say my place" before you start.
 - Neighbors are the eight stays round one in a square pattern, or the six in a staggered one. Two
   suspects are enough for a cluster.
 - A pattern is fixed once sounding begins, so that a result can never come to mean another stay.
+- Two tabs can work on one plate, but if both change it at the same moment, the later save wins.
 
 ## The code
 
@@ -68,8 +100,9 @@ nobody has listened to it, so try "Say my place" before you start.
     stet test --thorough --scripts   # runs the tests, some of them in Chromium
     stet release                     # writes the site to site/dist
 
-It's all in site/src. Read the rules first: `pattern`, `call`, `logbook`, `sounding`, `groups`,
-`suspects`, `strays` and `survey`. The saved plates are in `shelf`, and the views start at `app`.
+It's all in site/src. Read the rules first: `pattern`, `call`, `logbook`, `sounding`, `moves`,
+`groups`, `suspects`, `strays`, `survey` and `work_list`. The saved plates are in `shelf`, and the
+views start at `app`.
 
 The page uses Stet's look, icons, tabs, menus, dialogs, toasts, shortcuts, uploads, data table and
 zoomable frame. The sounding screen does without that frame, since a zoomed plate could hide the
