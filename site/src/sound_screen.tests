@@ -156,3 +156,13 @@ test "the end of a round offers the unconfirmed rows, and then the other side" {
   expect place(tab) == "A1" and tab.is_visible("Round 3, with the hammer inside")
   expect tab.count(css(".seen-inside")) == 1
 }
+
+test "after a miscount, a finger that goes on tapping Sound chooses nothing" {
+  tab = open_example()
+  tab.resize(360, 780)
+  (deck, key) = (tab.bounding_box(css("#deck")), tab.bounding_box("Sound"))
+  tab.click("End row")
+  tab.finger_down(css("#deck"), key.x - deck.x + key.width / 2.0, key.y - deck.y + key.height / 3.0)
+  tab.finger_up()
+  expect tab.texts(css("#deck h2")) == ["Row E is unconfirmed"]
+}
