@@ -166,3 +166,28 @@ test "after a miscount, a finger that goes on tapping Sound chooses nothing" {
   tab.finger_up()
   expect tab.texts(css("#deck h2")) == ["Row E is unconfirmed"]
 }
+
+// The assistant watches the hammer, and finds the keys by feel.
+test "when the cursor stops, all that's offered is in sight, and none of it is where a key was" {
+  set_time_limit(120s)
+  tab = open_tab("/")
+  set_up(tab, 4, 2)
+  tab.click("Begin sounding")
+  (width, height) = each((320, 780), (360, 780), (820, 1180), (1280, 800))
+  tab.resize(width, height)
+
+  // The first call scrolls the keys into sight.
+  press_all(tab, "1<")
+  keys = ["Sound", "Doubtful", "Broken", "End row"].map(label => tab.bounding_box(label))
+  others = css("button:not(.key, [aria-label='End row'])")
+
+  // Each row is miscounted, and then the round is over with all four to tap again.
+  for row in 0..=4 {
+    if row < 4 { press_all(tab, "1.") }
+    expect tab.bounding_boxes(others).all(box => not keys.any(key => key.overlaps(box)))
+    expect tab.bounding_boxes(css("#deck button")).all(box => box.y + box.height <= F64(height))
+    if row < 4 { tab.click("Leave it and go on") }
+  }
+
+  expect tab.is_visible("Round 1 is over")
+}
