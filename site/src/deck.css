@@ -1,7 +1,7 @@
 .counter { display: grid; gap: 0.3rem }
 p { margin: 0 }
 .heading { font-size: 1rem; font-weight: 600 }
-.place { font: 700 clamp(2.6rem, 5.5vw, 4.6rem) / 1.05 var(--font-heading); font-variant-numeric: lining-nums }
+.place { font: 700 var(--place-size) / 1.05 var(--font-heading); font-variant-numeric: lining-nums }
 .over .place { color: var(--broken) }
 
 /* There's always room for two lines, so that the keys never move under a finger. */
@@ -17,7 +17,7 @@ p { margin: 0 }
 
 .keys, .row-keys { display: grid; grid-auto-columns: 1fr; grid-auto-flow: column; gap: 0.5rem }
 button { touch-action: manipulation; user-select: none }
-.row-keys button { min-height: 3rem; padding-inline: 0.5rem }
+.row-keys button { min-height: 3rem; padding: 0 0.5rem; line-height: 1.2; white-space: normal }
 
 .key {
   display: grid;
@@ -32,6 +32,7 @@ button { touch-action: manipulation; user-select: none }
   box-shadow: 0 4px 0 var(--tone);
   font-size: 1.05rem;
 }
+.off .key { filter: grayscale(1); opacity: 0.4 }
 .key:active { box-shadow: none; translate: 0 4px }
 .key :global(.call-icon) { font-size: 1.8rem }
 .key-sound { --tone: var(--sound) }

@@ -46,7 +46,15 @@ pub view Counter(plate: Plate, side: Side) {
 }
 
 pub view Keypad(sounding: Sounding, on.move: Move) {
-  <div class="keys">
+  is_off = sounding.stage != :tapping
+  take_back = match sounding.stage {
+    :tapping => "Take back"
+    :miscounted => "I ended it by mistake"
+    :finished => "Reopen row {row_letter(sounding.pass.row)}"
+  }
+
+  // A key that's off can still be pressed, so that the page says again why it has stopped.
+  <div class="keys" class.off={is_off}>
     for call in Call.all {
       <button
         class="plain key key-{call.name}"
@@ -61,16 +69,16 @@ pub view Keypad(sounding: Sounding, on.move: Move) {
   </div>
   <div class="row-keys">
     <button
-      aria-label="Take back"
+      aria-label={take_back}
       disabled={not sounding.can_take_back()}
       on.click={on.move(:take_back)}
     >
-      "Take back"
-      <KeyCaps keys="backspace"/>
+      {take_back}
+      if not is_off { <KeyCaps keys="backspace"/> }
     </button>
     <button
       aria-label="End row"
-      class.primary={sounding.cursor() is none}
+      class.primary={not is_off and sounding.cursor() is none}
       disabled={not sounding.is_mid_row()}
       on.click={on.move(:end_row)}
     >

@@ -3,7 +3,10 @@ figure { grid-template-rows: auto 1fr auto; align-items: center }
 .stage-bar { display: flex; flex-wrap: wrap; align-items: center; justify-content: space-between; gap: 0.4rem }
 .round { margin: 0 0.4rem; font-weight: 600 }
 .controls { display: grid; align-content: start; gap: 0.8rem }
-#deck { display: grid; align-content: start; min-height: 26.9rem; gap: 0.7rem; padding: 1rem; outline: none }
+#deck { display: grid; gap: 0.7rem; padding: 1rem; outline: none }
+
+/* The counter and the prompts share this room, so that the keys below it never move. */
+.readout { position: relative; min-height: calc(6.8rem + 1.05 * var(--place-size)); --place-size: clamp(2.6rem, 5.5vw, 4.6rem) }
 .totals { padding: 0 1rem }
 .tools { display: grid; grid-template-columns: 1fr 1fr; gap: 0.5rem }
 .switches { justify-items: center }
@@ -12,5 +15,5 @@ figure { grid-template-rows: auto 1fr auto; align-items: center }
   .sound-screen { --drawing-height: 36dvh; grid-template-columns: minmax(0, 1fr); gap: 0.6rem }
   figure { gap: 0.2rem; padding: 0.4rem }
   .round { flex: 1; margin-right: 0; font-size: 0.72rem; line-height: 1.2 }
-  #deck { min-height: 0; padding: 0.7rem }
+  #deck { padding: 0.7rem }
 }

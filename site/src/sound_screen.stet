@@ -103,19 +103,21 @@ view Deck(plate: Plate, survey: Survey, side: Side, on.report) {
     tabindex="-1"
     on.keydown.enter={if event.target_is_self { press_key(event) }}
   >
-    match sounding.stage {
-      :tapping => {
-        <Counter plate={plate} side={side}/>
-        <Keypad sounding={sounding} on.move={make(value)}/>
+    // The keys keep their place even while they're off. A finger finds them by feel, and would
+    // press whatever was put there.
+    <div class="readout">
+      match sounding.stage {
+        :tapping => <Counter plate={plate} side={side}/>
+        :miscounted => <Miscount sounding={sounding} on.move={make(value)}/>
+        :finished => <RoundOver
+          sounding={sounding}
+          survey={survey}
+          on.move={make(value)}
+          on.report={on.report()}
+        />
       }
-      :miscounted => <Miscount sounding={sounding} on.move={make(value)}/>
-      :finished => <RoundOver
-        sounding={sounding}
-        survey={survey}
-        on.move={make(value)}
-        on.report={on.report()}
-      />
-    }
+    </div>
+    <Keypad sounding={sounding} on.move={make(value)}/>
   </section>
 }
 

@@ -146,7 +146,7 @@ test "the end of a round offers the unconfirmed rows, and then the other side" {
   press_all(tab, ".")
   tab.click("Leave it and go on")
   for stays in [18, 18, 15, 12, 9] { press_all(tab, "1".repeat(stays) + ".") }
-  expect tab.texts(css("#deck button"))
+  expect tab.texts(css("#deck button:not(.key):enabled"))
     == ["Tap row E again", "Sound it from inside", "See the report", "Reopen row J"]
   tab.click("Tap row E again")
   expect place(tab) == "E18"
