@@ -70,3 +70,11 @@ test "a saved plate that's damaged doesn't vanish without a word" {
   tab.reload()
   expect tab.is_visible("1 saved plate couldn’t be read. Open a backup if you have one.")
 }
+
+test "after a backup at the end of a row, Enter ends the row and the next call counts" {
+  tab = open_example()
+  press_all(tab, "1111111")
+  choose(tab, "Download a backup")
+  press_all(tab, ".3")
+  expect place(tab) == "F2"
+}
