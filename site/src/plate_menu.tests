@@ -78,3 +78,31 @@ test "after a backup at the end of a row, Enter ends the row and the next call c
   press_all(tab, ".3")
   expect place(tab) == "F2"
 }
+
+test "however the menu is used by pointer, Enter then ends the row" {
+  set_time_limit(120s)
+  tab = open_example()
+  press_all(tab, "1111111")
+  tab.click("This plate")
+  (first, then) = each(
+    (css(".floating-backdrop"), ""),
+    ("Download a backup", ""),
+    ("Edit the names…", "Save"),
+    ("Edit the names…", "Cancel"),
+    ("New plate with this pattern…", "Cancel"),
+    ("Delete…", "Cancel"),
+  )
+  tab.click(first)
+  if not then.is_empty() { tab.click(then) }
+  press_all(tab, ".")
+  expect place(tab) == "F1"
+}
+
+test "the menu still works from the keyboard, and gives its button the focus back" {
+  tab = open_example()
+  tab.press_in("This plate", "enter")
+  tab.press("down")
+  tab.press("down")
+  tab.press("enter")
+  expect tab.downloads().size == 1 and tab.is_focused("This plate") and place(tab) == "E7"
+}
