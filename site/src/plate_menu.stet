@@ -52,7 +52,8 @@ pub view PlateMenu(plate: Plate, on.copy_pattern) {
     Files.download(File([backup.write(plate)], "{plate.title()}.json"))
   }
 
-  <Menu class="ghost">
+  // A click leaves the focus at the keys, so that Enter ends the row and doesn't open this again.
+  <Menu class="ghost" on.mousedown={event.prevent_default()}>
     view label() { "This plate" <Icon name={icons.chevron_down}/> }
     <MenuItem on.click={@is_editing = true}>"Edit the names…"</MenuItem>
     <MenuItem on.click={on.copy_pattern()}>"New plate with this pattern…"</MenuItem>
