@@ -70,3 +70,21 @@ test "the pattern is edited as it looks from the first side, with its stagger" {
   tab.click("Begin sounding")
   expect tab.attribute(css("[data-stay=B1]"), "transform") == "translate(80 40)"
 }
+
+test "a pattern that's half made outlasts a reload" {
+  tab = open_tab("/")
+  set_up(tab, 2, 3)
+  toggle(tab, "A2")
+  tab.reload()
+  expect tab.texts(css("figcaption strong")) == ["5 stays, seen from inside."]
+}
+
+test "a wrong kind of plate that's put back costs none of the pattern" {
+  tab = open_tab("/")
+  set_up(tab, 2, 3)
+  toggle(tab, "A2")
+  tab.type("Kind of plate", "Door plate")
+  tab.press("escape")
+  tab.type("Kind of plate", "Other plate")
+  expect tab.texts(css("figcaption strong")) == ["5 stays, seen from inside."]
+}
