@@ -88,3 +88,54 @@ test "a wrong kind of plate that's put back costs none of the pattern" {
   tab.type("Kind of plate", "Other plate")
   expect tab.texts(css("figcaption strong")) == ["5 stays, seen from inside."]
 }
+
+// All that the form holds, as the person sees it.
+fn form(tab: BrowserTab) -> Text {
+  gaps = ["A2", "J1"].map(name => tab.count(css(".gap[data-place={name}]")))
+  "{tab.screen()} {gaps[0]} {gaps[1]} {tab.is_checked("Staggered rows")}"
+}
+
+test "whatever is changed on the form is kept, unless the person agrees to lose it" {
+  set_time_limit(120s)
+  tab = open_tab("/")
+  tab.click("Set up a plate")
+  tab.type("Inspector", "J. Smith")
+  tab.type("Tapped first from", "Outside")
+  match each("removed", "added", "Rows", "Columns", "Staggered rows") {
+    "removed" => toggle(tab, "A2")
+    "added" => toggle(tab, "J1")
+    "Staggered rows" => tab.click("Staggered rows")
+    size => tab.type(size, "12")
+  }
+
+  made = form(tab)
+  tab.reload()
+  expect form(tab) == made
+  tab.type("Kind of plate", "Throat plate")
+  tab.press("escape")
+  expect form(tab) == made
+
+  tab.type("Kind of plate", "Throat plate")
+  tab.click("Start again")
+  expect tab.texts(css("figcaption strong")) == ["52 stays, seen from outside."]
+  expect tab.value("Inspector") == "J. Smith"
+}
+
+test "a form that's finished or canceled stays shut, and another tab never gets it" {
+  set_time_limit(120s)
+  tab = open_tab("/")
+  set_up(tab, 2, 3)
+  expect open_tab("/").count(css(".setup")) == 0 and tab.count(css(".setup")) == 1
+  tab.click(each("Begin sounding", "Cancel"))
+  tab.reload()
+  expect tab.count(css(".setup")) == 0
+}
+
+test "a plate can be set up and sounded in a browser that saves nothing" {
+  tab = open_tab("/")
+  tab.set_storage_full(true)
+  set_up(tab, 2, 3)
+  toggle(tab, "A1")
+  tab.click("Begin sounding")
+  expect place(tab) == "A2"
+}
