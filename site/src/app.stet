@@ -1,5 +1,6 @@
 import icons { Icon }
 import site
+import storage
 import widgets/dialog
 import widgets/toasts
 import ./draft { Draft }
@@ -17,9 +18,9 @@ const config = site.Config { base: "./" }
 
 claim before shelf.remove(_) { dialog.confirm returned true }
 
-// While a plate is being set up, this is what its form started from.
-var setting_up: Draft? = none
-
+// The plate that this tab is setting up, which is saved so that a reload loses none of it.
+live saved_draft = storage.slot<Draft?>("draft", none, area: :tab, shows_notice: false)
+live setting_up = @saved_draft.value
 live is_at_work = @setting_up is none and shelf.open_plate is not none
 
 // Enter is left to any control that has the focus.
@@ -37,12 +38,12 @@ view Page() {
         </p>
       }
       if @setting_up is some(start) {
-        <Setup start={start} on.close={@setting_up = none}/>
+        <Setup start={start} on.change={@saved_draft.set(value)} on.close={@saved_draft.set(none)}/>
       } else if shelf.open_plate is some(plate) {
         <Workspace plate={plate} key={shelf.open_id}/>
       } else if not shelf.is_loading {
         <PlateList/>
-        <Welcome on.set_up={@setting_up = Draft(:left_side)}/>
+        <Welcome on.set_up={@saved_draft.set(Draft(:left_side))}/>
       }
     </main>
     <dialog.ConfirmDialog/>
@@ -55,7 +56,7 @@ view Masthead() {
     <span class="name"><Icon name={icons.hammer}/><span>"Boiler Stay Sounding"</span></span>
     if @setting_up is none {
       if shelf.open_plate is some(plate) {
-        <PlateMenu plate={plate} on.copy_pattern={@setting_up = Draft.like(plate)}/>
+        <PlateMenu plate={plate} on.copy_pattern={@saved_draft.set(Draft.like(plate))}/>
         <button class="ghost" on.click={shelf.close()}>"All plates"</button>
       } else {
         <OpenBackup/>

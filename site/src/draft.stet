@@ -1,5 +1,6 @@
 // A plate that's being set up. Its pattern is fixed once sounding begins, so that no result can
 // ever come to mean another stay.
+import json { Json }
 import ./kinds { Kind }
 import ./pattern { ColumnCount, Pattern, RowCount, Side, Stay }
 import ./plate { Details, Plate }
@@ -7,7 +8,7 @@ import ./sounding { Sounding }
 
 // `by_hand` says whether there's a stay at each place that's been clicked. It overrides the kind's
 // usual shape, and so outlasts a change of size.
-pub data Draft {
+pub data Draft is Json {
   details: Details,
   kind: Kind,
   rows: RowCount,
@@ -33,6 +34,8 @@ pub fn Draft.like(plate: Plate) -> Draft {
     by_hand: Map.of(pattern.places(), place => (place, pattern.has(place))),
   }
 }
+
+pub fn Draft.has_usual_pattern(self) -> Bool { @pattern() == Draft(@kind).pattern() }
 
 pub fn Draft.change_kind(edit self, kind: Kind) {
   self = Draft { ..Draft(kind), details: @details, side: @side }

@@ -1,5 +1,6 @@
 // The form for a new plate, beside a drawing in which stays are added and removed.
 import extra/zoomable { Zoomable }
+import widgets/dialog
 import ./details_fields { DetailsFields }
 import ./draft { Draft }
 import ./drawing { Drawing }
@@ -9,9 +10,15 @@ import ./pattern { Pattern, Side, Stay, max_columns, max_rows, row_letter }
 import ./shelf
 import ./stay_field { StayField }
 
-pub view Setup(start: Draft, on.close) {
+pub view Setup(start: Draft, on.change: Draft, on.close) {
   var draft = start
   live pattern = @draft.pattern()
+
+  task keep_draft {
+    restart on @draft
+
+    on.change(@draft)
+  }
 
   fn begin() {
     shelf.add(@draft.plate(Clock.now()))
@@ -63,10 +70,25 @@ pub view Setup(start: Draft, on.close) {
 }
 
 view ShapeFields(edit draft: Draft) {
+  action choose_kind(kind: Kind) {
+    skip if running
+
+    if @draft.has_usual_pattern()
+        or await dialog.confirm(
+          "Change this to “{kind.label}”?",
+          detail: "The pattern starts again from the usual one, and loses your changes.",
+          accept: "Start again",
+          decline: "Keep my pattern",
+          is_destructive: true,
+        ) {
+      @draft.change_kind(kind)
+    }
+  }
+
   <div class="pair">
     <label>
       "Kind of plate"
-      <select value={@draft.kind} on.change={@draft.change_kind(value)}>
+      <select value={@draft.kind} on.change={choose_kind(value)}>
         for kind in Kind.all { <option value={kind.name}>{kind.label}</option> }
       </select>
     </label>
