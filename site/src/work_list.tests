@@ -102,3 +102,10 @@ test "a miscounted row that's being tapped again is both unconfirmed and open" {
     "Row C is still open, with 2 calls for 4 stays.",
   ]
 }
+
+test "if a row isn't ended, the next row's broken stay isn't said to be close by the far end" {
+  // The inspector went along row A and back along row B, and B1 is the one that's broken.
+  listed = items(plate_after("sssssssb."))
+  expect listed.map(item => "{item.place}, {item.directions}")
+    == ["A4, or close by, or in the next row tapped"]
+}
