@@ -131,3 +131,12 @@ test "a new plate has nothing to review" {
   expect tab.texts(css("h2")) == ["A1 No result"]
   expect tab.is_visible("Nothing has been called doubtful or broken so far.")
 }
+
+test "a bad call past the end of its row may be in the next" {
+  tab = open_tab("/")
+  set_up(tab, 2, 3)
+  tab.click("Begin sounding")
+  press_all(tab, "112113.")
+  tab.click("Both sides")
+  expect tab.is_visible("Doubtful, near A1 to A3. Broken, near A3, or in the next row tapped.")
+}

@@ -109,3 +109,15 @@ test "if a row isn't ended, the next row's broken stay isn't said to be close by
   expect listed.map(item => "{item.place}, {item.directions}")
     == ["A4, or close by, or in the next row tapped"]
 }
+
+// This acts out the slip, and knows nothing of how the stays are worked out.
+test "however far a row runs on, the sheet leads to the stay that's really broken" {
+  route = "A1 A2 A3 A4 B4 B3 B2 B1".split(' ').list()
+  (presses, broken, ending) = (each(5..=8), each(0..8), each("", "."))
+  if broken >= presses { return }
+  plate = plate_after("s".repeat(broken) + "b" + "s".repeat(presses - broken - 1) + ending)
+
+  is_in_next_row = route[broken].starts_with("B")
+  expect items(plate)[0].directions.contains("next row") == is_in_next_row
+  expect is_in_next_row or Survey(plate.sounding).strays[0].near.has(stay(route[broken]))
+}
