@@ -9,7 +9,7 @@ import ./stay_card { StayCard }
 import ./stay_field { StayField }
 import ./survey { Survey }
 import ./suspects { Suspect }
-import ./wording { stray_place }
+import ./wording { or_next_row, stray_place }
 
 pub view ReviewScreen(plate: Plate, survey: Survey) {
   var picked = survey.suspects.first()?.stay else survey.marks[0].stay
@@ -69,7 +69,11 @@ view SuspectGroups(survey: Survey, edit picked: Stay) {
   if not survey.strays.is_empty() {
     <div class="group">
       <h3>"Not placed"</h3>
-      <p>{survey.strays.map(it => "{it.call.label}, near {stray_place(it)}.").join(" ")}</p>
+      <p>
+        {survey.strays
+          .map(it => "{it.call.label}, near {stray_place(it)}{or_next_row(it)}.")
+          .join(" ")}
+      </p>
     </div>
   } else if survey.suspects.is_empty() {
     <p class="muted">"Nothing has been called doubtful or broken so far."</p>

@@ -3,8 +3,16 @@ import ./call { Call }
 import ./logbook { Pass }
 import ./pattern { Pattern, Row, Stay }
 
-// The call at `position` in its pass. `near` has the stays that it could belong to.
-pub data Stray { round: Int, row: Row, position: Int, call: Call, near: List<Stay> }
+// The call at `position` in its pass. `near` has the stays of its row that it could belong to.
+// One that came after the row's last stay may be from the next row, if nobody ended this one.
+pub data Stray {
+  round: Int,
+  row: Row,
+  position: Int,
+  call: Call,
+  near: List<Stay>,
+  is_past_end: Bool,
+}
 
 // Whether the call at `position` may be for the stay that the hammer meets `at`. If two calls were
 // missed, it may be for its own place or for either of the next two. If two were doubled, it may be
@@ -19,6 +27,7 @@ pub spec fn is_stray_of(stray: Stray, pattern: Pattern, pass: Pass, surplus: Int
     and stray.row == pass.row
     and stray.call != :sound
     and pass.calls.get(stray.position) == some(stray.call)
+    and stray.is_past_end == (stray.position >= pattern.stays_in(pass.row).size)
     and are_candidates(stray.near, pattern.route(pass.row, pass.from), stray.position, surplus)
 }
 
@@ -66,7 +75,8 @@ fn bad_calls(pattern: Pattern, pass: Pass, call_count: Size) -> List<Stray> {
   for position, call in pass.calls {
     if call == :sound { continue }
     near = candidates(route, position, call_count)
-    strays.push(Stray { round: pass.round, row: pass.row, position, call, near })
+    is_past_end = position >= route.size
+    strays.push(Stray { round: pass.round, row: pass.row, position, call, near, is_past_end })
   }
 
   strays

@@ -23,3 +23,8 @@ pub fn stray_place(stray: Stray) -> Text {
   names = stray.near.map(stay => stay.name())
   if names.size <= 2 { names.join(" or ") } else { "{names[0]} to {names[names.size - 1]}" }
 }
+
+// This follows a stray's place, wherever that's given.
+pub fn or_next_row(stray: Stray) -> Text {
+  if stray.is_past_end { ", or in the next row tapped" } else { "" }
+}

@@ -6,7 +6,7 @@ import ./pattern { Row, Stay, row_letter }
 import ./plate { Plate }
 import ./strays { Stray }
 import ./survey { Survey }
-import ./wording { count_against, source_of, stray_place, whereabouts }
+import ./wording { count_against, or_next_row, source_of, stray_place, whereabouts }
 
 pub data Item {
   number: Int = 0,
@@ -58,7 +58,7 @@ fn stay_item(plate: Plate, stay: Stay, call: Call?, cluster: Int?) -> Item {
 fn stray_item(stray: Stray) -> Item {
   Item {
     place: stray_place(stray),
-    directions: "or close by",
+    directions: "or close by{or_next_row(stray)}",
     call: stray.call,
     evidence: "Round {stray.round}: call {stray.position + 1} of an unconfirmed count",
   }
