@@ -30,3 +30,8 @@ test "a file that contradicts itself is refused" {
   )
   expect read(write(example_plate(Clock.now())).replace(good, bad)) is none
 }
+
+test "a file whose rounds are misnumbered is refused" {
+  (good, bad) = each((`"round":2`, `"round":9223372036854775807`), (`"round":1`, `"round":3`))
+  expect read(write(example_plate(Clock.now())).replace(good, bad)) is none
+}
