@@ -212,6 +212,11 @@ pub fn Sounding.begin_round(edit self, side: Side) {
       and @fresh == :nothing
   }
 
+  // If it shared an earlier round's number, the cursor would skip the rows that are in that one.
+  claim if not old @is_mid_row() {
+    every ended in @log.passes { ended.round != @pass.round }
+  }
+
   if @is_mid_row() { return }
   @pass = first_pass((@log.passes.last()?.round else 0) + 1, side)
   (@stage, @fresh) = (:tapping, :nothing)
