@@ -28,6 +28,10 @@ pub type Sounding {
   // No call is held where the findings wouldn't look for it.
   claim if @stage != :tapping { @log.passes.last() == some(@pass) }
   claim every retest in @log.retests { @log.pattern.has(retest.stay) }
+  // Rounds are numbered in order from 1, and no faster than rows are ended.
+  claim 1 <= @pass.round <= @log.passes.size + 1
+  claim every at, ended in @log.passes { 1 <= ended.round <= min(at + 1, @pass.round) }
+  claim every at in 1..@log.passes.size { @log.passes[at - 1].round <= @log.passes[at].round }
   // This binds any method that's added later, too.
   claim every method {
     keeps_tests(old self, self) and freshens_only_new(old self, self)
