@@ -142,6 +142,13 @@ pub proof fn views_match(pattern: Pattern, a: Stay, b: Stay, side: Side) {
   // A stay is as far from the left in one view as it is from the right in the other.
   claim pattern.across(a, side) == pattern.span() - pattern.across(a, side.other())
 
+  // Mirror images could both be the wrong way round. The numbers rise to the right only from
+  // inside, and the end that's called the left one is the one that's drawn there.
+  claim if a.row == b.row and a.column < b.column {
+    is_to_the_left = pattern.across(a, side) < pattern.across(b, side)
+    is_to_the_left == (side == :inside) and is_to_the_left == (side.left_end() == :low)
+  }
+
   // Neither view puts a stay where another one is, so nobody is sent to the wrong stay.
   claim if a.row == b.row and pattern.across(a, side) == pattern.across(b, side) { a == b }
   claim pattern.are_neighbors(a, b) == pattern.are_neighbors(b, a)
