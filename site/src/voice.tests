@@ -36,6 +36,14 @@ test "a key that's refused says stop again, and doesn't ring as if it had counte
   expect Speaker.ring.calls.is_empty()
 }
 
+test "a key on the screen that's off says stop again too" {
+  tab = open_example()
+  tab.click("End row")
+  tab.click("Broken")
+  stop = "Stop. Row Echo is 7 short."
+  expect spoken() == [stop, stop] and Speaker.ring.calls.is_empty()
+}
+
 test "with the voice and tones off, the page speaks only when it's asked to" {
   tab = open_example()
   tab.click("Voice")
