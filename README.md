@@ -6,12 +6,13 @@ slipped count, finds clusters of suspects and prints a marked plate with a work 
 what was called, and leaves every judgment to the inspector.
 
 It runs in the browser, with no server. It's written in Stet, whose pages are experimental, and has
-been tried only in Chromium.
+been tried only in Chromium. Five [questions for the owner](#questions-for-the-owner) are open.
 
 ## Using it
 
 1. **Set up a plate,** or try the example. Start from a typical shape of up to 26 rows by 60 columns,
-   and click stays in or out until it matches the real one.
+   and click stays in or out until it matches the real one. The form outlasts a reload, but not the
+   closing of its tab. Choosing another kind of plate starts the pattern again, and asks first.
 2. **Sounding.** Press <kbd>1</kbd> for sound, <kbd>2</kbd> for doubtful and <kbd>3</kbd> for broken,
    as the cursor snakes down the plate. <kbd>Backspace</kbd> takes a call back. The page says "End of
    row Charlie" when its count runs out. Press <kbd>Enter</kbd> when *the inspector* reaches the end.
@@ -27,8 +28,8 @@ the next examination.
 
 **A stay keeps its identity from either side.** Its name is its row's letter and its column's number,
 counted from the left inside the firebox. It's proved that a stay's positions in the two views are
-mirror images, that no two stays share a position or a name, and that writing one stay's note changes
-no other's.
+mirror images, with the numbers rising to the right from inside, that no two stays share a position or
+a name, and that writing one stay's note changes no other's.
 
 **The page keeps the inspector's place.** It's proved that:
 - A call adds just that call, and taking one back removes just the last. No other move of the cursor
@@ -36,21 +37,24 @@ no other's.
 - In a row that counts right, each call becomes a test of the stay that the cursor was on.
 - The next row starts with no calls, from the other end. It's the next one down that the round hasn't
   been along, going on at the top after the last, and the round is over only when there's none.
+- A new round begins at the inspector's top left, and never takes an earlier round's number.
 
 **A row with too many or too few calls stays unconfirmed.** It's proved that:
 - A row is confirmed just when its latest pass has one call for each stay.
 - A miscounted pass gives no stay a result, and no call is taken until someone chooses what to do. An
   extra call never spills into the next row.
 - Each doubtful or broken call in a miscounted or open row is among the findings, even after the row
-  is tapped again, with just the stays that it could belong to. That supposes that the row's slips
-  were all missed calls or all doubled ones, and that an open row has missed none.
+  is tapped again, with just the stays of that row that it could belong to. That supposes that the
+  row's slips were all missed calls or all doubled ones, and that an open row has missed none. A call
+  that came after the row's last stay is marked, since it may be from the next row.
 
 **When two tests disagree, both are kept and the worse is displayed.** It's proved that:
 - A stay's record has each of its tests and retests, with its round, side and call, and nothing else.
 - Its result is the worst of those calls, and it's marked as disputed just when any two differ.
-- No step of sounding changes the pattern or a test, except for taking back the row end or the retest
-  that has only just been entered.
-- A whole plate is deleted only after a yes. This one relies on Stet's experimental model of a page.
+- No step of sounding changes the pattern or a test, except for taking back the latest entry if that's
+  a row end or a retest. It can be taken back however long ago it was made.
+- The function that deletes a plate is called only after a yes. This one relies on Stet's experimental
+  model of a page.
 
 **Neighboring suspects are grouped.** It's proved that a stay's neighbors are the eight round it, or
 six if the rows are staggered, and that any two neighboring suspects are in the same cluster. Each
@@ -66,9 +70,11 @@ stays, and then by size.
 
 **Where the proofs stop.** Apart from deleting, they're about the values that the screens are given,
 and about calls that return, so they don't rule out a panic. These are only tested:
-- that a key or a button makes its move, and that the result is saved
+- that a key or a button makes its move, that the result is saved, and that nothing else overwrites or
+  removes a saved plate
+- which places have a stay, and whether a row is open, since the claims ask the code for both
 - that the screens and the printed sheet draw what they're given, in the right place
-- how a name is spelled, and that a round begins at the inspector's top left
+- how a name is spelled, and which edge of a plate is its front
 - the totals, the order of the suspects, the directions to a stay and the summary of each round
 - the wording for a call that isn't placed, such as "E5 to E7", and the rest of the warning's words
 - setting up a pattern, backups, and the words that are spoken
@@ -77,8 +83,24 @@ The tests check what's sent to the browser's voice, but nobody has listened to i
 place" before you start.
 
 **Checked at run time.** A saved plate or a backup is refused as it's read if it's larger than 26 by
-60, has a test of a row or a stay that isn't on the plate, or has an ended row that's missing from its
-logbook. A new plate or a backup is also refused if a row has no stays.
+60, has a test of a row or a stay that isn't on the plate, has an ended row that's missing from its
+logbook, or has rounds that are out of order. A new plate or a backup is also refused if a row has no
+stays.
+
+## Questions for the owner
+
+1. **Should only one tab at a time be able to change a plate?** Two can today, and one can then erase
+   the other's call or retest, as the last choice below says. A lock would end that, but notes could
+   no longer be typed in a second tab.
+2. **Should the totals count bad calls that aren't placed?** If a broken call's row is miscounted and
+   then tapped again as sound, the sheet's top says "Broken 0" with no warning. The call is on the
+   drawings and the work list, but in no cluster. The alternative is a total for "Not placed".
+3. **Should taking back expire?** Backspace on a finished plate reopens its last row, even weeks
+   later, and then removes that row's calls one by one. The alternative is to settle it on leaving.
+4. **Is a second round that stops between rows incomplete?** There's no warning if the first round
+   confirmed every row. Only the sheet's summary of each round shows it.
+5. **Should a very wide plate be printed across several sheets?** At 60 columns, the drawings' letters
+   and numbers are about 1 mm high. The work list names each stay at full size.
 
 ## Choices that the brief left open
 
@@ -91,7 +113,8 @@ logbook. A new plate or a backup is also refused if a row has no stays.
 - Neighbors are the eight stays round one in a square pattern, or the six in a staggered one. Two
   suspects are enough for a cluster.
 - A pattern is fixed once sounding begins, so that a result can never come to mean another stay.
-- Two tabs can work on one plate, but if both change it at the same moment, the later save wins.
+- Two tabs can work on one plate, but the later save wins, and nobody is told. That loses a change if
+  both make one within about 20 ms, or if one tab saves while the other says that it isn't saving.
 
 ## The code
 
