@@ -30,3 +30,12 @@ pub fn set_up(tab: BrowserTab, rows: Int, columns: Int) {
   tab.type("Rows", "{rows}")
   tab.type("Columns", "{columns}")
 }
+
+// A new tab with a plain grid in it, after these keys.
+pub fn open_grid(rows: Int, columns: Int, keys: Str = "") -> BrowserTab {
+  tab = open_tab("/")
+  set_up(tab, rows, columns)
+  tab.click("Begin sounding")
+  press_all(tab, keys)
+  tab
+}
