@@ -1,4 +1,6 @@
 import test_tabs { BrowserTab, css, open_tab }
+import ./backup
+import ./plate { Plate }
 
 // The example opens at E7, in a round from outside, with seven stays of the row to go.
 pub fn open_example() -> BrowserTab {
@@ -38,4 +40,21 @@ pub fn open_grid(rows: Int, columns: Int, keys: Str = "") -> BrowserTab {
   tab.click("Begin sounding")
   press_all(tab, keys)
   tab
+}
+
+pub fn choose(tab: BrowserTab, item: Str) {
+  tab.click("This plate")
+  tab.click(item)
+}
+
+pub fn open_file(tab: BrowserTab, contents: [u8]) {
+  tab.add_file("plate.json", "application/json", contents)
+  tab.type(css("input[type=file]"), "plate.json")
+}
+
+// The whole record of the open plate, as a backup has it.
+pub fn record(tab: BrowserTab) -> Plate {
+  choose(tab, "Download a backup")
+  file = tab.downloads().last() else panic("a backup has been downloaded")
+  backup.read(file.text()) else panic("a backup reads back")
 }

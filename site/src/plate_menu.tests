@@ -1,17 +1,7 @@
-import test_tabs { BrowserTab, css, open_tab }
-import ./page_helpers { open_example, place, press_all, totals }
+import test_tabs { css, open_tab }
+import ./page_helpers { choose, open_example, open_file, place, press_all, totals }
 
 with test_tabs
-
-fn choose(tab: BrowserTab, item: Str) {
-  tab.click("This plate")
-  tab.click(item)
-}
-
-fn open_file(tab: BrowserTab, contents: [u8]) {
-  tab.add_file("plate.json", "application/json", contents)
-  tab.type(css("input[type=file]"), "plate.json")
-}
 
 test "a backup carries the tests and the place to another device, even if saving has failed" {
   tab = open_example()

@@ -1,5 +1,6 @@
 import test_tabs { BrowserTab, css, open_tab }
-import ./page_helpers { drawn_call, open_grid, place, press_all }
+import ./backup
+import ./page_helpers { choose, drawn_call, open_file, open_grid, place, press_all, record }
 
 with test_tabs
 
@@ -40,4 +41,115 @@ test "a look at the report settles nothing, and an open row's calls can always b
   tab.reload()
   press_all(tab, "<<")
   expect place(tab) == "B2"
+}
+
+type Entry = row_end | miscount | last_row_end | retest
+type Absence = all_plates | setup_form | reload | second_tab | backup
+
+// Each of these leaves A1 broken, or a broken call that isn't placed.
+fn open_after(entry: Entry) -> BrowserTab {
+  tab = open_grid(2, 2, keys: match entry {
+    :row_end => "31."
+    :miscount => "3."
+    :last_row_end => "31.11."
+    :retest => ""
+  })
+
+  if entry == :retest {
+    tab.click("Both sides")
+    tab.click("Retest as broken")
+  }
+
+  tab
+}
+
+// Gives the tab that has the plate open afterward.
+fn come_back(tab: BrowserTab, absence: Absence) -> BrowserTab {
+  match absence {
+    :all_plates => leave_and_return(tab)
+    :setup_form => {
+      choose(tab, "New plate with this pattern…")
+      tab.click("Cancel")
+    }
+    :reload => tab.reload()
+    :second_tab => return open_tab("/")
+    :backup => {
+      file = backup.write(record(tab))
+      tab.click("All plates")
+      open_file(tab, file)
+    }
+  }
+
+  tab
+}
+
+// Uses every key and button that takes something back, and says whether any test went.
+fn loses_a_test(tab: BrowserTab) -> Bool {
+  before = record(tab).sounding.log
+  tab.click("Both sides")
+  if tab.is_visible("Take back that retest") { tab.click("Take back that retest") }
+  tab.click("Sounding")
+  button = css(".row-keys button:first-child")
+  if tab.is_enabled(button) { tab.click(button) }
+  press_all(tab, "<<")
+  record(tab).sounding.log != before
+}
+
+test "no entry can be taken back after any way of leaving the plate" {
+  set_time_limit(240s)
+  tab = open_after(Entry.all[each(0..Entry.all.size)])
+  expect not loses_a_test(come_back(tab, Absence.all[each(0..Absence.all.size)]))
+}
+
+test "every entry can be taken back where it was made, whoever else has looked or made a note" {
+  set_time_limit(120s)
+  tab = open_after(Entry.all[each(0..Entry.all.size)])
+  other = open_tab("/")
+  other.click("Both sides")
+  other.type("Note for the work list", "Weeping")
+  expect not loses_a_test(other)
+  other.click("All plates")
+
+  tab.click("Report")
+  expect loses_a_test(tab) and record(tab).notes.values() == ["Weeping"]
+}
+
+test "two tabs that take turns can each take back only their own entry" {
+  set_time_limit(120s)
+  first = open_grid(3, 2, keys: "31.")
+  second = open_tab("/")
+  if each(true, false) {
+    press_all(second, "31.")
+  } else {
+    second.click("Both sides")
+    second.click("Retest as doubtful")
+  }
+
+  expect not loses_a_test(first) and loses_a_test(second)
+  expect not loses_a_test(first)
+}
+
+// A finished plate with B2 broken and retested, from before the page kept who had made an entry.
+const earlier_plate = """
+  \{"details":\{"name":"Other plate"},"kind":"other","begun":"2027-01-01T09:00:00Z","sounding":\{
+  "log":\{"pattern":\{"rows":2,"columns":3},"passes":[
+  \{"round":1,"side":"inside","row":0,"from":"low","calls":["sound","sound","sound"]},
+  \{"round":1,"side":"inside","row":1,"from":"high","calls":["sound","broken","sound"]}],
+  "retests":[\{"stay":\{"row":1,"column":1},"side":"inside","call":"sound"}]},
+  "pass":\{"round":1,"side":"inside","row":1,"from":"high","calls":["sound","broken","sound"]},
+  "stage":"finished","fresh":"row_end"}}
+  """
+
+test "a plate or a backup that was saved earlier still opens, with its entries settled" {
+  set_time_limit(120s)
+  file = earlier_plate.replace("row_end", each("row_end", "retest"))
+  tab = open_tab("/")
+  if each(true, false) {
+    open_file(tab, file)
+  } else {
+    tab.store_file("plates/earlier", file)
+    tab.click(css(".progress"))
+  }
+
+  expect not loses_a_test(tab) and drawn_call(tab, "B2") == "broken"
 }
