@@ -6,7 +6,7 @@ slipped count, finds clusters of suspects and prints a marked plate with a work 
 what was called, and leaves every judgment to the inspector.
 
 It runs in the browser, with no server. It's written in Stet, whose pages are experimental, and has
-been tried only in Chromium. Five [questions for the owner](#questions-for-the-owner) are open.
+been tried only in Chromium.
 
 ## Using it
 
@@ -20,6 +20,10 @@ been tried only in Chromium. Five [questions for the owner](#questions-for-the-o
 3. **Both sides** rings the same stay in the inside and outside views. It lists that stay's tests,
    and takes a retest or a note.
 4. **Report** prints both views and the work list, with boxes for the inspector to tick on paper.
+
+A row end or a retest can be taken back only in the tab that made it, and only until that tab leaves
+the plate or is reloaded. Changing among the three screens isn't leaving. Calls in an open row can
+always be taken back.
 
 Each key press is saved in the browser. "This plate" downloads a backup, or copies the pattern for
 the next examination.
@@ -52,7 +56,8 @@ a name, and that writing one stay's note changes no other's.
 - A stay's record has each of its tests and retests, with its round, side and call, and nothing else.
 - Its result is the worst of those calls, and it's marked as disputed just when any two differ.
 - No step of sounding changes the pattern or a test, except for taking back the latest entry if that's
-  a row end or a retest. It can be taken back however long ago it was made.
+  a row end or a retest. Only the visit that made that entry can take it back, where a visit is one
+  tab's time at the plate. Starting a new visit whenever the plate is opened is only tested.
 - The function that deletes a plate is called only after a yes. This one relies on Stet's experimental
   model of a page.
 
@@ -87,21 +92,6 @@ place" before you start.
 logbook, or has rounds that are out of order. A new plate or a backup is also refused if a row has no
 stays.
 
-## Questions for the owner
-
-1. **Should only one tab at a time be able to change a plate?** Two can today, and one can then erase
-   the other's call or retest, as the last choice below says. A lock would end that, but notes could
-   no longer be typed in a second tab.
-2. **Should the totals count bad calls that aren't placed?** If a broken call's row is miscounted and
-   then tapped again as sound, the sheet's top says "Broken 0" with no warning. The call is on the
-   drawings and the work list, but in no cluster. The alternative is a total for "Not placed".
-3. **Should taking back expire?** Backspace on a finished plate reopens its last row, even weeks
-   later, and then removes that row's calls one by one. The alternative is to settle it on leaving.
-4. **Is a second round that stops between rows incomplete?** There's no warning if the first round
-   confirmed every row. Only the sheet's summary of each round shows it.
-5. **Should a very wide plate be printed across several sheets?** At 60 columns, the drawings' letters
-   and numbers are about 1 mm high. The work list names each stay at full size.
-
 ## Choices that the brief left open
 
 - Ending a row takes a fourth key. A cursor that turned by itself could never see a miscount.
@@ -113,6 +103,8 @@ stays.
 - Neighbors are the eight stays round one in a square pattern, or the six in a staggered one. Two
   suspects are enough for a cluster.
 - A pattern is fixed once sounding begins, so that a result can never come to mean another stay.
+- Opening "New plate with this pattern…" counts as leaving the plate, even if it's then canceled, and
+  so does going to another site.
 - Two tabs can work on one plate, but the later save wins, and nobody is told. That loses a change if
   both make one within about 20 ms, or if one tab saves while the other says that it isn't saving.
 

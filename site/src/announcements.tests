@@ -1,4 +1,4 @@
-import ./helpers { play }
+import ./helpers { play, this_visit }
 import ./pattern { Pattern, row_letter }
 
 // What's said for a move that follows these keys, on two rows of two stays.
@@ -6,7 +6,7 @@ fn said(keys: Str, move: Move) -> Text {
   var before = Sounding(Pattern { rows: 2, columns: 2 }, :inside)
   play(edit before, keys)
   var after = copy before
-  move.apply(edit after)
+  move.apply(edit after, this_visit)
   announcement(move, before, after, :left_side) else ""
 }
 

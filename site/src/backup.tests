@@ -1,5 +1,5 @@
 import ./example { example_plate }
-import ./helpers { play, stay }
+import ./helpers { play, stay, this_visit }
 import ./logbook { Retest }
 import ./pattern { Pattern }
 import ./sounding { Sounding, Stage }
@@ -15,7 +15,7 @@ test "a backup can be made at a miscount, or at the end of a round" {
   var plate = example_plate(Clock.now())
   plate.sounding = Sounding(Pattern { rows: 1, columns: 2 }, :outside)
   play(edit plate.sounding, keys)
-  plate.sounding.retest(Retest { stay: stay("A2"), side: :inside, call: :doubtful })
+  plate.sounding.retest(Retest { stay: stay("A2"), side: :inside, call: :doubtful }, this_visit)
   expect plate.sounding.stage == stage and read(write(plate)) == plate
 }
 

@@ -5,7 +5,7 @@ import ./marks { CallIcon }
 import ./moves { Move }
 import ./pattern { Side, row_letter }
 import ./plate { Plate }
-import ./sounding { Sounding }
+import ./sounding { Sounding, Visit }
 import ./wording { count_against }
 
 pub table key_for(call: Call) -> Keys {
@@ -45,7 +45,7 @@ pub view Counter(plate: Plate, side: Side) {
   </div>
 }
 
-pub view Keypad(sounding: Sounding, on.move: Move) {
+pub view Keypad(sounding: Sounding, visit: Visit, on.move: Move) {
   is_off = sounding.stage != :tapping
   take_back = match sounding.stage {
     :tapping => "Take back"
@@ -70,7 +70,7 @@ pub view Keypad(sounding: Sounding, on.move: Move) {
   <div class="row-keys">
     <button
       aria-label={take_back}
-      disabled={not sounding.can_take_back()}
+      disabled={not sounding.can_take_back(visit)}
       on.click={on.move(:take_back)}
     >
       {take_back}

@@ -2,7 +2,7 @@
 // and a second round from outside has got partway along row E.
 import ./kinds { Kind }
 import ./plate { Details, Plate }
-import ./sounding { Sounding }
+import ./sounding { Sounding, Visit }
 
 // Each line is a row, with a letter for each call in the order that it was heard.
 const from_inside = """
@@ -35,7 +35,7 @@ fn sound_rows(edit sounding: Sounding, rows: Str) {
       })
     }
 
-    sounding.end_row()
+    sounding.end_row(Visit { id: "example" })
     sounding.go_on()
   }
 }

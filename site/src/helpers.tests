@@ -1,7 +1,10 @@
 import ./call { Call }
 import ./logbook { Pass }
 import ./pattern { End, Stay }
-import ./sounding { Sounding }
+import ./sounding { Sounding, Visit }
+
+// The visit that `play` makes its entries in.
+pub const this_visit = Visit { id: "this" }
 
 // Reads a name such as "C7".
 pub fn stay(name: Str) -> Stay {
@@ -31,6 +34,6 @@ pub fn pass_on(letter: Str, initials: Str, from: End = :low) -> Pass {
 // Plays calls by their initials, with a full stop for the end of a row.
 pub fn play(edit sounding: Sounding, keys: Str) {
   for key in keys.chars {
-    if key == '.' { sounding.end_row() } else { sounding.hear(call_for(key)) }
+    if key == '.' { sounding.end_row(this_visit) } else { sounding.hear(call_for(key)) }
   }
 }

@@ -2,7 +2,7 @@
 import ./call { Call }
 import ./logbook { Logbook, Pass }
 import ./pattern { End, Row, Side }
-import ./sounding { Sounding, has_turned, is_starting }
+import ./sounding { Sounding, Visit, has_turned, is_starting }
 
 pub type Move = hear(Call) | end_row | take_back | go_on | go_to(Row, End) | begin_round(Side)
 
@@ -13,11 +13,12 @@ spec fn calls_heard(sounding: Sounding) -> [Call] {
 }
 
 // When a move has anything to do.
-spec fn is_allowed(move: Move, sounding: Sounding) -> Bool {
+spec fn is_allowed(move: Move, sounding: Sounding, visit: Visit) -> Bool {
   match move {
     :hear(_) => sounding.stage == :tapping
     :end_row => sounding.is_mid_row()
-    :take_back => sounding.is_mid_row() or sounding.fresh == :row_end
+    :take_back =>
+      sounding.is_mid_row() or (sounding.fresh == :row_end and sounding.made_in == some(visit))
     :go_on => sounding.stage == :miscounted
     :go_to(row, _) => not sounding.is_mid_row() and row < sounding.log.pattern.rows
     :begin_round(_) => not sounding.is_mid_row()
@@ -47,14 +48,26 @@ spec fn is_made(move: Move, was: Sounding, now: Sounding) -> Bool {
   }
 }
 
-pub fn Move.apply(self, edit sounding: Sounding) {
-  claim if is_allowed(self, old sounding) {
+pub fn Move.apply(self, edit sounding: Sounding, visit: Visit) {
+  claim if is_allowed(self, old sounding, visit) {
     is_made(self, old sounding, sounding)
   } else {
     identical(sounding, old sounding)
   }
 
   claim identical(sounding.log, Logbook { ..old sounding.log, passes: sounding.log.passes })
+
+  // A row that was ended in another tab, or before the plate was last left, stays ended.
+  claim if old sounding.made_in != some(visit) {
+    every at, ended in old sounding.log.passes { sounding.log.passes.get(at) == some(ended) }
+  }
+
+  // A visit comes by the right to take a row end back only by making one.
+  claim if sounding.log.passes.size > old sounding.log.passes.size {
+    sounding.fresh == :row_end and sounding.made_in == some(visit)
+  } else {
+    sounding.made_in == old sounding.made_in
+  }
 
   // No move makes up a call or alters one, and the only call to go is the last, when it's taken
   // back.
@@ -67,8 +80,8 @@ pub fn Move.apply(self, edit sounding: Sounding) {
 
   match self {
     :hear(call) => sounding.hear(call)
-    :end_row => sounding.end_row()
-    :take_back => sounding.take_back()
+    :end_row => sounding.end_row(visit)
+    :take_back => sounding.take_back(visit)
     :go_on => sounding.go_on()
     :go_to(row, from) => sounding.go_to(row, from)
     :begin_round(side) => sounding.begin_round(side)

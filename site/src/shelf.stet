@@ -2,6 +2,7 @@
 import page
 import storage
 import ./plate { Plate }
+import ./sounding { Visit }
 
 const open_key = "open plate"
 
@@ -9,6 +10,9 @@ live plates = storage.records<Plate>("plates", shows_notice: false)
 
 // Each tab remembers its own, so that opening a plate elsewhere never redirects this tab's calls.
 pub var open_id = Storage.get(:tab, open_key) else Storage.get(:local, open_key) else ""
+
+// This is kept only in memory, so that no other tab has it, and nor has this one after a reload.
+pub var visit = Visit { id: page.uuid() }
 
 pub live is_loading = @plates.is_loading
 pub live cannot_save = @plates.has_failed or @plates.is_unavailable
@@ -23,6 +27,9 @@ pub fn open(id: Str) {
   _ = Storage.set(:tab, open_key, id)
   _ = Storage.set(:local, open_key, id)
 }
+
+// Settles whatever this tab has entered so far.
+pub fn begin_visit() { @visit = Visit { id: page.uuid() } }
 
 pub fn close() { open("") }
 

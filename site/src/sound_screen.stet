@@ -27,7 +27,7 @@ pub fn focus_deck() { Window.focus("deck") }
 fn make(move: Move) {
   before = shelf.open_plate else return
   var after = copy before.sounding
-  move.apply(edit after)
+  move.apply(edit after, shelf.visit)
   shelf.change(plate => plate.sounding = copy after)
   focus_deck()
 
@@ -117,7 +117,7 @@ view Deck(plate: Plate, survey: Survey, side: Side, on.report) {
         />
       }
     </div>
-    <Keypad sounding={sounding} on.move={make(value)}/>
+    <Keypad sounding={sounding} visit={shelf.visit} on.move={make(value)}/>
   </section>
 }
 

@@ -10,17 +10,21 @@ import ./pattern { End, Pattern, Row, Side, Stay }
 pub type Stage = tapping | miscounted | finished
 Stage is Json
 
-// The entry that has only just been made, and so can still be taken back.
+// One tab's time at a plate, from opening it to leaving it.
+pub data Visit is Json { id: Text }
+
+// The entry that has only just been made, which the visit that made it can still take back.
 pub type Fresh = nothing | row_end | retest
 Fresh is Json
 
 // While the stage is `tapping`, `pass` is the one that's under way, and isn't in the logbook yet.
-// Otherwise it's the last one that was ended.
+// Otherwise it's the last one that was ended. `made_in` is the visit that made the latest entry.
 pub type Sounding {
   pub readonly log: Logbook,
   pub readonly pass: Pass,
   pub readonly stage: Stage = :tapping,
   pub readonly fresh: Fresh = :nothing,
+  pub readonly made_in: Visit? = none,
 }
   claim @pass.row < @log.pattern.rows
   claim if @fresh == :row_end { not @log.passes.is_empty() }
@@ -48,10 +52,10 @@ spec fn keeps_tests(was: Sounding, now: Sounding) -> Bool {
     and (every at in 0..retests { now.log.retests.get(at) == some(was.log.retests[at]) })
 }
 
-// An entry that has been settled never becomes fresh again.
+// An entry that has been settled never becomes fresh again, and none passes to another visit.
 spec fn freshens_only_new(was: Sounding, now: Sounding) -> Bool {
   now.fresh == :nothing
-    or (now.fresh == was.fresh and identical(now.log, was.log))
+    or (now.fresh == was.fresh and now.made_in == was.made_in and identical(now.log, was.log))
     or (now.fresh == :row_end and now.log.passes.size > was.log.passes.size)
     or (now.fresh == :retest and now.log.retests.size > was.log.retests.size)
 }
@@ -141,11 +145,12 @@ pub fn Sounding.hear(edit self, call: Call) {
   @fresh = :nothing
 }
 
-pub fn Sounding.end_row(edit self) {
+pub fn Sounding.end_row(edit self, visit: Visit) {
   claim identical(@log, Logbook { ..old @log, passes: @log.passes })
   claim if old @is_mid_row() {
     @log.passes == old @log.passes + [old @pass]
       and @fresh == :row_end
+      and @made_in == some(visit)
       and (@stage == :miscounted)
         == (old @pass.calls.size != @log.pattern.stays_in(old @pass.row).size)
   } else {
@@ -156,7 +161,7 @@ pub fn Sounding.end_row(edit self) {
 
   if not @is_mid_row() { return }
   @log.passes.push(@pass)
-  @fresh = :row_end
+  (@fresh, @made_in) = (:row_end, visit)
   if @pass.surplus(@log.pattern) == 0 { @turn() } else { @stage = :miscounted }
 }
 
@@ -164,7 +169,7 @@ pub fn Sounding.end_row(edit self) {
 // missed.
 fn Sounding.turn(edit self) {
   proved require @log.passes.last() == some(@pass)
-  claim identical(@log, old @log) and @fresh == old @fresh
+  claim identical(@log, old @log) and @fresh == old @fresh and @made_in == old @made_in
   claim has_turned(old @pass, self)
 
   rows = @log.pattern.rows
@@ -226,12 +231,14 @@ pub fn Sounding.begin_round(edit self, side: Side) {
   (@stage, @fresh) = (:tapping, :nothing)
 }
 
-pub fn Sounding.can_take_back(self) -> Bool { @is_mid_row() or @fresh == :row_end }
+pub fn Sounding.can_take_back(self, visit: Visit) -> Bool {
+  @is_mid_row() or (@fresh == :row_end and @made_in == some(visit))
+}
 
-// Takes back the last call of the open row, or else reopens a row that has only just been ended.
-pub fn Sounding.take_back(edit self) {
+// Takes back the last call of the open row, or else reopens a row that this visit has just ended.
+pub fn Sounding.take_back(edit self, visit: Visit) {
   claim identical(@log, Logbook { ..old @log, passes: @log.passes })
-  claim if old @fresh == :row_end and not old @is_mid_row() {
+  claim if old @fresh == :row_end and old @made_in == some(visit) and not old @is_mid_row() {
     @log.passes + [@pass] == old @log.passes and @fresh == :nothing
   } else {
     @log.passes == old @log.passes and @fresh == old @fresh
@@ -242,40 +249,42 @@ pub fn Sounding.take_back(edit self) {
       and identical(@pass, Pass { ..old @pass, calls: @pass.calls })
   }
 
-  claim if old @can_take_back() { @stage == :tapping } else { identical(self, old self) }
+  claim if old @can_take_back(visit) { @stage == :tapping } else { identical(self, old self) }
 
   if @is_mid_row() {
     _ = @pass.calls.pop()
-  } else if @fresh == :row_end {
+  } else if @can_take_back(visit) {
     @pass = @log.passes.pop() else panic("a row has just been ended")
     (@stage, @fresh) = (:tapping, :nothing)
   }
 }
 
-pub fn Sounding.retest(edit self, retest: Retest) {
+pub fn Sounding.retest(edit self, retest: Retest, visit: Visit) {
   claim @pass == old @pass and @stage == old @stage
   claim identical(@log, Logbook { ..old @log, retests: @log.retests })
   claim @log.retests
     == old @log.retests + (if @log.pattern.has(retest.stay) { [retest] } else { [] })
+  claim if @log.pattern.has(retest.stay) { @fresh == :retest and @made_in == some(visit) }
 
   if not @log.pattern.has(retest.stay) { return }
   @log.retests.push(retest)
-  @fresh = :retest
+  (@fresh, @made_in) = (:retest, visit)
 }
 
-pub fn Sounding.can_take_back_retest(self, stay: Stay) -> Bool {
-  @fresh == :retest and @log.retests.last()?.stay == some(stay)
+pub fn Sounding.can_take_back_retest(self, stay: Stay, visit: Visit) -> Bool {
+  @fresh == :retest and @made_in == some(visit) and @log.retests.last()?.stay == some(stay)
 }
 
-pub fn Sounding.take_back_retest(edit self, stay: Stay) {
+pub fn Sounding.take_back_retest(edit self, stay: Stay, visit: Visit) {
+  claim if old @made_in != some(visit) { identical(self, old self) }
   claim identical(@log, Logbook { ..old @log, retests: @log.retests })
-  claim if old @can_take_back_retest(stay) {
+  claim if old @can_take_back_retest(stay, visit) {
     @log.retests == (old @log.retests)[..old @log.retests.size - 1] and @fresh == :nothing
   } else {
     identical(self, old self)
   }
 
-  if not @can_take_back_retest(stay) { return }
+  if not @can_take_back_retest(stay, visit) { return }
   _ = @log.retests.pop()
   @fresh = :nothing
 }

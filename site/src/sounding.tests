@@ -1,4 +1,4 @@
-import ./helpers { play, stay }
+import ./helpers { play, stay, this_visit }
 
 fn after(keys: Str, side: Side = :inside) -> Sounding {
   var sounding = Sounding(Pattern { rows: 3, columns: 3, gaps: Set.of([stay("B2")]) }, side)
@@ -35,9 +35,9 @@ test "a row end that's pressed twice ends one row" { expect after("sss..") == af
 
 test "taking back stops at the start of the last row that was ended" {
   var sounding = after("sss.sb.")
-  sounding.take_back()
+  sounding.take_back(this_visit)
   expect sounding == after("sss.sb")
-  for _ in 0..9 { sounding.take_back() }
+  for _ in 0..9 { sounding.take_back(this_visit) }
   expect place(sounding) == "B3" and sounding.log.row_state(0) == :confirmed
 }
 
@@ -75,7 +75,7 @@ test "a stay's tests are the calls made while the cursor was on it, in rows that
       :end_row => {
         if sounding.cursor() is none and heard.all(it => it.0 is not none) { kept.extend(heard) }
         heard.clear()
-        sounding.end_row()
+        sounding.end_row(this_visit)
       }
       :go_on => sounding.go_on()
       :go_to(row, from) => sounding.go_to(Int(row % 4), from)

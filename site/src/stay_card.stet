@@ -51,7 +51,13 @@ view RetestKeys(plate: Plate, stay: Stay) {
 
   fn record(call: Call) {
     retest = Retest { stay, side: @side, call }
-    shelf.change(it => it.sounding.retest(retest))
+    visit = shelf.visit
+    shelf.change(it => it.sounding.retest(retest, visit))
+  }
+
+  fn take_back() {
+    visit = shelf.visit
+    shelf.change(it => it.sounding.take_back_retest(stay, visit))
   }
 
   <label>
@@ -66,10 +72,8 @@ view RetestKeys(plate: Plate, stay: Stay) {
         <CallIcon call={call}/>{call.label}
       </button>
     }
-    if plate.sounding.can_take_back_retest(stay) {
-      <button class="link" on.click={shelf.change(it => it.sounding.take_back_retest(stay))}>
-        "Take back that retest"
-      </button>
+    if plate.sounding.can_take_back_retest(stay, shelf.visit) {
+      <button class="link" on.click={take_back()}>"Take back that retest"</button>
     }
   </div>
 }

@@ -1,4 +1,4 @@
-import ./helpers { play, stay }
+import ./helpers { play, stay, this_visit }
 import ./logbook { Retest }
 import ./pattern { Pattern }
 import ./plate { Details }
@@ -43,7 +43,7 @@ test "a stay's line has every test and retest, each with its round and side" {
   plate.sounding.begin_round(:inside)
   play(edit plate.sounding, "dsss.")
   for name in ["A1", "A4", "A1"] {
-    plate.sounding.retest(Retest { stay: stay(name), side: :outside, call: :sound })
+    plate.sounding.retest(Retest { stay: stay(name), side: :outside, call: :sound }, this_visit)
   }
 
   expect headings(plate) == ["1. A1: broken"]
@@ -58,7 +58,7 @@ test "a stay's line has every test and retest, each with its round and side" {
 
 test "a retest alone puts a stay on the list" {
   var plate = plate_after("")
-  plate.sounding.retest(Retest { stay: stay("C3"), side: :inside, call: :broken })
+  plate.sounding.retest(Retest { stay: stay("C3"), side: :inside, call: :broken }, this_visit)
   expect headings(plate) == ["1. C3: broken"]
   expect items(plate)[0].evidence == "Retest, inside: broken"
   expect items(plate)[0].directions == "stay 2 from the front"

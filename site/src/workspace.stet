@@ -37,6 +37,15 @@ action return_to_the_keys() {
 pub view Workspace(plate: Plate) {
   live survey = Survey(plate.sounding)
 
+  // A visit lasts while the plate is on show, however it's left. The browser's Back button can
+  // bring a page back from another site without reloading it, so going there ends one too.
+  task begin_visits {
+    loop {
+      shelf.begin_visit()
+      await Window.wait_for(["pagehide"])
+    }
+  }
+
   <div class="plate-bar">
     <h1>{plate.title()}</h1>
     <tabs.Tabs
