@@ -1,5 +1,5 @@
 import test_tabs { BrowserTab, css, open_tab, role }
-import ./page_helpers { open_example, press_all, set_up, totals }
+import ./page_helpers { open_example, open_grid, press_all, set_up, totals }
 
 with test_tabs
 
@@ -114,4 +114,21 @@ test "a long work list is printed whole, without the page's controls" {
   tab.set_printing(true)
   expect tab.count(css(".item-place")) == 120
   expect not tab.is_visible("Print") and not tab.is_visible(role(:tab, "Report"))
+}
+
+test "the top of the sheet shows a miscounted row's bad calls, after it's tapped again as sound" {
+  (first_pass, count, notice) = each(
+    ("1311.", 1, "Not placed: 1 broken call. See the work list."),
+    ("2321.", 3, "Not placed: 1 broken call and 2 doubtful calls. See the work list."),
+  )
+  tab = open_grid(1, 5, keys: first_pass)
+  tab.click("Tap row A again")
+  press_all(tab, "11111.")
+  expect totals(tab) == "5, 0, 0, {count}, 0, 0, 1 of 1"
+
+  tab.click("Report")
+  expect tab.texts(css(".tally dt"))
+    == ["Sound", "Doubtful", "Broken", "Not placed", "No result", "Clusters", "Rows confirmed"]
+  expect totals(tab) == "5, 0, 0, {count}, 0, 0, 1 of 1"
+  expect tab.is_visible(notice) and not tab.is_visible("This test isn’t complete.")
 }
