@@ -132,3 +132,20 @@ test "the top of the sheet shows a miscounted row's bad calls, after it's tapped
   expect totals(tab) == "5, 0, 0, {count}, 0, 0, 1 of 1"
   expect tab.is_visible(notice) and not tab.is_visible("This test isn’t complete.")
 }
+
+// This knows only which totals are harmless, and not how the others are worked out.
+test "however a bad call is made, the totals count each line that it puts on the work list" {
+  set_time_limit(120s)
+  keys = each("131.", "13.", "1213.", "23", "1112", "321.33.", "222.1", "111.111.")
+  tab = open_grid(2, 3, keys: keys)
+  tab.click("Report")
+  (labels, figures) = (tab.texts(css(".tally dt")), tab.texts(css(".tally dd")))
+  var counted = 0
+  for at, label in labels {
+    if label is not "Sound" | "No result" | "Clusters" | "Rows confirmed" {
+      counted += figures[at].to_int() else panic("a total is a number")
+    }
+  }
+
+  expect counted == tab.texts(css(".item-call")).count(call => call is "Doubtful" | "Broken")
+}
