@@ -70,6 +70,8 @@ stays, and then by size.
 - Every stay that a test called doubtful or broken is on the work list, with its worst call, its
   cluster, its note and a line for each of its tests.
 - Every bad call that isn't placed is on it too, and so is every stay that has a note.
+- If the work list has a broken call, then either the total for "Broken" isn't 0, or the one for "Not
+  placed" isn't and a notice goes under the totals. The same goes for a doubtful call.
 - There's a warning that the test isn't complete just when a row is unconfirmed, open or not tapped,
   and the warning names each unconfirmed row.
 
@@ -80,8 +82,8 @@ and about calls that return, so they don't rule out a panic. These are only test
 - which places have a stay, and whether a row is open, since the claims ask the code for both
 - that the screens and the printed sheet draw what they're given, in the right place
 - how a name is spelled, and which edge of a plate is its front
-- the totals, the order of the suspects, the directions to a stay and the summary of each round
-- the wording for a call that isn't placed, such as "E5 to E7", and the rest of the warning's words
+- the totals' exact figures, the order of the suspects, the directions to a stay and the summary of each round
+- the wording for a call that isn't placed, such as "E5 to E7", and the words of the notice and the rest of the warning's
 - setting up a pattern, backups, and the words that are spoken
 
 The tests check what's sent to the browser's voice, but nobody has listened to it, so try "Say my
@@ -99,7 +101,7 @@ stays.
 - A miscount makes a row unconfirmed even if an earlier round confirmed it. The earlier results still
   show. Retests of single stays never confirm a row.
 - A bad call in a miscounted or open row is "not placed". It's listed with the stays that it could
-  belong to, and isn't counted in the totals or the clusters.
+  belong to. It has a total of its own, and isn't counted in the other totals or the clusters.
 - Neighbors are the eight stays round one in a square pattern, or the six in a staggered one. Two
   suspects are enough for a cluster.
 - A pattern is fixed once sounding begins, so that a result can never come to mean another stay.

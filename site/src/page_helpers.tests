@@ -18,7 +18,7 @@ pub fn press_all(tab: BrowserTab, keys: Str) {
 
 pub fn place(tab: BrowserTab) -> Text { tab.texts(css(".place")).join("") }
 
-// Sound, doubtful, broken, no result, clusters, and rows confirmed.
+// Sound, doubtful, broken, not placed, no result, clusters, and rows confirmed.
 pub fn totals(tab: BrowserTab) -> Text { tab.texts(css(".tally dd")).join(", ") }
 
 pub fn drawn_call(tab: BrowserTab, name: Str) -> Text {

@@ -12,7 +12,7 @@ test "a backup carries the tests and the place to another device, even if saving
 
   phone = open_tab("/", browser: "phone")
   open_file(phone, tab.downloads()[0].body)
-  expect place(phone) == "E5" and totals(phone) == "137, 7, 3, 15, 2, 9 of 10"
+  expect place(phone) == "E5" and totals(phone) == "137, 7, 3, 1, 15, 2, 9 of 10"
 }
 
 test "some other file is refused" {
@@ -26,7 +26,7 @@ test "a copy has the pattern and none of the results, and the original is kept" 
   choose(tab, "New plate with this pattern…")
   press_all(tab, "3")
   tab.click("Begin sounding")
-  expect totals(tab) == "0, 0, 0, 162, 0, 0 of 10"
+  expect totals(tab) == "0, 0, 0, 0, 162, 0, 0 of 10"
   tab.click("All plates")
   expect tab.texts(css(".progress")).sorted()
     == ["0 of 10 rows confirmed, 0 to judge", "9 of 10 rows confirmed, 11 to judge"]

@@ -8,7 +8,7 @@ import ./pattern { Side }
 import ./plate { Plate }
 import ./survey { Survey }
 import ./tally { Tally }
-import ./work_list { Item, round_summaries, unfinished_rows, work_items }
+import ./work_list { Item, not_placed_notice, round_summaries, unfinished_rows, work_items }
 
 pub view Report(plate: Plate, survey: Survey) {
   <article class="paper light">
@@ -22,6 +22,9 @@ pub view Report(plate: Plate, survey: Survey) {
       <button class="primary" on.click={Window.print()}><Icon name={icons.printer}/>"Print"</button>
     </header>
     <Tally survey={survey}/>
+    if not_placed_notice(survey.strays) is some(notice) {
+      <p class="not-placed"><strong>{notice}</strong></p>
+    }
     <Unfinished lines={unfinished_rows(plate, survey)}/>
     for side in Side.all {
       <figure>

@@ -8,7 +8,8 @@ fn column(tab: BrowserTab, name: Str) -> Text { tab.texts(css(".item-{name}")).j
 test "the example's report, worked out by hand" {
   tab = open_example()
   tab.click("Report")
-  expect totals(tab) == "137, 7, 3, 15, 2, 9 of 10"
+  expect totals(tab) == "137, 7, 3, 1, 15, 2, 9 of 10"
+  expect tab.texts(css(".not-placed")) == ["Not placed: 1 doubtful call. See the work list."]
   expect tab.texts(css(".unfinished span")) == [
     "Row E is still open, with 11 calls for 18 stays.",
     "Row H is unconfirmed, with 14 calls for 15 stays.",
@@ -148,4 +149,5 @@ test "however a bad call is made, the totals count each line that it puts on the
   }
 
   expect counted == tab.texts(css(".item-call")).count(call => call is "Doubtful" | "Broken")
+  expect (tab.count(css(".not-placed")) == 0) == (figures[3] == "0")
 }

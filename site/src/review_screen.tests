@@ -108,7 +108,7 @@ test "a retest can make a cluster, and only the last one can be taken back" {
   tab.click("Take back that retest")
   expect tab.texts(css("h2")) == ["A7 Doubtful"] and not tab.is_visible("Take back that retest")
   tab.click("Sounding")
-  expect totals(tab) == "136, 8, 3, 15, 3, 9 of 10"
+  expect totals(tab) == "136, 8, 3, 1, 15, 3, 9 of 10"
 }
 
 test "a note stays with its stay, and keys aren't calls on this screen" {

@@ -24,7 +24,7 @@ test "stays that are removed by hand stay removed at another size, and the curso
   press_all(tab, "11")
   expect place(tab) == "A1"
   press_all(tab, "2.311.")
-  expect totals(tab) == "4, 1, 1, 0, 1, 2 of 2"
+  expect totals(tab) == "4, 1, 1, 0, 0, 1, 2 of 2"
 
   tab.click("All plates")
   expect tab.texts(css(".progress")) == ["2 of 2 rows confirmed, 2 to judge"]

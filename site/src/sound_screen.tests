@@ -9,13 +9,13 @@ test "calls become results only when their row is ended, and the cursor snakes o
   expect tab.is_visible("Row E, from the front")
 
   press_all(tab, "1131112")
-  expect place(tab) == "Row end" and totals(tab) == "137, 7, 3, 15, 2, 9 of 10"
+  expect place(tab) == "Row end" and totals(tab) == "137, 7, 3, 3, 15, 2, 9 of 10"
   expect tab.count(css(".pending")) == 2 and tab.count(css("[data-pending=E5]")) == 1
 
   press_all(tab, ".")
   expect place(tab) == "F1" and tab.is_visible("Row F, from the back")
   expect drawn_call(tab, "E5") == "broken" and drawn_call(tab, "E1") == "doubtful"
-  expect totals(tab) == "135, 8, 4, 15, 2, 9 of 10"
+  expect totals(tab) == "135, 8, 4, 1, 15, 2, 9 of 10"
 }
 
 test "a sound call never covers a worse one, even while its row is open" {
@@ -72,7 +72,7 @@ test "a short row turns the keys off, and is confirmed by tapping it again" {
   press_all(tab, "111111.111.")
   expect tab.is_visible("Row E is unconfirmed")
     and tab.has_text(css(".miscount"), "17 calls for 18 stays")
-  expect totals(tab) == "137, 7, 3, 15, 2, 8 of 10"
+  expect totals(tab) == "137, 7, 3, 1, 15, 2, 8 of 10"
 
   tab.click("Tap row E again")
   expect place(tab) == "E18" and tab.count(css("rect.unconfirmed")) == 2
@@ -86,7 +86,7 @@ test "extra calls don't spill into the next row" {
   expect place(tab) == "2 over" and tab.count(css(".tape .extra")) == 2
   press_all(tab, ".")
   tab.click("Leave it and go on")
-  expect place(tab) == "F1" and totals(tab) == "137, 7, 3, 15, 2, 8 of 10"
+  expect place(tab) == "F1" and totals(tab) == "137, 7, 3, 2, 15, 2, 8 of 10"
 }
 
 test "a wrong key and an early row end can both be taken back" {
@@ -95,7 +95,7 @@ test "a wrong key and an early row end can both be taken back" {
   tab.click("I ended it by mistake")
   expect place(tab) == "E5"
   press_all(tab, "11111.")
-  expect totals(tab) == "137, 7, 3, 15, 2, 9 of 10"
+  expect totals(tab) == "137, 7, 3, 1, 15, 2, 9 of 10"
 }
 
 test "Enter after a click ends the row, and doesn't press that button again" {

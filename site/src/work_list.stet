@@ -101,6 +101,20 @@ pub fn work_items(plate: Plate, survey: Survey) -> List<Item> {
   items
 }
 
+pub fn not_placed_notice(strays: [Stray]) -> Text? {
+  claim (result is none) == (every stray in strays { stray.call == :sound })
+
+  var kinds = List<Text>()
+  for call in [Call.broken, :doubtful] {
+    count = strays.count(stray => stray.call == call)
+    if count > 0 {
+      kinds.push(count.with_noun("{call.name} call", "{call.name} calls"))
+    }
+  }
+
+  if kinds.is_empty() { none } else { "Not placed: {kinds.join(" and ")}. See the work list." }
+}
+
 spec fn names_unconfirmed(lines: [Text], row: Row) -> Bool {
   any line in lines { line.starts_with("Row {row_letter(row)} is unconfirmed") }
 }
@@ -158,6 +172,17 @@ pub proof fn sheet_has_bad_stay(plate: Plate, stay: Stay, call: Call) {
   claim if Survey(plate.sounding) returns survey and work_items(plate, survey) returns items {
     any item in items {
       is_about(item, plate, stay) and (item.call == some(call) or item.call == some(Call.broken))
+    }
+  }
+}
+
+// Someone who reads only the top of the sheet learns of each kind of bad call on the work list.
+pub proof fn totals_show_bad_call(plate: Plate, call: Call) {
+  require call != :sound
+  claim if Survey(plate.sounding) returns survey and work_items(plate, survey) returns items {
+    if any item in items { item.call == some(call) } {
+      survey.count(call) > 0
+        or (survey.strays.size > 0 and not_placed_notice(survey.strays) is not none)
     }
   }
 }

@@ -93,6 +93,17 @@ test warnings {
   "ssss.ssss.ssss."  => []
 }
 
+fn notice(keys: Str) -> Text {
+  not_placed_notice(Survey(plate_after(keys).sounding).strays) else ""
+}
+
+test notice {
+  "sbds.sss." => ""
+  "bb."       => "Not placed: 2 broken calls. See the work list."
+  "sd"        => "Not placed: 1 doubtful call. See the work list."
+  "bbbb.ddb." => "Not placed: 1 broken call and 2 doubtful calls. See the work list."
+}
+
 test "a miscounted row that's being tapped again is both unconfirmed and open" {
   var plate = plate_after("ssss.ssss.sssss.")
   plate.sounding.go_to(2, :low)
