@@ -151,3 +151,37 @@ test "however a bad call is made, the totals count each line that it puts on the
   expect counted == tab.texts(css(".item-call")).count(call => call is "Doubtful" | "Broken")
   expect (tab.count(css(".not-placed")) == 0) == (figures[3] == "0")
 }
+
+// Looks at the sheet, and goes back to the keys.
+fn warning(tab: BrowserTab) -> List<Text> {
+  tab.click("Report")
+  lines = tab.texts(css(".unfinished > *"))
+  tab.click("Sounding")
+  lines
+}
+
+test "a second side that's half done isn't complete" {
+  set_time_limit(120s)
+  tab = open_grid(3, 3, keys: "111.111.111.")
+  tab.click("Sound it from outside")
+  expect warning(tab).is_empty()
+  press_all(tab, "111.")
+  expect warning(tab) == ["This test isn’t complete.", "Not confirmed from outside: B, C."]
+  expect totals(tab).ends_with("3 of 3")
+  press_all(tab, "111.111.")
+  expect warning(tab).is_empty()
+}
+
+test "a row that's confirmed from one side doesn't make up for the other" {
+  tab = open_grid(2, 3, keys: "11.")
+  tab.click("Leave it and go on")
+  press_all(tab, "111.")
+  tab.click("Sound it from outside")
+  press_all(tab, "111.")
+  expect totals(tab).ends_with("2 of 2")
+  expect warning(tab) == [
+    "This test isn’t complete.",
+    "Not confirmed from inside: A.",
+    "Not confirmed from outside: B.",
+  ]
+}
