@@ -105,6 +105,18 @@ pub fn Logbook.row_state(self, row: Row) -> RowState {
   if latest.surplus(@pattern) == 0 { :confirmed } else { :unconfirmed(latest.calls.size) }
 }
 
+// Whether this row's latest pass from this side counted right, in whichever round that was.
+pub spec fn was_confirmed_from(log: Logbook, row: Row, side: Side) -> Bool {
+  any at, pass in log.passes {
+    pass.row == row
+      and pass.side == side
+      and pass.calls.size == log.pattern.stays_in(row).size
+      and every later in at + 1..log.passes.size {
+        log.passes[later].row != row or log.passes[later].side != side
+      }
+  }
+}
+
 pub fn Logbook.row_states(self) -> List<RowState> {
   List.filled_by(@pattern.rows, row => @row_state(row))
 }

@@ -1,8 +1,8 @@
 // The lines of the report: what the inspector has to judge, and which rows aren't finished.
 import fields
 import ./call { Call }
-import ./logbook { Logbook, Reading, was_called }
-import ./pattern { Row, Stay, row_letter }
+import ./logbook { Logbook, Reading, was_called, was_confirmed_from }
+import ./pattern { Row, Side, Stay, row_letter }
 import ./plate { Plate }
 import ./strays { Stray }
 import ./survey { Survey }
@@ -194,5 +194,20 @@ pub proof fn sheet_owns_up(plate: Plate) {
     lines.is_empty()
       == (not plate.sounding.is_mid_row()
         and every row in 0..log.pattern.rows { log.row_state(row) == :confirmed })
+  }
+}
+
+// Even one call in an open row counts.
+spec fn was_tapped_from(plate: Plate, side: Side) -> Bool {
+  (any pass in plate.sounding.log.passes { pass.side == side })
+    or (plate.sounding.is_mid_row() and plate.sounding.pass.side == side)
+}
+
+// Nobody signs for both sides of a plate while a row is missing from either.
+pub proof fn sheet_owns_up_to_each_side(plate: Plate, row: Row, side: Side) {
+  require was_tapped_from(plate, :inside) and was_tapped_from(plate, :outside)
+  require row < plate.sounding.log.pattern.rows
+  claim if Survey(plate.sounding) returns survey and unfinished_rows(plate, survey) returns lines {
+    if lines.is_empty() { was_confirmed_from(plate.sounding.log, row, side) }
   }
 }

@@ -132,3 +132,36 @@ test "however far a row runs on, the sheet leads to the stay that's really broke
   expect items(plate)[0].directions.contains("next row") == is_in_next_row
   expect is_in_next_row or Survey(plate.sounding).strays[0].near.has(stay(route[broken]))
 }
+
+type Trip { is_new_round: Bool, side: Side, row: u8, is_right: Bool }
+
+// The model just overwrites a row's entry for a side, each time that it's ended from there.
+test "the warning ends with the rows that each side lacks, once both have been tapped" (
+  trips: List<Trip>,
+) {
+  var plate = plate_after(""), side = Side.inside, is_right = Map<(Side, Int), Bool>()
+  for trip in trips {
+    if trip.is_new_round {
+      side = trip.side
+      plate.sounding.begin_round(side)
+    }
+
+    row = Int(trip.row % 3)
+    plate.sounding.go_to(row, :low)
+    play(edit plate.sounding, if trip.is_right { "ssss." } else { "sss." })
+    is_right[(side, row)] = trip.is_right
+    plate.sounding.retest(Retest { stay: stay("A1"), side: side.other(), call: :sound }, this_visit)
+
+    var expected = List<Text>()
+    for from in Side.all {
+      lacking = [0, 1, 2].filter(it => is_right.get((from, it)) != true).map(it => "ABC"[it..=it])
+      if not lacking.is_empty() {
+        expected.push("Not confirmed from {from.name}: {lacking.join(", ")}.")
+      }
+    }
+
+    if Side.all.any(from => not is_right.any((key, _) => key.0 == from)) { expected.clear() }
+    lines = unfinished_rows(plate, Survey(plate.sounding))
+    expect lines == lines.filter(line => line.starts_with("Row")) + expected
+  }
+}
