@@ -73,7 +73,9 @@ stays, and then by size.
 - If the work list has a broken call, then either the total for "Broken" isn't 0, or the one for "Not
   placed" isn't and a notice goes under the totals. The same goes for a doubtful call.
 - There's a warning that the test isn't complete just when a row is unconfirmed, open or not tapped,
-  and the warning names each unconfirmed row.
+  or when rows have been ended from both sides and one isn't confirmed from each. A row is confirmed
+  from a side when its latest ended pass from that side counted right, in whichever round.
+- The warning names each unconfirmed row. Its lists of the rows that each side lacks are only tested.
 
 **Where the proofs stop.** Apart from deleting, they're about the values that the screens are given,
 and about calls that return, so they don't rule out a panic. These are only tested:

@@ -117,6 +117,26 @@ pub spec fn was_confirmed_from(log: Logbook, row: Row, side: Side) -> Bool {
   }
 }
 
+fn Logbook.is_confirmed_from(self, row: Row, side: Side) -> Bool {
+  claim result == was_confirmed_from(self, row, side)
+
+  latest = @passes.last_where(pass => pass.row == row and pass.side == side) else return false
+  latest.surplus(@pattern) == 0
+}
+
+pub fn Logbook.unconfirmed_from(self, side: Side) -> List<Row> {
+  claim every row: Row {
+    result.has(row) == (row < @pattern.rows and not was_confirmed_from(self, row, side))
+  }
+
+  var rows = List<Row>()
+  for row in 0..@pattern.rows {
+    if not @is_confirmed_from(row, side) { rows.push(row) }
+  }
+
+  rows
+}
+
 pub fn Logbook.row_states(self) -> List<RowState> {
   List.filled_by(@pattern.rows, row => @row_state(row))
 }

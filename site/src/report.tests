@@ -13,6 +13,8 @@ test "the example's report, worked out by hand" {
   expect tab.texts(css(".unfinished span")) == [
     "Row E is still open, with 11 calls for 18 stays.",
     "Row H is unconfirmed, with 14 calls for 15 stays.",
+    "Not confirmed from inside: H.",
+    "Not confirmed from outside: E, F, G, H, I, J.",
   ]
   expect tab.texts(css(".rounds"))
     == ["Round 1, from inside, confirmed 9 rows. Round 2, from outside, confirmed 4 rows."]

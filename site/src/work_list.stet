@@ -115,6 +115,27 @@ pub fn not_placed_notice(strays: [Stray]) -> Text? {
   if kinds.is_empty() { none } else { "Not placed: {kinds.join(" and ")}. See the work list." }
 }
 
+// Rows have been ended from both sides, and some row isn't confirmed from one of them.
+spec fn is_half_done(log: Logbook) -> Bool {
+  (every side: Side {
+    any pass in log.passes { pass.side == side }
+  })
+    and any side: Side {
+      any row in 0..log.pattern.rows { not was_confirmed_from(log, row, side) }
+    }
+}
+
+fn unfinished_sides(log: Logbook) -> List<Text> {
+  claim result.is_empty() == not is_half_done(log)
+
+  if not Side.all.all(side => log.passes.any(pass => pass.side == side)) { return [] }
+  Side.all.filter_map(side => {
+    letters = log.unconfirmed_from(side).map(row_letter)
+    if letters.is_empty() { return none }
+    "Not confirmed from {side.name}: {letters.join(", ")}."
+  })
+}
+
 spec fn names_unconfirmed(lines: [Text], row: Row) -> Bool {
   any line in lines { line.starts_with("Row {row_letter(row)} is unconfirmed") }
 }
@@ -122,7 +143,9 @@ spec fn names_unconfirmed(lines: [Text], row: Row) -> Bool {
 pub fn unfinished_rows(plate: Plate, survey: Survey) -> List<Text> {
   spec has_open_row = plate.sounding.is_mid_row() and plate.sounding.pass.row < survey.rows.size
   claim result.is_empty()
-    == (not has_open_row and every state in survey.rows { state == :confirmed })
+    == (not has_open_row
+      and not is_half_done(plate.sounding.log)
+      and every state in survey.rows { state == :confirmed })
   claim every row, state in survey.rows {
     if state is :unconfirmed(_) { names_unconfirmed(result, row) }
   }
@@ -149,7 +172,7 @@ pub fn unfinished_rows(plate: Plate, survey: Survey) -> List<Text> {
   }
 
   if not untapped.is_empty() { lines.push("Rows not tapped: {untapped.join(", ")}.") }
-  lines
+  lines + unfinished_sides(plate.sounding.log)
 }
 
 // Both views are always drawn, so this says how much was really tapped from each side.
@@ -187,12 +210,14 @@ pub proof fn totals_show_bad_call(plate: Plate, call: Call) {
   }
 }
 
-// The sheet looks complete just when no row is open, and every row's latest count was right.
+// The sheet looks complete just when no row is open, every row's latest count was right, and
+// neither side is half done.
 pub proof fn sheet_owns_up(plate: Plate) {
   spec log = plate.sounding.log
   claim if Survey(plate.sounding) returns survey and unfinished_rows(plate, survey) returns lines {
     lines.is_empty()
       == (not plate.sounding.is_mid_row()
+        and not is_half_done(log)
         and every row in 0..log.pattern.rows { log.row_state(row) == :confirmed })
   }
 }
