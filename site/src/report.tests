@@ -1,4 +1,6 @@
-import test_tabs { BrowserTab, css, open_tab, role }
+import test_tabs { BoundingBox, BrowserTab, css, open_tab, role }
+import ./kinds { Kind }
+import ./pattern { Side, row_letter }
 import ./page_helpers { open_example, open_grid, press_all, set_up, totals }
 
 with test_tabs
@@ -186,4 +188,64 @@ test "a row that's confirmed from one side doesn't make up for the other" {
     "Not confirmed from inside: A.",
     "Not confirmed from outside: B.",
   ]
+}
+
+fn print_sheet(tab: BrowserTab) {
+  tab.click("Report")
+  tab.resize(720, 1000)
+  tab.set_printing(true)
+}
+
+fn is_within(inner: BoundingBox, outer: BoundingBox) -> Bool {
+  inner.x >= outer.x
+    and inner.y >= outer.y
+    and inner.x + inner.width <= outer.x + outer.width
+    and inner.y + inner.height <= outer.y + outer.height
+}
+
+fn middle_x(box: BoundingBox) -> F64 { box.x + box.width / 2.0 }
+
+// Measures both views of a plate whose top row has all its stays. Gives the columns' numbers.
+fn check_labels(tab: BrowserTab, kind: Kind, rows: Int) -> Text {
+  for side in Side.all {
+    drawing = ".seen-{side.name}"
+    frame = tab.bounding_box(css(drawing))
+    boxes = tab.bounding_boxes(css("{drawing} text"))
+    expect frame.x >= 0.0 and frame.x + frame.width <= 720.0
+    for at, box in boxes {
+      expect is_within(box, frame) and not boxes[..at].any(other => other.overlaps(box))
+    }
+
+    // A line of type that's 8 px is at least 9 px deep. The edges' names are turned on their side.
+    expect tab.bounding_boxes(css("{drawing} text:not(.edge)")).all(box => box.height >= 8.99)
+    expect tab.bounding_boxes(css("{drawing} .edge")).all(box => box.width >= 8.99)
+
+    expect tab.texts(css("{drawing} .edge")).sorted()
+      == [kind.edge(:low), kind.edge(:high)].sorted()
+    expect tab.texts(css("{drawing} text:not(.edge, .column-number)"))
+      == List.filled_by(2 * rows, at => row_letter(at / 2))
+    numbers = tab.bounding_boxes(css("{drawing} .column-number"))
+    for at, number in tab.texts(css("{drawing} .column-number")) {
+      stay = tab.bounding_box(css("{drawing} [data-stay=A{number}]"))
+      expect (middle_x(numbers[at]) - middle_x(stay)).abs() < 1.0
+    }
+  }
+
+  numbers = tab.texts(css(".seen-inside .column-number"))
+  expect numbers == tab.texts(css(".seen-outside .column-number"))
+  numbers.join(" ")
+}
+
+fn every_number(columns: Int) -> Text { List.filled_by(columns, at => "{at + 1}").join(" ") }
+
+test "the printed labels can be read, on the largest plate and on a single row" {
+  set_time_limit(240s)
+  (rows, columns, numbers) = each(
+    (26, 60, "1 5 10 15 20 25 30 35 40 45 50 55 60"),
+    (18, 32, every_number(32)),
+    (1, 5, every_number(5)),
+  )
+  tab = open_grid(rows, columns)
+  print_sheet(tab)
+  expect check_labels(tab, :other, rows) == numbers
 }
