@@ -249,3 +249,21 @@ test "the printed labels can be read, on the largest plate and on a single row" 
   print_sheet(tab)
   expect check_labels(tab, :other, rows) == numbers
 }
+
+// A throat plate's edges have the longest names.
+test "no shape of plate has a printed label that's small, cut off or overlapped" {
+  set_time_limit(240s)
+  (rows, columns) = each((1, 1), (1, 60), (26, 1), (26, 10), (26, 11), (3, 46), (20, 48), (26, 60))
+  tab = open_tab("/")
+  tab.click("Set up a plate")
+  tab.type("Kind of plate", "Throat plate")
+  tab.type("Rows", "{rows}")
+  tab.type("Columns", "{columns}")
+  tab.click("Staggered rows")
+  tab.click("Begin sounding")
+  print_sheet(tab)
+
+  fifths = List.filled_by(columns / 5, at => " {5 * at + 5}").join("")
+  numbers = check_labels(tab, :throat, rows)
+  expect numbers == every_number(columns) or (columns > 10 and numbers == "1{fifths}")
+}
