@@ -77,6 +77,12 @@ stays, and then by size.
   from a side when its latest ended pass from that side counted right, in whichever round.
 - The warning names each unconfirmed row. Its lists of the rows that each side lacks are only tested.
 
+**A printed drawing can be read.** It's never split. It's proved that for any plate, the type that's
+chosen for the row letters, column numbers and edge names comes to at least 8 px, when the drawing is
+fitted into 720 px by 80 mm. That they're drawn in that type, whole and apart, is only tested. Where
+the column numbers don't all fit, the sheet gives 1 and the multiples of 5. The clusters' numbers and
+the marks still shrink with the drawing.
+
 **Where the proofs stop.** Apart from deleting, they're about the values that the screens are given,
 and about calls that return, so they don't rule out a panic. These are only tested:
 - that a key or a button makes its move, that the result is saved, and that nothing else overwrites or

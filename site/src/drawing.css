@@ -11,8 +11,8 @@ path { stroke-linecap: round; stroke-linejoin: round }
 .halo-edge { fill: none; stroke: var(--cluster-edge); stroke-width: 39 }
 .halo { fill: none; stroke: var(--cluster); stroke-width: 36 }
 
-text { fill: var(--muted-foreground); font-size: 15px; text-anchor: middle; dominant-baseline: central }
-.edge { font-size: 12px; font-weight: 700; letter-spacing: 0.16em; text-transform: uppercase }
+text { fill: var(--muted-foreground); text-anchor: middle; dominant-baseline: central }
+.edge { font-weight: 700; letter-spacing: 0.16em; text-transform: uppercase }
 
 .reach { fill: transparent }
 .stay { cursor: var(--stay-cursor, default) }

@@ -1,4 +1,5 @@
 // A plate as it's seen from one side. `Drawing` is the bare metal, and the rest are layers for it.
+import ./frame { Frame }
 import ./geometry { center, links, openings, outline, pitch, right_x, row_y }
 import ./kinds { Kind }
 import ./marks { DisputeGlyph, Glyph }
@@ -6,19 +7,24 @@ import ./pattern { Pattern, Row, Side, Stay, row_letter }
 import ./strays { Stray }
 import ./survey { Survey }
 
-pub view Drawing(pattern: Pattern, kind: Kind, side: Side, children: view()) {
-  width = right_x(pattern) + 180
-  height = row_y(pattern.rows - 1) + 100
+pub view Drawing(
+  pattern: Pattern,
+  kind: Kind,
+  side: Side,
+  is_for_sheet: Bool = false,
+  children: view(),
+) {
+  frame = if is_for_sheet { Frame.for_sheet(pattern, kind) } else { Frame(pattern, kind) }
 
   <svg
     class="drawing seen-{side.name}"
-    viewBox="-90 -62 {width} {height}"
-    style.max-width="{width * 3 / 2}px"
+    viewBox="{frame.left} {frame.top} {frame.width} {frame.height}"
+    style.max-width="{frame.width * 3 / 2}px"
     role="img"
     aria-label="The plate from {side.name}"
   >
     <Metal pattern={pattern} side={side}/>
-    <Labels pattern={pattern} kind={kind} side={side}/>
+    <Labels pattern={pattern} kind={kind} side={side} frame={frame}/>
     children()
   </svg>
 }
@@ -38,25 +44,30 @@ view Metal(pattern: Pattern, side: Side) {
   <path class="hole" d={@holes}/>
 }
 
-view Labels(pattern: Pattern, kind: Kind, side: Side) {
+view Labels(pattern: Pattern, kind: Kind, side: Side, frame: Frame) {
   right = right_x(pattern)
   middle = row_y(pattern.rows - 1) / 2
+  edge_x = frame.left + frame.edge_size
 
-  for column in 0..pattern.columns {
-    <text class="column-number" x={center(pattern, Stay { row: 0, column }, side).x} y="-46">
-      "{column + 1}"
+  <g class="letters" font-size={frame.letter_size}>
+    for column in 0..pattern.columns {
+      if not frame.shows_number(pattern, column + 1) { continue }
+      x = center(pattern, Stay { row: 0, column }, side).x
+      <text class="column-number" x={x} y={-31 - frame.letter_size}>"{column + 1}"</text>
+    }
+    for row in 0..pattern.rows {
+      <text x="-50" y={row_y(row)}>{row_letter(row)}</text>
+      <text x={right + 50} y={row_y(row)}>{row_letter(row)}</text>
+    }
+  </g>
+  <g class="edges" font-size={frame.edge_size}>
+    <text class="edge" transform="translate({edge_x} {middle}) rotate(-90)">
+      {kind.edge(side.left_end())}
     </text>
-  }
-  for row in 0..pattern.rows {
-    <text x="-50" y={row_y(row)}>{row_letter(row)}</text>
-    <text x={right + 50} y={row_y(row)}>{row_letter(row)}</text>
-  }
-  <text class="edge" transform="translate(-78 {middle}) rotate(-90)">
-    {kind.edge(side.left_end())}
-  </text>
-  <text class="edge" transform="translate({right + 78} {middle}) rotate(90)">
-    {kind.edge(side.left_end().other())}
-  </text>
+    <text class="edge" transform="translate({right - edge_x} {middle}) rotate(90)">
+      {kind.edge(side.left_end().other())}
+    </text>
+  </g>
 }
 
 // `on.pick` is for the pointer. A screen that uses it also has a StayField, for the keyboard.

@@ -23,7 +23,8 @@ footer { font-size: 0.8rem }
   .paper { padding: clamp(0.8rem, 4vw, 2.5rem); border-radius: 4px; box-shadow: 0 2px 14px rgb(0 0 0 / 0.16) }
 }
 
-/* Both views fit on the first sheet, and the work list begins the second. */
+/* Both views fit on the first sheet, and the work list begins the second. The size of
+   the labels is worked out from this height, in frame.stet. */
 @media print {
   .paper { --drawing-height: 80mm; max-width: none; print-color-adjust: exact }
   button { display: none }

@@ -29,7 +29,7 @@ pub view Report(plate: Plate, survey: Survey) {
     for side in Side.all {
       <figure>
         <h3>"Seen from {side.name}"</h3>
-        <Drawing pattern={survey.pattern} kind={plate.kind} side={side}>
+        <Drawing pattern={survey.pattern} kind={plate.kind} side={side} is_for_sheet={true}>
           <Findings survey={survey} side={side}/>
         </Drawing>
       </figure>

@@ -1,4 +1,5 @@
 import test_tabs { BoundingBox, BrowserTab, css, open_tab, role }
+import ./geometry { pitch }
 import ./kinds { Kind }
 import ./pattern { Side, row_letter }
 import ./page_helpers { open_example, open_grid, press_all, set_up, totals }
@@ -219,6 +220,11 @@ fn check_labels(tab: BrowserTab, kind: Kind, rows: Int) -> Text {
     // A line of type that's 8 px is at least 9 px deep. The edges' names are turned on their side.
     expect tab.bounding_boxes(css("{drawing} text:not(.edge)")).all(box => box.height >= 8.99)
     expect tab.bounding_boxes(css("{drawing} .edge")).all(box => box.width >= 8.99)
+    scale = tab.bounding_box(css("{drawing} [data-stay=A1] .reach")).width / F64(pitch)
+    for group in ["letters", "edges"] {
+      size = tab.attribute(css("{drawing} .{group}"), "font-size")?.to_float() else 0.0
+      expect size * scale >= 8.0
+    }
 
     expect tab.texts(css("{drawing} .edge")).sorted()
       == [kind.edge(:low), kind.edge(:high)].sorted()
