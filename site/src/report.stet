@@ -64,13 +64,13 @@ view Unfinished(lines: List<Text>) {
 view WorkTable(items: List<Item>) {
   live columns = [
     data_table.column("place", "Stay", width: 140, cell_class: "wrap"),
-    data_table.column("call", "Called", width: 115),
-    data_table.column("cluster", "Cluster", width: 95),
+    data_table.column("call", "Called", width: 105),
+    data_table.column("cluster", "Cluster", width: 80),
     data_table.column("evidence", "Tests and notes", sortable: false, cell_class: "wrap"),
     data_table.column(
       "decision",
       "Inspector’s decision",
-      width: 160,
+      width: 205,
       cell_class: "wrap",
       has_data: false,
     ),

@@ -273,3 +273,16 @@ test "no shape of plate has a printed label that's small, cut off or overlapped"
   numbers = check_labels(tab, :throat, rows)
   expect numbers == every_number(columns) or (columns > 10 and numbers == "1{fifths}")
 }
+
+test "each line of the printed work list has its three tick boxes side by side, and whole" {
+  set_time_limit(120s)
+  tab = open_example()
+  print_sheet(tab)
+  cells = tab.bounding_boxes(css("td:has(.boxes)"))
+  boxes = tab.bounding_boxes(css(".boxes span"))
+  expect cells.size == 11 and boxes.size == 33
+  for at, cell in cells {
+    expect cell.x + cell.width <= 720.0
+    expect boxes[3 * at..3 * at + 3].all(box => box.y == boxes[3 * at].y and is_within(box, cell))
+  }
+}
