@@ -29,6 +29,8 @@ footer { font-size: 0.8rem }
    the labels is worked out from this height, in frame.stet. */
 @media print {
   .paper { --drawing-height: 80mm; max-width: none; print-color-adjust: exact }
+  .paper > :global(* + *) { margin-top: 0.4rem }
+  .not-placed, .unfinished { padding-block: 0.2rem }
   button { display: none }
   figure, footer { break-inside: avoid }
   .work { break-before: page }

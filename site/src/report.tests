@@ -286,3 +286,13 @@ test "each line of the printed work list has its three tick boxes side by side, 
     expect boxes[3 * at..3 * at + 3].all(box => box.y == boxes[3 * at].y and is_within(box, cell))
   }
 }
+
+// Inside the usual margins, A4 is about 715 px wide, and Letter is about 980 px tall.
+test "both views and the legend fit on the first page, under a notice and a warning" {
+  set_time_limit(120s)
+  tab = open_example()
+  print_sheet(tab)
+  tab.resize(715, 980)
+  legend = tab.bounding_box(css(".legend"))
+  expect legend.y + legend.height - tab.bounding_box(css(".paper")).y <= 980.0
+}
