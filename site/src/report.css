@@ -10,11 +10,9 @@ h3 { margin-bottom: 0.3rem }
 .not-placed { border-color: var(--broken) }
 
 small { display: block; color: var(--muted-foreground) }
-/* The table leaves a wide gap after a column of numbers, and the tick boxes need that room. */
-.work :global(tr > .numeric + *) { padding-inline-start: 0.75rem }
 .item-call { display: inline-flex; align-items: center; gap: 0.3rem }
 .evidence { font-size: 0.8rem; overflow-wrap: anywhere }
-.boxes { display: inline-flex; gap: 0.6rem; font-size: 0.8rem; white-space: nowrap }
+.boxes { display: inline-flex; flex-wrap: wrap; gap: 0.15rem 0.6rem; font-size: 0.8rem }
 .boxes span::before { content: ""; display: inline-block; width: 1em; height: 1em; margin-right: 0.3em; border: 1px solid; vertical-align: -0.15em }
 
 footer { font-size: 0.8rem }
@@ -34,4 +32,8 @@ footer { font-size: 0.8rem }
   button { display: none }
   figure, footer { break-inside: avoid }
   .work { break-before: page }
+  .boxes { flex-wrap: nowrap; white-space: nowrap }
+
+  /* The table leaves a wide gap after a column of numbers, and the tick boxes need that room. */
+  .work :global(tr > .numeric + *) { padding-inline-start: 0.75rem }
 }
