@@ -115,8 +115,9 @@ stays.
 - A pattern is fixed once sounding begins, so that a result can never come to mean another stay.
 - Opening "New plate with this pattern…" counts as leaving the plate, even if it's then canceled, and
   so does going to another site.
-- Two tabs can work on one plate, but the later save wins, and nobody is told. That loses a change if
-  both make one within about 20 ms, or if one tab saves while the other says that it isn't saving.
+- Two tabs can work on one plate, with no lock, so the later save wins. That loses a change if both
+  make one within about 20 ms, and nobody is told. It also does if one tab saves while the other says
+  that it isn't saving, and that tab's warning says so.
 
 ## The code
 

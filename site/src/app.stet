@@ -34,7 +34,7 @@ view Page() {
     <main>
       if shelf.cannot_save {
         <p class="alert danger" role="alert">
-          "This browser isn’t saving your work. Download a backup before you leave."
+          "This browser isn’t saving your work. Download a backup before you leave. Until this clears, changes made in another tab may be lost."
         </p>
       }
       if @setting_up is some(start) {

@@ -7,7 +7,10 @@ test "a backup carries the tests and the place to another device, even if saving
   tab = open_example()
   tab.set_storage_full(true)
   press_all(tab, "11")
-  expect tab.has_text(css(".alert"), "isn’t saving")
+  expect tab.texts(css(".alert")) == [
+    "This browser isn’t saving your work. Download a backup before you leave. "
+      + "Until this clears, changes made in another tab may be lost.",
+  ]
   choose(tab, "Download a backup")
 
   phone = open_tab("/", browser: "phone")
