@@ -86,7 +86,7 @@ the marks still shrink with the drawing.
 **Where the proofs stop.** Apart from deleting, they're about the values that the screens are given,
 and about calls that return, so they don't rule out a panic. These are only tested:
 - that a key or a button makes its move, that the result is saved, and that nothing else overwrites or
-  removes a saved plate
+  removes a saved plate, as when another is deleted or its names are edited
 - which places have a stay, and whether a row is open, since the claims ask the code for both
 - that the screens and the printed sheet draw what they're given, in the right place
 - how a name is spelled, and which edge of a plate is its front

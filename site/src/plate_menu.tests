@@ -1,5 +1,8 @@
 import test_tabs { css, open_tab }
-import ./page_helpers { choose, open_example, open_file, place, press_all, totals }
+import ./page_helpers {
+  choose, drawn_call, open_example, open_file, open_grid, place, press_all, record, set_up, totals,
+}
+import ./plate { Details, Plate }
 
 with test_tabs
 
@@ -46,6 +49,24 @@ test "names change only on Save, and digits in them aren't calls" {
   expect tab.texts(css("h1")) == ["123 · Left side"] and place(tab) == "E7"
 }
 
+test "editing the names changes nothing else" {
+  set_time_limit(120s)
+  tab = open_grid(2, 3, keys: "111.")
+  tab.click("Both sides")
+  tab.click(css(".seen-inside [data-stay=A2]"))
+  tab.type("Note for the work list", "weeps")
+  before = record(tab)
+  choose(tab, "Edit the names…")
+  tab.type("Locomotive", "4501")
+  tab.click("Save")
+  expect record(tab) == Plate { ..before, details: Details { name: "Other plate", engine: "4501" } }
+
+  tab.click("Sounding")
+  expect tab.texts(css("h1")) == ["4501 · Other plate"] and place(tab) == "B3"
+  tab.click("Report")
+  expect tab.texts(css(".item-place")) == ["A2"] and tab.texts(css(".evidence em")) == ["weeps"]
+}
+
 test "a plate is deleted only after a yes" {
   tab = open_example()
   choose(tab, "Delete…")
@@ -55,6 +76,21 @@ test "a plate is deleted only after a yes" {
   tab.click("Delete")
   tab.reload()
   expect tab.is_visible("Set up a plate") and tab.count(css(".progress")) == 0
+}
+
+test "deleting a plate touches no other" {
+  set_time_limit(120s)
+  tab = open_grid(2, 3, keys: "131.")
+  first = record(tab)
+  tab.click("All plates")
+  set_up(tab, 1, 1)
+  tab.click("Begin sounding")
+  choose(tab, "Delete…")
+  tab.click("Delete")
+  tab.reload()
+  expect tab.texts(css(".progress")) == ["1 of 2 rows confirmed, 1 to judge"]
+  tab.click(css(".progress"))
+  expect drawn_call(tab, "A2") == "broken" and record(tab) == first
 }
 
 test "a saved plate that's damaged doesn't vanish without a word" {
