@@ -20,6 +20,7 @@ been tried only in Chromium.
 3. **Both sides** rings the same stay in the inside and outside views. It lists that stay's tests,
    and takes a retest or a note.
 4. **Report** prints both views and the work list, with boxes for the inspector to tick on paper.
+   Under its totals, it says if a bad call isn't placed, or if the test isn't complete.
 
 A row end or a retest can be taken back only in the tab that made it, and only until that tab leaves
 the plate or is reloaded. Changing among the three screens isn't leaving. Calls in an open row can
@@ -56,8 +57,8 @@ a name, and that writing one stay's note changes no other's.
 - A stay's record has each of its tests and retests, with its round, side and call, and nothing else.
 - Its result is the worst of those calls, and it's marked as disputed just when any two differ.
 - No step of sounding changes the pattern or a test, except for taking back the latest entry if that's
-  a row end or a retest. Only the visit that made that entry can take it back, where a visit is one
-  tab's time at the plate. Starting a new visit whenever the plate is opened is only tested.
+  a row end or a retest.
+- Only the visit that made that entry can take it back. A visit is one tab's time at the plate.
 - The function that deletes a plate is called only after a yes. This one relies on Stet's experimental
   model of a page.
 
@@ -87,11 +88,13 @@ the marks still shrink with the drawing.
 and about calls that return, so they don't rule out a panic. These are only tested:
 - that a key or a button makes its move, that the result is saved, and that nothing else overwrites or
   removes a saved plate, as when another is deleted or its names are edited
+- that a visit ends when its tab leaves the plate. Going to another site and back was tried by hand.
 - which places have a stay, and whether a row is open, since the claims ask the code for both
 - that the screens and the printed sheet draw what they're given, in the right place
 - how a name is spelled, and which edge of a plate is its front
-- the totals' exact figures, the order of the suspects, the directions to a stay and the summary of each round
-- the wording for a call that isn't placed, such as "E5 to E7", and the words of the notice and the rest of the warning's
+- the totals' figures, the order of the suspects, the directions to a stay and each round's summary
+- the wording for a call that isn't placed, such as "E5 to E7", the notice's words and numbers, and
+  the rest of the warning's words
 - setting up a pattern, backups, and the words that are spoken
 
 The tests check what's sent to the browser's voice, but nobody has listened to it, so try "Say my
@@ -127,8 +130,8 @@ stays.
     stet release                     # writes the site to site/dist
 
 It's all in site/src. Read the rules first: `pattern`, `call`, `logbook`, `sounding`, `moves`,
-`groups`, `suspects`, `strays`, `survey` and `work_list`. The saved plates are in `shelf`, and the
-views start at `app`.
+`groups`, `suspects`, `strays`, `survey`, `work_list` and `frame`. The saved plates are in `shelf`,
+and the views start at `app`.
 
 The page uses Stet's look, icons, tabs, menus, dialogs, toasts, shortcuts, uploads, data table and
 zoomable frame. The sounding screen does without that frame, since a zoomed plate could hide the
