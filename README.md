@@ -29,6 +29,31 @@ always be taken back.
 Each key press is saved in the browser. "This plate" downloads a backup, or copies the pattern for
 the next examination.
 
+## Stays that are out of reach
+
+- **Marking.** "Out of reach…" marks or clears a block of stays, from one side or both. It takes two
+  opposite corners, or one for a single stay. It's refused while a row is open, or if a corner is
+  outside the grid. Afterward, no earlier row end or retest can be taken back. Marks are saved, go
+  into backups and are copied with the pattern.
+- **Sounding.** The cursor skips the stays that are marked from the round's side, and a row needs a
+  call for each of the rest. Directions to a stay still count them all. A row with nothing in reach
+  isn't offered, and the cursor skips it without changing ends.
+- **Key <kbd>0</kbd>,** or "Can't reach", counts as a call but is never a test. If the row counts
+  right, it marks that stay from that side, and taking back the row end removes the mark.
+- **Earlier work.** A pass is judged for good by the marks that it began with. A marked stay keeps
+  its tests, result and cluster, and can be retested from either side.
+- **Showing it.** Each view shades the stays that are out of reach from its side, and a stay's card
+  gives its marks. The "Sounding" plate also shows which stays this round has been over.
+- **The sheet.** A stay with no result that's marked from both sides goes on the work list, and a
+  notice counts those. Any other with no result in a confirmed row is "Still to tap". A side doesn't
+  lack a row that's wholly marked from it, and a row that's wholly marked from both needn't be tapped.
+
+These must always hold:
+- Changing a mark never moves a call to another stay, alters a result, or changes whether a row
+  counted right.
+- A stay that nobody tapped never has a result.
+- The sheet looks complete only if every stay has a result or is on the work list as out of reach.
+
 ## The rules, and what's proved
 
 **A stay keeps its identity from either side.** Its name is its row's letter and its column's number,
