@@ -10,7 +10,7 @@ pub view Trail(sounding: Sounding, side: Side) {
   if sounding.stage != :tapping { return }
 
   pattern = sounding.log.pattern
-  route = pattern.route(sounding.pass.row, sounding.pass.from)
+  route = sounding.pass.route(pattern)
   reached = min(sounding.pass.calls.size + 1, route.size)
 
   <path class="trail" d={path_through(pattern, route, side)}/>
@@ -23,7 +23,7 @@ fn outranks(call: Call, verdict: Call?) -> Bool { Int(call) > Int(verdict else r
 pub view Cursor(sounding: Sounding, side: Side) {
   pattern = sounding.log.pattern
 
-  for position, stay in pattern.route(sounding.pass.row, sounding.pass.from) key stay {
+  for position, stay in sounding.pass.route(pattern) key stay {
     call = sounding.pass.calls.get(position) else continue
     if sounding.stage == :tapping and outranks(call, sounding.log.verdict(stay)) {
       at = center(pattern, stay, side)

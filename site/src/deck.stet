@@ -16,7 +16,7 @@ pub table key_for(call: Call) -> Keys {
 
 pub view Counter(plate: Plate, side: Side) {
   pass = plate.sounding.pass
-  stays = plate.sounding.log.pattern.stays_in(pass.row).size
+  stays = pass.route(plate.sounding.log.pattern).size
   surplus = pass.calls.size - stays
 
   <div class="counter" class.over={surplus > 0}>

@@ -75,7 +75,7 @@ pub view Findings(survey: Survey, side: Side, on.pick: Stay) {
   pattern = survey.pattern
 
   for row, state in survey.rows key row {
-    if state is :unconfirmed(_) { <UnconfirmedBand pattern={pattern} row={row}/> }
+    if state is :unconfirmed(_, _) { <UnconfirmedBand pattern={pattern} row={row}/> }
   }
   for cluster in survey.clusters {
     halo = links(pattern, cluster.stays, side)

@@ -1,11 +1,20 @@
 // Everything that's been heard on one plate, and what it says about each stay and each row.
 import json { Json }
 import ./call { Call, worst }
-import ./pattern { End, Pattern, Row, Side, Stay }
+import ./pattern { Column, End, Pattern, Row, Side, Stay }
 
 // One trip along a row with the hammer. The calls are kept as they were heard, with no stays
 // attached, since nobody knows which stays they belong to until the count comes out right.
-pub data Pass is Json { round: Int, side: Side, row: Row, from: End, calls: List<Call> = [] }
+// `skipped` has the columns that were marked out of reach as it began, and it's judged by those for
+// good.
+pub data Pass is Json {
+  round: Int,
+  side: Side,
+  row: Row,
+  from: End,
+  calls: List<Call> = [],
+  skipped: List<Column> = [],
+}
 
 // One stay that was tapped again by itself.
 pub data Retest is Json { stay: Stay, side: Side, call: Call }
@@ -13,26 +22,40 @@ pub data Retest is Json { stay: Stay, side: Side, call: Call }
 // One test of one stay. A retest belongs to no round.
 pub data Reading { round: Int?, side: Side, call: Call }
 
-pub type RowState = untapped | unconfirmed(calls: Int) | confirmed
+pub type RowState = untapped | unconfirmed(calls: Int, stays: Int) | confirmed
 
 pub data Logbook is Json { pattern: Pattern, passes: List<Pass> = [], retests: List<Retest> = [] }
 
-// How many more calls there are than stays. It's negative if there are too few.
-pub fn Pass.surplus(self, pattern: Pattern) -> Int { @calls.size - pattern.stays_in(@row).size }
+// The stays that need a call, in the order that the hammer meets them.
+pub fn Pass.route(self, pattern: Pattern) -> List<Stay> {
+  claim every stay: Stay {
+    result.has(stay) == (stay.row == @row and pattern.has(stay) and not @skipped.has(stay.column))
+  }
 
-pub fn Pass.reading(self, pattern: Pattern, stay: Stay) -> Reading? {
-  // A pass that's miscounted gives no stay a result, and one that counts right misses none.
-  claim (result is not none)
-    == (stay.row == @row and pattern.has(stay) and @calls.size == pattern.stays_in(@row).size)
-  claim if result is some(reading) { reading.round == some(@round) and reading.side == @side }
-  claim if result is some(reading) {
-    any at in 0..@calls.size {
-      pattern.route(@row, @from)[at] == stay and reading.call == @calls[at]
+  claim every later in 0..result.size {
+    every earlier in 0..later {
+      result[earlier].column != result[later].column
+        and (result[earlier].column < result[later].column) == (@from == :low)
     }
   }
 
+  pattern.route(@row, @from).filter(stay => not @skipped.has(stay.column))
+}
+
+// How many more calls there are than stays in reach. It's negative if there are too few.
+pub fn Pass.surplus(self, pattern: Pattern) -> Int { @calls.size - @route(pattern).size }
+
+pub fn Pass.reading(self, pattern: Pattern, stay: Stay) -> Reading? {
+  // A pass that's miscounted gives no stay a result, and one that counts right misses none that
+  // was in reach.
+  claim (result is not none) == (@route(pattern).has(stay) and @calls.size == @route(pattern).size)
+  claim if result is some(reading) { reading.round == some(@round) and reading.side == @side }
+  claim if result is some(reading) {
+    any at in 0..@calls.size { @route(pattern)[at] == stay and reading.call == @calls[at] }
+  }
+
   if stay.row != @row { return none }
-  route = pattern.route(@row, @from)
+  route = @route(pattern)
   if @calls.size != route.size { return none }
   Reading { round: @round, side: @side, call: @calls[try route.find(stay)] }
 }
@@ -93,16 +116,17 @@ pub fn Logbook.row_state(self, row: Row) -> RowState {
   claim (result == :untapped) == (every pass in @passes { pass.row != row })
   claim every at, pass in @passes {
     if pass.row == row and (every later in at + 1..@passes.size { @passes[later].row != row }) {
-      if pass.calls.size == @pattern.stays_in(row).size {
+      if pass.calls.size == pass.route(@pattern).size {
         result == :confirmed
       } else {
-        result == :unconfirmed(pass.calls.size)
+        result == :unconfirmed(pass.calls.size, pass.route(@pattern).size)
       }
     }
   }
 
   latest = @passes.last_where(pass => pass.row == row) else return :untapped
-  if latest.surplus(@pattern) == 0 { :confirmed } else { :unconfirmed(latest.calls.size) }
+  (calls, stays) = (latest.calls.size, latest.route(@pattern).size)
+  if calls == stays { :confirmed } else { :unconfirmed(calls, stays) }
 }
 
 // Whether this row's latest pass from this side counted right, in whichever round that was.
@@ -110,7 +134,7 @@ pub spec fn was_confirmed_from(log: Logbook, row: Row, side: Side) -> Bool {
   any at, pass in log.passes {
     pass.row == row
       and pass.side == side
-      and pass.calls.size == log.pattern.stays_in(row).size
+      and pass.calls.size == pass.route(log.pattern).size
       and every later in at + 1..log.passes.size {
         log.passes[later].row != row or log.passes[later].side != side
       }

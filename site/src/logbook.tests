@@ -19,14 +19,14 @@ test "too few or too many calls confirm nothing" {
   heard = each("s", "ssb", "ssbss")
   log = logbook([pass_on("A", heard)])
   expect verdicts(log, 0) == "- - - -"
-  expect log.row_state(0) == :unconfirmed(heard.size)
+  expect log.row_state(0) == :unconfirmed(heard.size, 4)
 }
 
 test "only a later pass that counts right confirms a miscounted row" {
   expect logbook([pass_on("A", "sss"), pass_on("A", "ssss")]).row_state(0) == :confirmed
 
   slipped = logbook([pass_on("A", "sbss"), pass_on("A", "sss")])
-  expect slipped.row_state(0) == :unconfirmed(3)
+  expect slipped.row_state(0) == :unconfirmed(3, 4)
   expect verdicts(slipped, 0) == "sound broken sound sound"
 }
 
@@ -45,4 +45,12 @@ test "one test that differs makes a dispute, wherever it comes" {
   log = logbook(List.filled_by(3, at => pass_on("A", "{heard[at..at + 1]}ddd")))
   expect log.is_disputed(stay("A1"))
   expect not log.is_disputed(stay("A2")) and not log.is_disputed(stay("B1"))
+}
+
+test "a pass needs a call for each stay that it didn't skip, and gives the others no result" {
+  log = logbook([Pass { ..pass_on("A", "bds", from: :high), skipped: [2] }])
+  expect verdicts(log, 0) == "sound doubtful - broken" and log.row_state(0) == :confirmed
+
+  over = logbook([Pass { ..pass_on("A", "ssss"), skipped: [2] }])
+  expect verdicts(over, 0) == "- - - -" and over.row_state(0) == :unconfirmed(4, 3)
 }

@@ -7,7 +7,7 @@ import ./logbook { RowState }
 
 table describe(state: RowState) -> Str {
   :untapped       => "not tapped"
-  :unconfirmed(_) => "unconfirmed"
+  :unconfirmed(_, _) => "unconfirmed"
   :confirmed      => "confirmed"
 }
 

@@ -31,7 +31,7 @@ spec fn is_made(move: Move, was: Sounding, now: Sounding) -> Bool {
   match move {
     :hear(call) => has_same_passes and is_in_same_row and now.pass.calls == was.pass.calls + [call]
     :end_row => now.log.passes == was.log.passes + [was.pass]
-      and if was.pass.calls.size == was.log.pattern.stays_in(was.pass.row).size {
+      and if was.pass.calls.size == was.pass.route(was.log.pattern).size {
         has_turned(was.pass, now)
       } else {
         now.stage == :miscounted

@@ -8,7 +8,7 @@ import ./wording { count_against }
 pub view Miscount(sounding: Sounding, on.move: Move) {
   pass = sounding.pass
   letter = row_letter(pass.row)
-  stays = sounding.log.pattern.stays_in(pass.row).size
+  stays = pass.route(sounding.log.pattern).size
 
   <div class="prompt miscount">
     <div role="alert">

@@ -113,10 +113,10 @@ pub fn Sounding.is_mid_row(self) -> Bool { @stage == :tapping and not @pass.call
 // The stay that the next call is for. There's none once a row has a call for each of its stays.
 pub fn Sounding.cursor(self) -> Stay? {
   claim (result is not none)
-    == (@stage == :tapping and @pass.calls.size < @log.pattern.stays_in(@pass.row).size)
+    == (@stage == :tapping and @pass.calls.size < @pass.route(@log.pattern).size)
 
   if @stage != :tapping { return none }
-  @log.pattern.route(@pass.row, @pass.from).get(@pass.calls.size)
+  @pass.route(@log.pattern).get(@pass.calls.size)
 }
 
 // However its row goes on from here, if the count comes out right, the next call becomes a test of
@@ -124,7 +124,8 @@ pub fn Sounding.cursor(self) -> Stay? {
 pub proof fn call_lands_at_cursor(sounding: Sounding, stay: Stay, ended: Pass) {
   require sounding.cursor() == some(stay)
   require ended.row == sounding.pass.row and ended.from == sounding.pass.from
-  require ended.calls.size == sounding.log.pattern.stays_in(ended.row).size
+  require ended.skipped == sounding.pass.skipped
+  require ended.calls.size == ended.route(sounding.log.pattern).size
   claim ended.reading(sounding.log.pattern, stay)?.call
     == some(ended.calls[sounding.pass.calls.size])
 }
@@ -151,8 +152,7 @@ pub fn Sounding.end_row(edit self, visit: Visit) {
     @log.passes == old @log.passes + [old @pass]
       and @fresh == :row_end
       and @made_in == some(visit)
-      and (@stage == :miscounted)
-        == (old @pass.calls.size != @log.pattern.stays_in(old @pass.row).size)
+      and (@stage == :miscounted) == (old @pass.calls.size != (old @pass).route(@log.pattern).size)
   } else {
     identical(self, old self)
   }

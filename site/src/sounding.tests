@@ -28,7 +28,7 @@ test "a miscount stops everything until someone says where to go" {
 
   sounding.go_on()
   expect place(sounding) == "B3"
-  expect sounding.log.row_state(0) is :unconfirmed(_)
+  expect sounding.log.row_state(0) is :unconfirmed(_, _)
 }
 
 test "a row end that's pressed twice ends one row" { expect after("sss..") == after("sss.") }

@@ -17,7 +17,7 @@ pub data Stray {
 // Whether the call at `position` may be for the stay that the hammer meets `at`. If two calls were
 // missed, it may be for its own place or for either of the next two. If two were doubled, it may be
 // for either of the two before.
-spec fn is_in_reach(position: Int, at: Int, surplus: Int) -> Bool {
+spec fn could_be_for(position: Int, at: Int, surplus: Int) -> Bool {
   0 <= at - position <= -surplus or 0 <= position - at <= surplus
 }
 
@@ -27,16 +27,30 @@ pub spec fn is_stray_of(stray: Stray, pattern: Pattern, pass: Pass, surplus: Int
     and stray.row == pass.row
     and stray.call != :sound
     and pass.calls.get(stray.position) == some(stray.call)
-    and stray.is_past_end == (stray.position >= pattern.stays_in(pass.row).size)
-    and are_candidates(stray.near, pattern.route(pass.row, pass.from), stray.position, surplus)
+    and stray.is_past_end == (stray.position >= pass.route(pattern).size)
+    and any counted: List<Stay> {
+      are_candidates(counted, pass.route(pattern), stray.position, surplus)
+        and spans(stray.near, pattern, pass.row, counted)
+    }
+}
+
+// `near` has these stays of the row and any that lie between them, and no others.
+spec fn spans(near: [Stay], pattern: Pattern, row: Row, counted: [Stay]) -> Bool {
+  every stay: Stay {
+    near.has(stay)
+      == (stay.row == row
+        and pattern.has(stay)
+        and (any low in counted { low.column <= stay.column })
+        and (any high in counted { high.column >= stay.column }))
+  }
 }
 
 spec fn are_candidates(near: [Stay], route: [Stay], position: Int, surplus: Int) -> Bool {
   (every at, stay in route {
-    if is_in_reach(position, at, surplus) { near.has(stay) }
+    if could_be_for(position, at, surplus) { near.has(stay) }
   })
     and every listed in near {
-      any at, stay in route { stay == listed and is_in_reach(position, at, surplus) }
+      any at, stay in route { stay == listed and could_be_for(position, at, surplus) }
     }
 }
 
@@ -59,22 +73,32 @@ fn candidates(route: [Stay], position: Size, call_count: Size) -> List<Stay> {
   surplus = call_count - route.size
   first = max(position - max(surplus, 0), 0)
   end = min(position + max(-surplus, 0) + 1, route.size)
-  route[first..end].sorted_by(stay => stay.column)
+  route[first..end]
+}
+
+// The inspector may have tapped a stay that the cursor skipped, which would explain an extra call.
+fn with_skipped(pattern: Pattern, row: Row, counted: [Stay]) -> List<Stay> {
+  claim spans(result, pattern, row, counted)
+
+  columns = counted.map(stay => stay.column)
+  low = columns.min() else return []
+  high = columns.max() else return []
+  pattern.stays_in(row).filter(stay => low <= stay.column <= high)
 }
 
 // The bad calls in a pass that has, or is expected to have, `call_count` calls in all.
 fn bad_calls(pattern: Pattern, pass: Pass, call_count: Size) -> List<Stray> {
   proved require pass.calls.size <= call_count
-  spec surplus = call_count - pattern.stays_in(pass.row).size
+  spec surplus = call_count - pass.route(pattern).size
   claim has_bad_calls(result, pattern, pass, surplus)
   claim every stray in result { is_stray_of(stray, pattern, pass, surplus) }
   claim result.map(stray => stray.call) == pass.calls.filter(call => call != :sound)
 
   var strays = List<Stray>()
-  route = pattern.route(pass.row, pass.from)
+  route = pass.route(pattern)
   for position, call in pass.calls {
     if call == :sound { continue }
-    near = candidates(route, position, call_count)
+    near = with_skipped(pattern, pass.row, candidates(route, position, call_count))
     is_past_end = position >= route.size
     strays.push(Stray { round: pass.round, row: pass.row, position, call, near, is_past_end })
   }
@@ -106,5 +130,5 @@ pub fn strays_in_open(pattern: Pattern, pass: Pass) -> List<Stray> {
   claim has_bad_calls(result, pattern, pass, surplus)
   claim every stray in result { is_stray_of(stray, pattern, pass, surplus) }
 
-  bad_calls(pattern, pass, max(pass.calls.size, pattern.stays_in(pass.row).size))
+  bad_calls(pattern, pass, max(pass.calls.size, pass.route(pattern).size))
 }

@@ -36,3 +36,15 @@ test "wherever calls are missed, or doubled, the stay that's really broken is li
   expect strays.size == keys[broken].size
   expect strays.all(stray => stray.near.has(stay(route[broken])))
 }
+
+test "a call is counted along the stays in reach, and may be for one that was skipped between" {
+  expect places(Pass { ..pass_on("A", "bsbss"), skipped: [2] }) == ["A1", "A2 A3 A4"]
+  expect places(Pass { ..pass_on("A", "bd", from: :high), skipped: [0, 3] })
+    == ["A3 A4 A5", "A2 A3"]
+}
+
+test "a row's end comes after its last stay in reach" {
+  pass = Pass { ..pass_on("A", "sbb"), skipped: [1] }
+  strays = strays_in_open(Pattern { rows: 1, columns: 3 }, pass)
+  expect strays.map(it => "{names(it.near)}, {it.is_past_end}") == ["A1 A2 A3, false", "A3, true"]
+}

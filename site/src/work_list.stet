@@ -147,25 +147,25 @@ pub fn unfinished_rows(plate: Plate, survey: Survey) -> List<Text> {
       and not is_half_done(plate.sounding.log)
       and every state in survey.rows { state == :confirmed })
   claim every row, state in survey.rows {
-    if state is :unconfirmed(_) { names_unconfirmed(result, row) }
+    if state is :unconfirmed(_, _) { names_unconfirmed(result, row) }
   }
 
   open_row = if plate.sounding.is_mid_row() { some(plate.sounding.pass.row) } else { none }
   var lines = List<Text>(), untapped = List<Text>()
   for row, state in survey.rows {
     invariant every above in 0..row {
-      if survey.rows[above] is :unconfirmed(_) { names_unconfirmed(lines, above) }
+      if survey.rows[above] is :unconfirmed(_, _) { names_unconfirmed(lines, above) }
     }
 
-    (letter, stays) = (row_letter(row), survey.pattern.stays_in(row).size)
-    if state is :unconfirmed(calls) {
+    letter = row_letter(row)
+    if state is :unconfirmed(calls, stays) {
       lines.push("Row {letter} is unconfirmed, with {count_against(calls, stays)}.")
     }
 
     if open_row == some(row) {
-      lines.push(
-        "Row {letter} is still open, with {count_against(plate.sounding.pass.calls.size, stays)}."
-      )
+      pass = plate.sounding.pass
+      count = count_against(pass.calls.size, pass.route(survey.pattern).size)
+      lines.push("Row {letter} is still open, with {count}.")
     } else if state == :untapped {
       untapped.push(letter)
     }
