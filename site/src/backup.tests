@@ -1,5 +1,5 @@
 import ./example { example_plate }
-import ./helpers { play, stay, this_visit }
+import ./helpers { marking, play, stay, this_visit }
 import ./logbook { Retest }
 import ./pattern { Pattern }
 import ./sounding { Sounding, Stage }
@@ -17,6 +17,23 @@ test "a backup can be made at a miscount, or at the end of a round" {
   play(edit plate.sounding, keys)
   plate.sounding.retest(Retest { stay: stay("A2"), side: :inside, call: :doubtful }, this_visit)
   expect plate.sounding.stage == stage and read(write(plate)) == plate
+}
+
+test "a backup has the marks, even if they leave nothing to tap" {
+  var plate = example_plate(Clock.now())
+  plate.sounding = Sounding(Pattern { rows: 2, columns: 2 }, :outside)
+  plate.sounding.mark(marking("A1", [:inside, :outside]))
+  play(edit plate.sounding, "b.")
+  plate.sounding.mark(marking(each("B1", "B1 B2"), [:outside]))
+  expect read(write(plate)) == plate
+}
+
+test "a file whose cursor doesn't skip the marked stays is refused" {
+  var plate = example_plate(Clock.now())
+  plate.sounding = Sounding(Pattern { rows: 1, columns: 3 }, :inside)
+  plate.sounding.mark(marking("A2", [:inside]))
+  expect read(write(plate).replace(`"skipped":[1]`, each(`"skipped":[]`, `"skipped":[0,1]`)))
+    is none
 }
 
 test "a file that contradicts itself is refused" {

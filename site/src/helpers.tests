@@ -1,6 +1,7 @@
 import ./call { Call }
 import ./logbook { Pass }
-import ./pattern { End, Stay }
+import ./pattern { End, Side, Stay }
+import ./reach { Marking }
 import ./sounding { Sounding, Visit }
 
 // The visit that `play` makes its entries in.
@@ -36,4 +37,10 @@ pub fn play(edit sounding: Sounding, keys: Str) {
   for key in keys.chars {
     if key == '.' { sounding.end_row(this_visit) } else { sounding.hear(call_for(key)) }
   }
+}
+
+// Reads a block such as "B3 A1", or one stay's name.
+pub fn marking(corners: Str, sides: List<Side>, is_marked: Bool = true) -> Marking {
+  (first, second) = corners.cut(' ')
+  Marking { sides, corner: stay(first), opposite: stay(second else first), is_marked }
 }

@@ -2,9 +2,10 @@
 import ./call { Call }
 import ./logbook { Logbook, Pass }
 import ./pattern { End, Row, Side }
-import ./sounding { Sounding, Visit, has_turned, is_starting }
+import ./reach { Marking, is_marked_by }
+import ./sounding { Sounding, Visit, has_gone_on, has_kept_place, has_turned, is_starting }
 
-pub type Move = hear(Call) | end_row | take_back | go_on | go_to(Row, End) | begin_round(Side)
+pub type Move = hear(Call) | end_row | take_back | go_on | go_to(Row, End) | begin_round(Side) | mark(Marking)
 
 // Every call of every pass so far, in the order that they were heard.
 spec fn calls_heard(sounding: Sounding) -> [Call] {
@@ -20,8 +21,9 @@ spec fn is_allowed(move: Move, sounding: Sounding, visit: Visit) -> Bool {
     :take_back =>
       sounding.is_mid_row() or (sounding.fresh == :row_end and sounding.made_in == some(visit))
     :go_on => sounding.stage == :miscounted
-    :go_to(row, _) => not sounding.is_mid_row() and row < sounding.log.pattern.rows
+    :go_to(row, _) => not sounding.is_mid_row() and sounding.can_tap(row, sounding.pass.side)
     :begin_round(_) => not sounding.is_mid_row()
+    :mark(marking) => not sounding.is_mid_row() and marking.fits(sounding.log.pattern)
   }
 }
 
@@ -44,7 +46,11 @@ spec fn is_made(move: Move, was: Sounding, now: Sounding) -> Bool {
     :go_to(row, from) =>
       has_same_passes and is_starting(now, was.pass.round, was.pass.side, row, from)
     :begin_round(side) => has_same_passes
-      and is_starting(now, (was.log.passes.last()?.round else 0) + 1, side, 0, side.left_end())
+      and has_gone_on(now, (was.log.passes.last()?.round else 0) + 1, side, 0, side.left_end())
+    :mark(marking) => has_same_passes
+      and is_marked_by(marking, was.log.pattern, was.out_of_reach, now.out_of_reach)
+      and has_kept_place(was, now)
+      and now.fresh == :nothing
   }
 }
 
@@ -85,5 +91,6 @@ pub fn Move.apply(self, edit sounding: Sounding, visit: Visit) {
     :go_on => sounding.go_on()
     :go_to(row, from) => sounding.go_to(row, from)
     :begin_round(side) => sounding.begin_round(side)
+    :mark(marking) => sounding.mark(marking)
   }
 }

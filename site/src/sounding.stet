@@ -3,6 +3,7 @@ import json { Json }
 import ./call { Call }
 import ./logbook { Logbook, Pass, Retest }
 import ./pattern { End, Pattern, Row, Side, Stay }
+import ./reach { Marking, OutOfReach, is_marked_by }
 
 // After a miscount, no call is taken until someone says where the hammer is going. A guess would be
 // dangerous, since the next row often has as many stays, and would be confirmed under the wrong
@@ -18,19 +19,26 @@ pub type Fresh = nothing | row_end | retest
 Fresh is Json
 
 // While the stage is `tapping`, `pass` is the one that's under way, and isn't in the logbook yet.
-// Otherwise it's the last one that was ended. `made_in` is the visit that made the latest entry.
+// Otherwise it's the last one that was ended, or an empty one if the round ran out of rows in
+// reach. `made_in` is the visit that made the latest entry. The marks are kept out of the logbook,
+// so no result can depend on them.
 pub type Sounding {
   pub readonly log: Logbook,
   pub readonly pass: Pass,
   pub readonly stage: Stage = :tapping,
   pub readonly fresh: Fresh = :nothing,
   pub readonly made_in: Visit? = none,
+  pub readonly out_of_reach: OutOfReach = OutOfReach {},
 }
   claim @pass.row < @log.pattern.rows
   claim if @fresh == :row_end { not @log.passes.is_empty() }
   claim every ended in @log.passes { ended.row < @log.pattern.rows }
   // No call is held where the findings wouldn't look for it.
-  claim if @stage != :tapping { @log.passes.last() == some(@pass) }
+  claim if @stage != :tapping {
+    @log.passes.last() == some(@pass) or (@stage == :finished and @pass.calls.is_empty())
+  }
+  // The cursor skips just the stays that are marked from the round's side.
+  claim if @stage == :tapping { skips_marked(@pass, @log.pattern, @out_of_reach) }
   claim every retest in @log.retests { @log.pattern.has(retest.stay) }
   // Rounds are numbered in order from 1, and no faster than rows are ended.
   claim 1 <= @pass.round <= @log.passes.size + 1
@@ -42,6 +50,11 @@ pub type Sounding {
   }
 
 pub Sounding is Json
+
+fn skips_marked(pass: Pass, pattern: Pattern, out_of_reach: OutOfReach) -> Bool {
+  pattern.stays_in(pass.row)
+    .all(stay => pass.skipped.has(stay.column) == out_of_reach.has(stay, pass.side))
+}
 
 // The pattern is fixed, and so is every test but the one that has only just been entered.
 spec fn keeps_tests(was: Sounding, now: Sounding) -> Bool {
@@ -68,32 +81,40 @@ pub spec fn is_starting(now: Sounding, round: Int, side: Side, row: Row, from: E
     and now.pass.side == side
     and now.pass.row == row
     and now.pass.from == from
+    and now.can_tap(row, side)
 }
 
-// Whether the round that `ended` belongs to has yet to go along this row.
-spec fn is_waiting(log: Logbook, ended: Pass, row: Int) -> Bool {
-  every pass in log.passes { pass.round != ended.round or pass.row != row }
+// Whether this round has yet to go along this row, and can.
+spec fn is_waiting(now: Sounding, round: Int, side: Side, row: Row) -> Bool {
+  now.can_tap(row, side) and every pass in now.log.passes { pass.round != round or pass.row != row }
 }
 
-// How many rows down from `ended` this one is, going on at the top after the last.
-spec fn rows_on(log: Logbook, ended: Pass, row: Int) -> Int {
-  if row > ended.row { row - ended.row } else { row - ended.row + log.pattern.rows }
+// How many rows down from `first` this one is, going on at the top after the last.
+spec fn rows_on(log: Logbook, first: Row, row: Int) -> Int {
+  if row >= first { row - first } else { row - first + log.pattern.rows }
 }
 
-// After `ended`, the cursor comes back the other way along the nearest row that's waiting. The
-// round is over only if there's none.
-pub spec fn has_turned(ended: Pass, now: Sounding) -> Bool {
+// The cursor is at the `from` end of the nearest row that's waiting, counting down from `first`.
+// The round is over only if there's none.
+pub spec fn has_gone_on(now: Sounding, round: Int, side: Side, first: Row, from: End) -> Bool {
   if now.stage == :finished {
-    return every row in 0..now.log.pattern.rows { not is_waiting(now.log, ended, row) }
+    return now.pass.round == round
+      and now.pass.side == side
+      and every row in 0..now.log.pattern.rows { not is_waiting(now, round, side, row) }
   }
 
-  is_starting(now, ended.round, ended.side, now.pass.row, ended.from.other())
-    and is_waiting(now.log, ended, now.pass.row)
+  is_starting(now, round, side, now.pass.row, from)
+    and is_waiting(now, round, side, now.pass.row)
     and every row in 0..now.log.pattern.rows {
-      if is_waiting(now.log, ended, row) {
-        rows_on(now.log, ended, now.pass.row) <= rows_on(now.log, ended, row)
+      if is_waiting(now, round, side, row) {
+        rows_on(now.log, first, now.pass.row) <= rows_on(now.log, first, row)
       }
     }
+}
+
+// After `ended`, the cursor comes back the other way.
+pub spec fn has_turned(ended: Pass, now: Sounding) -> Bool {
+  has_gone_on(now, ended.round, ended.side, ended.row, ended.from.other())
 }
 
 // A round begins at the top left, as the inspector sees it.
@@ -101,11 +122,33 @@ fn first_pass(round: Int, side: Side) -> Pass {
   Pass { round, side, row: 0, from: side.left_end() }
 }
 
-pub fn Sounding.new(take pattern: Pattern, side: Side) -> Sounding {
+pub fn Sounding.new(
+  take pattern: Pattern,
+  side: Side,
+  take out_of_reach: OutOfReach = OutOfReach {},
+) -> Sounding {
   claim identical(result.log, Logbook { pattern: old pattern })
-  claim is_starting(result, 1, side, 0, side.left_end())
+  claim identical(result.out_of_reach, old out_of_reach)
+  claim has_gone_on(result, 1, side, 0, side.left_end())
 
-  Sounding { log: Logbook { pattern }, pass: first_pass(1, side) }
+  var sounding = Sounding {
+    log: Logbook { pattern },
+    pass: first_pass(1, side),
+    stage: :finished,
+    out_of_reach,
+  }
+
+  sounding.start_next_row(side.left_end())
+  sounding
+}
+
+// Whether this row is on the plate, and has a stay that's in reach from this side.
+pub fn Sounding.can_tap(self, row: Row, side: Side) -> Bool {
+  claim result == any stay: Stay {
+    stay.row == row and @log.pattern.has(stay) and not @out_of_reach.has(stay, side)
+  }
+
+  not @out_of_reach.has_row(@log.pattern, row, side)
 }
 
 pub fn Sounding.is_mid_row(self) -> Bool { @stage == :tapping and not @pass.calls.is_empty() }
@@ -162,27 +205,41 @@ pub fn Sounding.end_row(edit self, visit: Visit) {
   if not @is_mid_row() { return }
   @log.passes.push(@pass)
   (@fresh, @made_in) = (:row_end, visit)
-  if @pass.surplus(@log.pattern) == 0 { @turn() } else { @stage = :miscounted }
-}
-
-// Snakes on to the next row that this round hasn't been along, coming back for any that were
-// missed.
-fn Sounding.turn(edit self) {
-  proved require @log.passes.last() == some(@pass)
-  claim identical(@log, old @log) and @fresh == old @fresh and @made_in == old @made_in
-  claim has_turned(old @pass, self)
-
-  rows = @log.pattern.rows
-  for step in 1..rows {
-    row: Row = (@pass.row + step) % rows
-    if not @log.passes.any(ended => ended.round == @pass.round and ended.row == row) {
-      @pass = Pass { ..@pass, row, from: @pass.from.other(), calls: [] }
-      @stage = :tapping
-      return
-    }
+  if @pass.surplus(@log.pattern) != 0 {
+    @stage = :miscounted
+    return
   }
 
   @stage = :finished
+  @start_next_row(@pass.from.other())
+}
+
+fn Sounding.start_row(edit self, row: Row, from: End) {
+  proved require @can_tap(row, @pass.side)
+  claim identical(self, Sounding { ..old self, pass: @pass, stage: :tapping })
+  claim is_starting(self, old @pass.round, old @pass.side, row, from)
+
+  skipped = @out_of_reach.columns_in(@log.pattern, row, @pass.side)
+  @pass = Pass { ..@pass, row, from, calls: [], skipped }
+  @stage = :tapping
+}
+
+// Carries a round on at the next row in reach that it hasn't been along, coming back for any that
+// were missed. If there's none, the round stays finished.
+fn Sounding.start_next_row(edit self, from: End) {
+  proved require @stage == :finished
+  claim identical(self, Sounding { ..old self, pass: @pass, stage: @stage })
+  claim has_gone_on(self, old @pass.round, old @pass.side, old @pass.row, from)
+  claim if @stage == :finished { @pass == old @pass }
+
+  rows = @log.pattern.rows
+  for step in 0..rows {
+    row: Row = (@pass.row + step) % rows
+    if @can_tap(row, @pass.side)
+        and not @log.passes.any(ended => ended.round == @pass.round and ended.row == row) {
+      return @start_row(row, from)
+    }
+  }
 }
 
 // Leaves a miscounted row as it is, and carries on.
@@ -194,21 +251,23 @@ pub fn Sounding.go_on(edit self) {
     identical(self, old self)
   }
 
-  if @stage == :miscounted { @turn() }
+  if @stage != :miscounted { return }
+  @stage = :finished
+  @start_next_row(@pass.from.other())
 }
 
 // The cursor can't leave a row halfway, since the calls in it would be lost.
 pub fn Sounding.go_to(edit self, row: Row, from: End) {
   claim identical(@log, old @log)
-  claim if old @is_mid_row() or row >= @log.pattern.rows {
+  claim if old @is_mid_row() or not old @can_tap(row, @pass.side) {
     identical(self, old self)
   } else {
     is_starting(self, old @pass.round, old @pass.side, row, from) and @fresh == :nothing
   }
 
-  if @is_mid_row() or row >= @log.pattern.rows { return }
-  @pass = Pass { ..@pass, row, from, calls: [] }
-  (@stage, @fresh) = (:tapping, :nothing)
+  if @is_mid_row() or not @can_tap(row, @pass.side) { return }
+  @fresh = :nothing
+  @start_row(row, from)
 }
 
 // Starts over the whole plate again. A round that has nothing in it yet just changes sides.
@@ -217,7 +276,7 @@ pub fn Sounding.begin_round(edit self, side: Side) {
   claim if old @is_mid_row() {
     identical(self, old self)
   } else {
-    is_starting(self, (@log.passes.last()?.round else 0) + 1, side, 0, side.left_end())
+    has_gone_on(self, (@log.passes.last()?.round else 0) + 1, side, 0, side.left_end())
       and @fresh == :nothing
   }
 
@@ -228,7 +287,43 @@ pub fn Sounding.begin_round(edit self, side: Side) {
 
   if @is_mid_row() { return }
   @pass = first_pass((@log.passes.last()?.round else 0) + 1, side)
-  (@stage, @fresh) = (:tapping, :nothing)
+  (@stage, @fresh) = (:finished, :nothing)
+  @start_next_row(side.left_end())
+}
+
+// A row that's about to be tapped starts again with the new marks, or gives way to the next.
+pub spec fn has_kept_place(was: Sounding, now: Sounding) -> Bool {
+  pass = was.pass
+  if was.stage != :tapping { return now.stage == was.stage and now.pass == pass }
+  if now.can_tap(pass.row, pass.side) {
+    is_starting(now, pass.round, pass.side, pass.row, pass.from)
+  } else {
+    has_gone_on(now, pass.round, pass.side, pass.row, pass.from)
+  }
+}
+
+// This is refused in an open row, where it would move the calls to other stays.
+pub fn Sounding.mark(edit self, marking: Marking) {
+  claim identical(@log, old @log) and @made_in == old @made_in
+  claim if old @is_mid_row() or not marking.fits(@log.pattern) {
+    identical(self, old self)
+  } else {
+    is_marked_by(marking, @log.pattern, old @out_of_reach, @out_of_reach)
+      and has_kept_place(old self, self)
+      and @fresh == :nothing
+  }
+
+  if @is_mid_row() or not marking.fits(@log.pattern) { return }
+  @out_of_reach.change(@log.pattern, marking)
+  @fresh = :nothing
+  if @stage != :tapping { return }
+
+  @stage = :finished
+  if @can_tap(@pass.row, @pass.side) {
+    @start_row(@pass.row, @pass.from)
+  } else {
+    @start_next_row(@pass.from)
+  }
 }
 
 pub fn Sounding.can_take_back(self, visit: Visit) -> Bool {

@@ -1,4 +1,4 @@
-import ./helpers { play, stay, this_visit }
+import ./helpers { marking, names, play, stay, this_visit }
 
 fn after(keys: Str, side: Side = :inside) -> Sounding {
   var sounding = Sounding(Pattern { rows: 3, columns: 3, gaps: Set.of([stay("B2")]) }, side)
@@ -55,7 +55,79 @@ test "an empty round changes sides without using up a number" {
   expect sounding.pass.round == 2 and place(sounding) == "A3"
 }
 
-type Step = tap(Call) | finish_row(Call) | end_row | go_on | go_to(u8, End) | begin(Side)
+fn marked(sounding: Sounding, side: Side) -> Text {
+  names(sounding.log.pattern.places().filter(it => sounding.out_of_reach.has(it, side)))
+}
+
+test "a block has the stays between any two opposite corners, from just the chosen sides" {
+  var sounding = after("")
+  sounding.mark(marking(each("A2 B3", "B3 A2", "A3 B2", "B2 A3"), [:outside]))
+  expect marked(sounding, :outside) == "A2 A3 B3" and marked(sounding, :inside) == ""
+
+  sounding.mark(marking("A3 C3", [:inside]))
+  sounding.mark(marking("B3", Side.all, is_marked: false))
+  expect marked(sounding, :outside) == "A2 A3" and marked(sounding, :inside) == "A3 C3"
+}
+
+test "a corner outside the grid is refused, and so is any change in an open row" {
+  (keys, corners) = each(("sss.", "A1 D3"), ("sss.", "A4 A1"), ("sss.s", "C1"))
+  var sounding = after(keys)
+  sounding.mark(marking(corners, [:outside]))
+  expect sounding == after(keys)
+}
+
+test "a change of marks settles the latest row end or retest" {
+  var sounding = after("sss.")
+  if each(true, false) {
+    sounding.retest(Retest { stay: stay("A1"), side: :inside, call: :broken }, this_visit)
+  }
+
+  sounding.mark(marking("C1", [:outside], is_marked: each(true, false)))
+  expect not sounding.can_take_back(this_visit)
+  expect not sounding.can_take_back_retest(stay("A1"), this_visit)
+}
+
+test "the cursor skips a row with nothing in reach without changing ends, and can't be sent there" {
+  var sounding = after("")
+  sounding.mark(marking("A1 A3", [:inside]))
+  expect place(sounding) == "B1"
+  sounding.go_to(0, :high)
+  expect place(sounding) == "B1"
+
+  sounding.begin_round(:outside)
+  expect place(sounding) == "A3"
+  sounding.begin_round(:inside)
+  play(edit sounding, "ss.")
+  expect place(sounding) == "C3"
+
+  sounding.mark(marking("A2", [:inside], is_marked: false))
+  play(edit sounding, "sss.")
+  expect place(sounding) == "A2"
+}
+
+test "a round with no row left in reach is over, and stays over when a mark is cleared" {
+  var sounding = after(each("", "sss."))
+  sounding.mark(marking("A1 C3", Side.all))
+  expect sounding.stage == :finished
+  sounding.begin_round(:outside)
+  expect sounding.stage == :finished
+
+  sounding.mark(marking("C2", [:outside], is_marked: false))
+  expect sounding.stage == :finished
+  sounding.go_to(2, :low)
+  expect place(sounding) == "C2"
+}
+
+type Place = Int where 0 <= it < 3
+
+type Step =
+  | tap(Call)
+  | finish_row(Call)
+  | end_row
+  | go_on
+  | go_to(u8, End)
+  | begin(Side)
+  | mark(Side, Place, Place, Place, Bool)
 
 test "a stay's tests are the calls made while the cursor was on it, in rows that counted right" (
   steps: List<Step>,
@@ -80,6 +152,14 @@ test "a stay's tests are the calls made while the cursor was on it, in rows that
       :go_on => sounding.go_on()
       :go_to(row, from) => sounding.go_to(Int(row % 4), from)
       :begin(side) => sounding.begin_round(side)
+      :mark(side, row, low, high, is_marked) => {
+        (corner, opposite) = (Stay { row, column: low }, Stay { row, column: high })
+        sounding.mark(Marking { sides: [side], corner, opposite, is_marked })
+      }
+    }
+
+    if sounding.cursor() is some(next) {
+      expect not sounding.out_of_reach.has(next, sounding.pass.side)
     }
   }
 
