@@ -2,6 +2,7 @@
 import ./kinds { Kind }
 import ./moves { Move }
 import ./sounding { Sounding }
+import ./wording { whereabouts }
 
 // B, C, D and E all sound alike from inside a firebox.
 const row_words: List<Text> = [
@@ -21,8 +22,8 @@ pub fn spoken_place(sounding: Sounding, kind: Kind) -> Text {
     :tapping if pass.calls.is_empty() => {
       "Row {row}, {(-surplus).with_noun("stay", "stays")}, from the {kind.edge(pass.from)}."
     }
-    :tapping if surplus < 0 =>
-      "Row {row}. Next is stay {pass.calls.size + 1} from the {kind.edge(pass.from)}."
+    :tapping if sounding.cursor() is some(stay) =>
+      "Row {row}. Next is {whereabouts(sounding.log.pattern, kind, stay, pass.from)}."
     :tapping if surplus == 0 => "End of row {row}."
     :tapping => "{surplus} over."
   }
@@ -37,6 +38,7 @@ pub fn announcement(move: Move, before: Sounding, after: Sounding, kind: Kind) -
     :hear(:sound) => if after.cursor() is none { place } else { none }
     :hear(call) => if after.cursor() is none { "{call.label}. {place}" } else { "{call.label}." }
     _ if after == before => none
+    :mark(_) if place == spoken_place(before, kind) => none
     :end_row if after.stage != :miscounted => "Count agrees. {place}"
     else => place
   }

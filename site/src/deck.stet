@@ -50,6 +50,7 @@ pub view Keypad(sounding: Sounding, visit: Visit, on.move: Move) {
   take_back = match sounding.stage {
     :tapping => "Take back"
     :miscounted => "I ended it by mistake"
+    :finished if sounding.pass.calls.is_empty() => "Take back"
     :finished => "Reopen row {row_letter(sounding.pass.row)}"
   }
 

@@ -6,9 +6,9 @@ import ./plate { Plate }
 import ./logbook { RowState }
 
 table describe(state: RowState) -> Str {
-  :untapped       => "not tapped"
+  :untapped          => "not tapped"
   :unconfirmed(_, _) => "unconfirmed"
-  :confirmed      => "confirmed"
+  :confirmed         => "confirmed"
 }
 
 pub view MoveDialog(plate: Plate, on.move: Move, on.close) {
@@ -28,14 +28,30 @@ pub view MoveDialog(plate: Plate, on.move: Move, on.close) {
 }
 
 view Destinations(plate: Plate, on.move: Move) {
-  var row: Row = plate.sounding.pass.row
+  rows = plate.sounding.rows_in_reach()
+
+  if rows.is_empty() {
+    <p>"No row is in reach from {plate.sounding.pass.side.name}."</p>
+  } else {
+    <RowForm plate={plate} rows={rows} on.move={on.move(value)} key={rows}/>
+  }
+  <p class="muted">"Or go over the whole plate again. Every earlier test is kept."</p>
+  <div class="row">
+    for side in Side.all {
+      <button on.click={on.move(:begin_round(side))}>"New round from {side.name}"</button>
+    }
+  </div>
+}
+
+view RowForm(plate: Plate, rows: List<Row>, on.move: Move) {
+  var row: Row = if rows.has(plate.sounding.pass.row) { plate.sounding.pass.row } else { rows[0] }
   var from = plate.sounding.pass.from
 
   <form on.submit={on.move(:go_to(@row, @from))}>
     <label>
       "Row"
       <select value={edit @row}>
-        for choice in 0..plate.sounding.log.pattern.rows {
+        for choice in rows {
           <option value="{choice}">
             "{row_letter(choice)}: {describe(plate.sounding.log.row_state(choice))}"
           </option>
@@ -52,10 +68,4 @@ view Destinations(plate: Plate, on.move: Move) {
     </label>
     <button class="primary">"Go to that row"</button>
   </form>
-  <p class="muted">"Or go over the whole plate again. Every earlier test is kept."</p>
-  <div class="row">
-    for side in Side.all {
-      <button on.click={on.move(:begin_round(side))}>"New round from {side.name}"</button>
-    }
-  </div>
 }

@@ -1,5 +1,7 @@
 import test_tabs { BrowserTab, css, open_tab }
 import ./backup
+import ./helpers { names }
+import ./pattern { Side }
 import ./plate { Plate }
 
 // The example opens at E7, in a round from outside, with seven stays of the row to go.
@@ -57,4 +59,22 @@ pub fn record(tab: BrowserTab) -> Plate {
   choose(tab, "Download a backup")
   file = tab.downloads().last() else panic("a backup has been downloaded")
   backup.read(file.text()) else panic("a backup reads back")
+}
+
+// Marks or clears a block such as "B3 A1", or one stay.
+pub fn mark(tab: BrowserTab, corners: Str, side: Str, button: Str = "Mark") {
+  (first, second) = corners.cut(' ')
+  tab.click("Out of reach…")
+  tab.type("Side", side)
+  tab.type("Corner", first)
+  if second is some(name) { tab.type("Opposite corner", name) }
+  tab.click(button)
+}
+
+// The stays that a backup has as marked from inside, and then those from outside.
+pub fn marks(tab: BrowserTab) -> List<Text> {
+  sounding = record(tab).sounding
+  Side.all.map(side => {
+    names(sounding.log.pattern.places().filter(it => sounding.out_of_reach.has(it, side)))
+  })
 }

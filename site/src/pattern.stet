@@ -38,6 +38,12 @@ pub fn row_letter(row: Row) -> Text { "{Char(u8(65 + row))}" }
 
 pub fn Stay.name(self) -> Text { "{row_letter(@row)}{@column + 1}" }
 
+// Finds a stay by a name that someone has typed.
+pub fn named(stays: [Stay], typed: Str) -> Stay? {
+  name = typed.trim().upper_ascii()
+  stays.first_where(stay => stay.name() == name)
+}
+
 pub fn Side.other(self) -> Side {
   if self == :inside { :outside } else { :inside }
 }

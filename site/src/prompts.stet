@@ -16,9 +16,11 @@ pub view Miscount(sounding: Sounding, on.move: Move) {
       <p>"It had {count_against(pass.calls.size, stays)}. The keys are off until you choose."</p>
     </div>
     <div class="choices">
-      <button class="primary" on.click={on.move(:go_to(pass.row, pass.from))}>
-        "Tap row {letter} again"
-      </button>
+      if sounding.can_tap(pass.row, pass.side) {
+        <button class="primary" on.click={on.move(:go_to(pass.row, pass.from))}>
+          "Tap row {letter} again"
+        </button>
+      }
       <button on.click={on.move(:go_on)}>"Leave it and go on"</button>
     </div>
   </div>
@@ -26,26 +28,24 @@ pub view Miscount(sounding: Sounding, on.move: Move) {
 
 pub view RoundOver(sounding: Sounding, survey: Survey, on.move: Move, on.report) {
   side = sounding.pass.side
-  is_complete = survey.confirmed_rows() == survey.rows.size
+  to_tap = sounding.rows_in_reach().filter(row => survey.rows[row] != :confirmed)
 
   <div class="prompt">
     <div role="status">
       <h2>"Round {sounding.pass.round} is over"</h2>
       <p>"Rows confirmed: {survey.confirmed_rows()} of {survey.rows.size}."</p>
     </div>
-    if not is_complete {
+    if not to_tap.is_empty() {
       <div class="choices rows">
-        for row, state in survey.rows key row {
-          if state != :confirmed {
-            <button on.click={on.move(:go_to(row, side.left_end()))}>
-              "Tap row {row_letter(row)} again"
-            </button>
-          }
+        for row in to_tap {
+          <button on.click={on.move(:go_to(row, side.left_end()))}>
+            "Tap row {row_letter(row)} again"
+          </button>
         }
       </div>
     }
     <div class="choices">
-      <button class.primary={is_complete} on.click={on.move(:begin_round(side.other()))}>
+      <button class.primary={to_tap.is_empty()} on.click={on.move(:begin_round(side.other()))}>
         "Sound it from {side.other().name}"
       </button>
       <button on.click={on.report()}>"See the report"</button>

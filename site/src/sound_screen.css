@@ -9,6 +9,7 @@ figure { grid-template-rows: auto 1fr auto; align-items: center }
 .readout { position: relative; min-height: calc(6.8rem + 1.05 * var(--place-size)); --place-size: clamp(2.6rem, 5.5vw, 4.6rem) }
 .totals { padding: 0 1rem }
 .tools { display: grid; grid-template-columns: 1fr 1fr; gap: 0.5rem }
+.say { grid-column: 1 / -1 }
 .switches { justify-items: center }
 
 @media (max-width: 860px) {

@@ -12,6 +12,7 @@ import ./moves { Move }
 import ./pattern { Side }
 import ./plate { Plate }
 import ./prompts { Miscount, RoundOver }
+import ./reach_dialog { ReachDialog }
 import ./shelf
 import ./speaker { Speaker }
 import ./survey { Survey }
@@ -123,6 +124,7 @@ view Deck(plate: Plate, survey: Survey, side: Side, on.report) {
 
 view Tools(plate: Plate) {
   var is_moving = false
+  var is_marking = false
 
   fn say_place() {
     Speaker.say(spoken_place(plate.sounding, plate.kind))
@@ -130,13 +132,14 @@ view Tools(plate: Plate) {
   }
 
   fn close_dialog() {
-    @is_moving = false
+    (@is_moving, @is_marking) = (false, false)
     focus_deck()
   }
 
   <div class="tools">
-    <button on.click={say_place()}><Icon name={icons.megaphone}/>"Say my place"</button>
+    <button class="say" on.click={say_place()}><Icon name={icons.megaphone}/>"Say my place"</button>
     <button on.click={@is_moving = true}><Icon name={icons.move}/>"Move the cursor…"</button>
+    <button on.click={@is_marking = true}><Icon name={icons.eye_off}/>"Out of reach…"</button>
   </div>
   <div class="tools switches" on.change={focus_deck()}><VoiceSwitches/></div>
   if @is_moving {
@@ -144,6 +147,16 @@ view Tools(plate: Plate) {
       plate={plate}
       on.move={
         make(value)
+        close_dialog()
+      }
+      on.close={close_dialog()}
+    />
+  }
+  if @is_marking {
+    <ReachDialog
+      sounding={plate.sounding}
+      on.mark={
+        make(:mark(value))
         close_dialog()
       }
       on.close={close_dialog()}

@@ -151,6 +151,18 @@ pub fn Sounding.can_tap(self, row: Row, side: Side) -> Bool {
   not @out_of_reach.has_row(@log.pattern, row, side)
 }
 
+// The rows that are offered for tapping in this round.
+pub fn Sounding.rows_in_reach(self) -> List<Row> {
+  claim every row: Row { result.has(row) == @can_tap(row, @pass.side) }
+
+  var rows = List<Row>()
+  for row in 0..@log.pattern.rows {
+    if @can_tap(row, @pass.side) { rows.push(row) }
+  }
+
+  rows
+}
+
 pub fn Sounding.is_mid_row(self) -> Bool { @stage == :tapping and not @pass.calls.is_empty() }
 
 // The stay that the next call is for. There's none once a row has a call for each of its stays.

@@ -1,13 +1,12 @@
 // Picks a stay by its name, for when the drawing is too small to point at, or there's no pointer.
-import ./pattern { Stay }
+import ./pattern { Stay, named }
 
 pub view StayField(label: Str, button: Str, among: List<Stay>, on.pick: Stay) {
   var typed = ""
   var problem = ""
 
   fn pick() {
-    name = @typed.trim().upper_ascii()
-    if among.first_where(stay => stay.name() == name) is some(stay) {
+    if named(among, @typed) is some(stay) {
       on.pick(stay)
       @typed = ""
     } else {

@@ -1,5 +1,5 @@
 import test_tabs { css, role }
-import ./page_helpers { open_example, place, press_all }
+import ./page_helpers { mark, open_example, open_grid, place, press_all }
 
 data Listener {}
 
@@ -62,4 +62,22 @@ test "Enter still ends the row after another control has been used" {
   )
   press_all(tab, ".")
   expect place(tab) == "F1"
+}
+
+test "the count that's spoken is of the stays in reach, but directions count them all" {
+  tab = open_grid(1, 5)
+  mark(tab, "A2", "Inside")
+  mark(tab, "A3", "Outside")
+  tab.click("Say my place")
+  press_all(tab, "1")
+  tab.click("Say my place")
+  press_all(tab, "1111.")
+  expect spoken() == [
+    "Row Alpha, 4 stays, from the datum end.",
+    "Row Alpha, 4 stays, from the datum end.",
+    "Row Alpha. Next is stay 3 from the datum end.",
+    "End of row Alpha.",
+    "1 over.",
+    "Stop. Row Alpha is 1 over.",
+  ]
 }
