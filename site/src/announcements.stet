@@ -30,13 +30,16 @@ pub fn spoken_place(sounding: Sounding, kind: Kind) -> Text {
 }
 
 // A sound call gets no words, so that the page keeps quiet while the inspector is listening. A bad
-// one is read back.
+// one is read back, and so is "Can't reach".
 pub fn announcement(move: Move, before: Sounding, after: Sounding, kind: Kind) -> Text? {
   place = spoken_place(after, kind)
   match move {
     :hear(_) if after.stage != :tapping => place
-    :hear(:sound) => if after.cursor() is none { place } else { none }
-    :hear(call) => if after.cursor() is none { "{call.label}. {place}" } else { "{call.label}." }
+    :hear(some(:sound)) => if after.cursor() is none { place } else { none }
+    :hear(call) => {
+      words = call?.label else "Out of reach"
+      if after.cursor() is none { "{words}. {place}" } else { "{words}." }
+    }
     _ if after == before => none
     :mark(_) if place == spoken_place(before, kind) => none
     :end_row if after.stage != :miscounted => "Count agrees. {place}"

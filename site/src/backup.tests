@@ -28,6 +28,12 @@ test "a backup has the marks, even if they leave nothing to tap" {
   expect read(write(plate)) == plate
 }
 
+test "a backup has the calls for stays that couldn't be reached" {
+  var plate = example_plate(Clock.now())
+  play(edit plate.sounding, "0b00sss.0")
+  expect read(write(plate)) == plate
+}
+
 test "a file whose cursor doesn't skip the marked stays is refused" {
   var plate = example_plate(Clock.now())
   plate.sounding = Sounding(Pattern { rows: 1, columns: 3 }, :inside)

@@ -24,7 +24,8 @@ pub view Cursor(sounding: Sounding, side: Side) {
   pattern = sounding.log.pattern
 
   for position, stay in sounding.pass.route(pattern) key stay {
-    call = sounding.pass.calls.get(position) else continue
+    heard = sounding.pass.calls.get(position) else continue
+    call = heard else continue
     if sounding.stage == :tapping and outranks(call, sounding.log.verdict(stay)) {
       at = center(pattern, stay, side)
       <g class="pending" data-pending={stay.name()} transform="translate({at.x} {at.y})">

@@ -13,6 +13,7 @@ p { margin: 0 }
 .tape [data-heard="sound"] { background: var(--sound) }
 .tape [data-heard="doubtful"] { background: var(--doubtful) }
 .tape [data-heard="broken"] { background: var(--broken) }
+.tape [data-heard="nothing"] { background: var(--untested) }
 .tape .extra { background-image: repeating-linear-gradient(45deg, #0009 0 3px, transparent 3px 6px) }
 
 .keys, .row-keys { display: grid; grid-auto-columns: 1fr; grid-auto-flow: column; gap: 0.5rem }
@@ -38,6 +39,7 @@ button { touch-action: manipulation; user-select: none }
 .key-sound { --tone: var(--sound) }
 .key-doubtful { --tone: var(--doubtful) }
 .key-broken { --tone: var(--broken) }
+.key-nothing { --tone: var(--untested); display: flex; align-items: center; margin: 0; border-width: 1px; border-radius: var(--radius); box-shadow: none; font-size: inherit }
 
 @media (max-width: 480px) {
   button :global(kbd) { display: none }

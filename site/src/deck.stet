@@ -8,10 +8,11 @@ import ./plate { Plate }
 import ./sounding { Sounding, Visit }
 import ./wording { count_against }
 
-pub table key_for(call: Call) -> Keys {
-  :sound    => "1"
-  :doubtful => "2"
-  :broken   => "3"
+pub table key_for(call: Call?) -> Keys {
+  none => "0"
+  some(:sound)    => "1"
+  some(:doubtful) => "2"
+  some(:broken)   => "3"
 }
 
 pub view Counter(plate: Plate, side: Side) {
@@ -39,7 +40,8 @@ pub view Counter(plate: Plate, side: Side) {
     // The tape fills in the direction that the cursor moves in the drawing.
     <div class="tape" class.leftward={pass.from != side.left_end()} aria-hidden="true">
       for position in 0..max(stays, pass.calls.size) {
-        <span data-heard={pass.calls.get(position)} class.extra={position >= stays}></span>
+        heard = pass.calls.get(position).map(call => call?.name else "nothing")
+        <span data-heard={heard} class.extra={position >= stays}></span>
       }
     </div>
   </div>
@@ -68,7 +70,7 @@ pub view Keypad(sounding: Sounding, visit: Visit, on.move: Move) {
       </button>
     }
   </div>
-  <div class="row-keys">
+  <div class="row-keys" class.off={is_off}>
     <button
       aria-label={take_back}
       disabled={not sounding.can_take_back(visit)}
@@ -76,6 +78,10 @@ pub view Keypad(sounding: Sounding, visit: Visit, on.move: Move) {
     >
       {take_back}
       if not is_off { <KeyCaps keys="backspace"/> }
+    </button>
+    <button class="plain key key-nothing" aria-label="Can't reach" on.click={on.move(:hear(none))}>
+      "Can't reach"
+      <KeyCaps keys={key_for(none)}/>
     </button>
     <button
       aria-label="End row"

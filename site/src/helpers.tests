@@ -15,15 +15,16 @@ pub fn stay(name: Str) -> Stay {
 
 pub fn names(stays: [Stay]) -> Text { stays.map(it => it.name()).join(" ") }
 
-table call_for(initial: Char) -> Call {
+table call_for(initial: Char) -> Call? {
   'b'  => :broken
   'd'  => :doubtful
+  '0' => none
   else => :sound
 }
 
-// Reads calls by their initials, as in "ssdb".
-pub fn calls(initials: Str) -> List<Call> {
-  var found = List<Call>()
+// Reads calls by their initials, as in "ssdb", with a 0 for "Can't reach".
+pub fn calls(initials: Str) -> List<Call?> {
+  var found = List<Call?>()
   for initial in initials.chars { found.push(call_for(initial)) }
   found
 }

@@ -6,13 +6,13 @@ import ./pattern { Column, End, Pattern, Row, Side, Stay }
 // One trip along a row with the hammer. The calls are kept as they were heard, with no stays
 // attached, since nobody knows which stays they belong to until the count comes out right.
 // `skipped` has the columns that were marked out of reach as it began, and it's judged by those for
-// good.
+// good. A call of none is "Can't reach", which is counted like any other but tests nothing.
 pub data Pass is Json {
   round: Int,
   side: Side,
   row: Row,
   from: End,
-  calls: List<Call> = [],
+  calls: List<Call?> = [],
   skipped: List<Column> = [],
 }
 
@@ -47,17 +47,33 @@ pub fn Pass.surplus(self, pattern: Pattern) -> Int { @calls.size - @route(patter
 
 pub fn Pass.reading(self, pattern: Pattern, stay: Stay) -> Reading? {
   // A pass that's miscounted gives no stay a result, and one that counts right misses none that
-  // was in reach.
-  claim (result is not none) == (@route(pattern).has(stay) and @calls.size == @route(pattern).size)
+  // was tapped.
+  spec stays = @route(pattern)
+  claim (result is not none)
+    == (@calls.size == stays.size
+      and any at, call in @calls { stays[at] == stay and call is not none })
   claim if result is some(reading) { reading.round == some(@round) and reading.side == @side }
   claim if result is some(reading) {
-    any at in 0..@calls.size { @route(pattern)[at] == stay and reading.call == @calls[at] }
+    any at in 0..@calls.size { stays[at] == stay and some(reading.call) == @calls[at] }
   }
 
   if stay.row != @row { return none }
   route = @route(pattern)
   if @calls.size != route.size { return none }
-  Reading { round: @round, side: @side, call: @calls[try route.find(stay)] }
+  Reading { round: @round, side: @side, call: try @calls[try route.find(stay)] }
+}
+
+// The stays that were called "Can't reach", in a pass that counted right.
+pub fn Pass.unreached(self, pattern: Pattern) -> List<Stay> {
+  spec stays = @route(pattern)
+  claim every stay: Stay {
+    result.has(stay)
+      == (@calls.size == stays.size
+        and any at, call in @calls { stays[at] == stay and call is none })
+  }
+
+  if @surplus(pattern) != 0 { return [] }
+  @route(pattern).filter(stay => @reading(pattern, stay) is none)
 }
 
 pub fn Logbook.readings(self, stay: Stay) -> List<Reading> {

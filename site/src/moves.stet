@@ -5,10 +5,11 @@ import ./pattern { End, Row, Side }
 import ./reach { Marking, is_marked_by }
 import ./sounding { Sounding, Visit, has_gone_on, has_kept_place, has_turned, is_starting }
 
-pub type Move = hear(Call) | end_row | take_back | go_on | go_to(Row, End) | begin_round(Side) | mark(Marking)
+// To hear none is to be told "Can't reach".
+pub type Move = hear(Call?) | end_row | take_back | go_on | go_to(Row, End) | begin_round(Side) | mark(Marking)
 
 // Every call of every pass so far, in the order that they were heard.
-spec fn calls_heard(sounding: Sounding) -> [Call] {
+spec fn calls_heard(sounding: Sounding) -> [Call?] {
   ended = sounding.log.passes.flat_map(pass => pass.calls)
   if sounding.stage == :tapping { ended + sounding.pass.calls } else { ended }
 }
@@ -62,6 +63,11 @@ pub fn Move.apply(self, edit sounding: Sounding, visit: Visit) {
   }
 
   claim identical(sounding.log, Logbook { ..old sounding.log, passes: sounding.log.passes })
+
+  // Only these moves touch a mark.
+  claim if self is not :mark(_) | :end_row | :take_back {
+    identical(sounding.out_of_reach, old sounding.out_of_reach)
+  }
 
   // A row that was ended in another tab, or before the plate was last left, stays ended.
   claim if old sounding.made_in != some(visit) {

@@ -32,13 +32,14 @@ fn make(move: Move) {
   shelf.change(plate => plate.sounding = copy after)
   focus_deck()
 
-  if move is :hear(call) and after.stage == :tapping { voice.ring(call) }
+  if move is :hear(some(call)) and after.stage == :tapping { voice.ring(call) }
   if announcement(move, before.sounding, after, before.kind) is some(words) { voice.say(words) }
 }
 
 fn commands() -> List<Command<Move>> {
   var all =
     Call.all.map(call => Command { id: Move.hear(call), label: call.label, keys: key_for(call) })
+  all.push(Command { id: Move.hear(none), label: "Can't reach", keys: key_for(none) })
   all.push(Command { id: Move.take_back, label: "Take back", keys: "backspace" })
   all.push(Command { id: Move.end_row, label: "End row", keys: "enter" })
   all

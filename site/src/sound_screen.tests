@@ -1,5 +1,7 @@
 import test_tabs { css, open_tab }
-import ./page_helpers { drawn_call, open_example, place, press_all, set_up, totals }
+import ./page_helpers {
+  drawn_call, marks, open_example, open_grid, place, press_all, set_up, totals,
+}
 
 with test_tabs
 
@@ -178,7 +180,8 @@ test "when the cursor stops, all that's offered is in sight, and none of it is w
 
   // The first call scrolls the keys into sight.
   press_all(tab, "1<")
-  keys = ["Sound", "Doubtful", "Broken", "End row"].map(label => tab.bounding_box(label))
+  keys =
+    ["Sound", "Doubtful", "Broken", "Can't reach", "End row"].map(label => tab.bounding_box(label))
   others = css("button:not(.key, [aria-label='End row'])")
 
   // Each row is miscounted, and then the round is over with all four to tap again.
@@ -190,4 +193,22 @@ test "when the cursor stops, all that's offered is in sight, and none of it is w
   }
 
   expect tab.is_visible("Round 1 is over")
+}
+
+test "key 0 marks a stay only while its row stands confirmed" {
+  set_time_limit(120s)
+  tab = open_grid(2, 3, keys: "101.")
+  expect totals(tab) == "2, 0, 0, 0, 4, 0, 1 of 2" and drawn_call(tab, "A2") == "none"
+  expect marks(tab) == ["A2", ""] and place(tab) == "B3"
+
+  press_all(tab, "<")
+  expect tab.is_visible("Row A, from the datum end") and place(tab) == "Row end"
+  expect marks(tab) == ["", ""] and tab.count(css(".tape [data-heard=nothing]")) == 1
+  press_all(tab, "<<21.")
+  expect drawn_call(tab, "A2") == "doubtful"
+
+  press_all(tab, "10.")
+  expect tab.is_visible("Row B is unconfirmed")
+    and tab.has_text(css(".miscount"), "2 calls for 3 stays")
+  expect marks(tab) == ["", ""] and totals(tab) == "2, 1, 0, 0, 3, 0, 1 of 2"
 }

@@ -175,19 +175,19 @@ pub fn Sounding.cursor(self) -> Stay? {
 }
 
 // However its row goes on from here, if the count comes out right, the next call becomes a test of
-// the stay that the cursor is on.
+// the stay that the cursor is on. "Can't reach" becomes no test.
 pub proof fn call_lands_at_cursor(sounding: Sounding, stay: Stay, ended: Pass) {
   require sounding.cursor() == some(stay)
   require ended.row == sounding.pass.row and ended.from == sounding.pass.from
   require ended.skipped == sounding.pass.skipped
   require ended.calls.size == ended.route(sounding.log.pattern).size
-  claim ended.reading(sounding.log.pattern, stay)?.call
-    == some(ended.calls[sounding.pass.calls.size])
+  claim ended.reading(sounding.log.pattern, stay)?.call == ended.calls[sounding.pass.calls.size]
 }
 
 // A call past the end of the row stays in that row, so that a slip never spreads to the next one.
-pub fn Sounding.hear(edit self, call: Call) {
+pub fn Sounding.hear(edit self, call: Call?) {
   claim identical(@log, old @log) and @stage == old @stage
+  claim identical(@out_of_reach, old @out_of_reach)
   claim if @stage == :tapping {
     identical(@pass, Pass { ..old @pass, calls: @pass.calls })
       and @pass.calls == old @pass.calls + [call]
@@ -213,6 +213,15 @@ pub fn Sounding.end_row(edit self, visit: Visit) {
   }
 
   claim if old @is_mid_row() and @stage != :miscounted { has_turned(old @pass, self) }
+  claim if old @is_mid_row() {
+    every stay: Stay {
+      every side: Side {
+        @out_of_reach.has(stay, side)
+          == ((old @out_of_reach).has(stay, side)
+            or (side == old @pass.side and (old @pass).unreached(@log.pattern).has(stay)))
+      }
+    }
+  }
 
   if not @is_mid_row() { return }
   @log.passes.push(@pass)
@@ -222,6 +231,7 @@ pub fn Sounding.end_row(edit self, visit: Visit) {
     return
   }
 
+  @out_of_reach.set(@pass.unreached(@log.pattern), @pass.side, true)
   @stage = :finished
   @start_next_row(@pass.from.other())
 }
@@ -362,12 +372,32 @@ pub fn Sounding.take_back(edit self, visit: Visit) {
     _ = @pass.calls.pop()
   } else if @can_take_back(visit) {
     @pass = @log.passes.pop() else panic("a row has just been ended")
+
+    // The row's marks go back to those that the pass began with.
+    stays = @log.pattern.stays_in(@pass.row)
+    @out_of_reach.set(stays, @pass.side, false)
+    @out_of_reach.set(stays.filter(stay => @pass.skipped.has(stay.column)), @pass.side, true)
     (@stage, @fresh) = (:tapping, :nothing)
   }
 }
 
+// Taking back a row end removes the marks that it made, and no others.
+pub proof fn take_back_undoes_marks(sounding: Sounding, visit: Visit, stay: Stay, side: Side) {
+  require sounding.is_mid_row()
+  claim reopened(sounding, visit).out_of_reach.has(stay, side)
+    == sounding.out_of_reach.has(stay, side)
+}
+
+spec fn reopened(sounding: Sounding, visit: Visit) -> Sounding {
+  var after = sounding
+  after.end_row(visit)
+  after.take_back(visit)
+  after
+}
+
 pub fn Sounding.retest(edit self, retest: Retest, visit: Visit) {
   claim @pass == old @pass and @stage == old @stage
+  claim identical(@out_of_reach, old @out_of_reach)
   claim identical(@log, Logbook { ..old @log, retests: @log.retests })
   claim @log.retests
     == old @log.retests + (if @log.pattern.has(retest.stay) { [retest] } else { [] })

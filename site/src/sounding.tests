@@ -118,11 +118,29 @@ test "a round with no row left in reach is over, and stays over when a mark is c
   expect place(sounding) == "C2"
 }
 
+test "a row that counts right marks the stays that couldn't be reached, until it's taken back" {
+  var sounding = after("", side: :outside)
+  sounding.mark(marking("A2", [:outside]))
+  sounding.mark(marking("A3", [:inside]))
+  play(edit sounding, "0b")
+  open = copy sounding
+  play(edit sounding, ".")
+  expect marked(sounding, :outside) == "A2 A3" and marked(sounding, :inside) == "A3"
+  expect sounding.log.verdict(stay("A3")) is none and sounding.log.row_state(0) == :confirmed
+
+  sounding.take_back(this_visit)
+  expect sounding.out_of_reach == open.out_of_reach and sounding.pass == open.pass
+}
+
+test "a row that's open or miscounted marks nothing" {
+  expect after(each("s0s", "s0.", "s0s0.")).out_of_reach == OutOfReach {}
+}
+
 type Place = Int where 0 <= it < 3
 
 type Step =
-  | tap(Call)
-  | finish_row(Call)
+  | tap(Call?)
+  | finish_row(Call?)
   | end_row
   | go_on
   | go_to(u8, End)
@@ -133,7 +151,7 @@ test "a stay's tests are the calls made while the cursor was on it, in rows that
   steps: List<Step>,
 ) {
   var sounding = after("")
-  var heard = List<(Stay?, Call)>(), kept = List<(Stay?, Call)>()
+  var heard = List<(Stay?, Call?)>(), kept = List<(Stay?, Call?)>()
   for step in steps {
     match step {
       :tap(call) => {
@@ -164,7 +182,7 @@ test "a stay's tests are the calls made while the cursor was on it, in rows that
   }
 
   for tapped in sounding.log.pattern.stays() {
-    expected = kept.filter(it => it.0 == some(tapped)).map(it => it.1)
+    expected = kept.filter(it => it.0 == some(tapped)).filter_map(it => it.1)
     expect sounding.log.readings(tapped).map(it => it.call) == expected
   }
 }

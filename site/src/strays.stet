@@ -26,7 +26,7 @@ pub spec fn is_stray_of(stray: Stray, pattern: Pattern, pass: Pass, surplus: Int
   stray.round == pass.round
     and stray.row == pass.row
     and stray.call != :sound
-    and pass.calls.get(stray.position) == some(stray.call)
+    and pass.calls.get(stray.position) == some(some(stray.call))
     and stray.is_past_end == (stray.position >= pass.route(pattern).size)
     and any counted: List<Stay> {
       are_candidates(counted, pass.route(pattern), stray.position, surplus)
@@ -57,7 +57,7 @@ spec fn are_candidates(near: [Stay], route: [Stay], position: Int, surplus: Int)
 // Each bad call in this pass is among the strays.
 pub spec fn has_bad_calls(strays: [Stray], pattern: Pattern, pass: Pass, surplus: Int) -> Bool {
   every position, call in pass.calls {
-    call == :sound or any stray in strays {
+    call is none | some(:sound) or any stray in strays {
       stray.position == position and is_stray_of(stray, pattern, pass, surplus)
     }
   }
@@ -92,11 +92,13 @@ fn bad_calls(pattern: Pattern, pass: Pass, call_count: Size) -> List<Stray> {
   spec surplus = call_count - pass.route(pattern).size
   claim has_bad_calls(result, pattern, pass, surplus)
   claim every stray in result { is_stray_of(stray, pattern, pass, surplus) }
-  claim result.map(stray => stray.call) == pass.calls.filter(call => call != :sound)
+  claim result.map(stray => some(stray.call))
+    == pass.calls.filter(call => call is some(:doubtful | :broken))
 
   var strays = List<Stray>()
   route = pass.route(pattern)
-  for position, call in pass.calls {
+  for position, heard in pass.calls {
+    call = heard else continue
     if call == :sound { continue }
     near = with_skipped(pattern, pass.row, candidates(route, position, call_count))
     is_past_end = position >= route.size
@@ -111,7 +113,8 @@ pub fn strays_in(pattern: Pattern, pass: Pass) -> List<Stray> {
   claim if pass.surplus(pattern) == 0 {
     result.is_empty()
   } else {
-    result.map(stray => stray.call) == pass.calls.filter(call => call != :sound)
+    result.map(stray => some(stray.call))
+      == pass.calls.filter(call => call is some(:doubtful | :broken))
   }
 
   claim if pass.surplus(pattern) != 0 {
@@ -125,7 +128,8 @@ pub fn strays_in(pattern: Pattern, pass: Pass) -> List<Stray> {
 
 // A row that's still open isn't short yet, so its calls are taken to be where they were counted.
 pub fn strays_in_open(pattern: Pattern, pass: Pass) -> List<Stray> {
-  claim result.map(stray => stray.call) == pass.calls.filter(call => call != :sound)
+  claim result.map(stray => some(stray.call))
+    == pass.calls.filter(call => call is some(:doubtful | :broken))
   spec surplus = max(pass.surplus(pattern), 0)
   claim has_bad_calls(result, pattern, pass, surplus)
   claim every stray in result { is_stray_of(stray, pattern, pass, surplus) }

@@ -48,3 +48,7 @@ test "a row's end comes after its last stay in reach" {
   strays = strays_in_open(Pattern { rows: 1, columns: 3 }, pass)
   expect strays.map(it => "{names(it.near)}, {it.is_past_end}") == ["A1 A2 A3, false", "A3, true"]
 }
+
+test "a stay that couldn't be reached takes up a call, and isn't a bad one" {
+  expect places(pass_on("A", "0b0s")) == ["A2 A3"]
+}

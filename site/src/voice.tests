@@ -81,3 +81,14 @@ test "the count that's spoken is of the stays in reach, but directions count the
     "Stop. Row Alpha is 1 over.",
   ]
 }
+
+test "a stay that can't be reached is read back, with no tone, and is refused like any call" {
+  tab = open_grid(1, 2)
+  tab.click("Can't reach")
+  press_all(tab, "00.")
+  tab.click("Can't reach")
+  stop = "Stop. Row Alpha is 1 over."
+  expect spoken()
+    == ["Out of reach.", "Out of reach. End of row Alpha.", "Out of reach. 1 over.", stop, stop]
+  expect Speaker.ring.calls.is_empty()
+}
