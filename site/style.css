@@ -16,6 +16,7 @@
   --doubtful: light-dark(#f2ab18, #ffc53d);
   --broken: light-dark(#c8201e, #f0443c);
   --untested: light-dark(#78716c, #b5a79c);
+  --shade: light-dark(#292524, #a8a29e);
   --unconfirmed: light-dark(#5b3fc4, #bba8ff);
   --stray: light-dark(#9a6400, #ffc53d);
   --cluster: light-dark(#ffdcd3, #6e1c1c);

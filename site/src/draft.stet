@@ -4,6 +4,7 @@ import json { Json }
 import ./kinds { Kind }
 import ./pattern { ColumnCount, Pattern, RowCount, Side, Stay }
 import ./plate { Details, Plate }
+import ./reach { OutOfReach }
 import ./sounding { Sounding }
 
 // `by_hand` says whether there's a stay at each place that's been clicked. It overrides the kind's
@@ -16,6 +17,7 @@ pub data Draft is Json {
   is_staggered: Bool = false,
   by_hand: Map<Stay, Bool> = Map(),
   side: Side = :inside,
+  out_of_reach: OutOfReach = OutOfReach {},
 }
 
 pub fn Draft.new(kind: Kind) -> Draft {
@@ -32,10 +34,13 @@ pub fn Draft.like(plate: Plate) -> Draft {
     columns: pattern.columns,
     is_staggered: pattern.is_staggered,
     by_hand: Map.of(pattern.places(), place => (place, pattern.has(place))),
+    out_of_reach: plate.sounding.out_of_reach,
   }
 }
 
-pub fn Draft.has_usual_pattern(self) -> Bool { @pattern() == Draft(@kind).pattern() }
+pub fn Draft.has_usual_pattern(self) -> Bool {
+  @pattern() == Draft(@kind).pattern() and @out_of_reach == OutOfReach {}
+}
 
 pub fn Draft.change_kind(edit self, kind: Kind) {
   self = Draft { ..Draft(kind), details: @details, side: @side }
@@ -54,6 +59,6 @@ pub fn Draft.plate(self, now: Moment) -> Plate {
     details: @details.tidied(@kind),
     kind: @kind,
     begun: now,
-    sounding: Sounding(@pattern(), @side),
+    sounding: Sounding(@pattern(), @side, out_of_reach: @out_of_reach.within(@pattern())),
   }
 }

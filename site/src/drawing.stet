@@ -2,8 +2,9 @@
 import ./frame { Frame }
 import ./geometry { center, links, openings, outline, pitch, right_x, row_y }
 import ./kinds { Kind }
-import ./marks { DisputeGlyph, Glyph }
+import ./marks { DisputeGlyph, Glyph, Shade }
 import ./pattern { Pattern, Row, Side, Stay, row_letter }
+import ./reach { OutOfReach }
 import ./strays { Stray }
 import ./survey { Survey }
 
@@ -82,6 +83,7 @@ pub view Findings(survey: Survey, side: Side, on.pick: Stay) {
     <path class="halo-edge" d={halo}/>
     <path class="halo" d={halo}/>
   }
+  <Shading pattern={pattern} out_of_reach={survey.out_of_reach} side={side}/>
   for index, stray in survey.strays key index {
     <StrayRing pattern={pattern} stray={stray} side={side}/>
   }
@@ -109,6 +111,13 @@ pub view Findings(survey: Survey, side: Side, on.pick: Stay) {
       <circle r="10"/>
       <text>"{cluster.number}"</text>
     </g>
+  }
+}
+
+pub view Shading(pattern: Pattern, out_of_reach: OutOfReach, side: Side) {
+  for stay in pattern.stays().filter(it => out_of_reach.has(it, side)) key stay {
+    at = center(pattern, stay, side)
+    <g class="shade" data-shaded={stay.name()} transform="translate({at.x} {at.y})"><Shade/></g>
   }
 }
 

@@ -22,6 +22,15 @@ pub view DisputeGlyph() {
   <path class="glyph-dispute-sign" d="M-3.5 -1.6h7M-3.5 1.6h7M2 -4L-2 4"/>
 }
 
+// This goes round a stay's mark. It's hatched, so that it doesn't rely on a printer's grays.
+pub view Shade() {
+  <path class="glyph-shade" d="M-18 -18H18V18H-18ZM0 -12a12 12 0 0 0 0 24a12 12 0 0 0 0 -24Z"/>
+  <path
+    class="glyph-hatch"
+    d="M-18 -18H18V18H-18ZM-18 -9L-9 -18M-18 0L0 -18M-18 9L-13 4M4 -13L9 -18M-18 18L-10 10M10 -10L18 -18M-9 18L-4 13M13 -4L18 -9M0 18L18 0M9 18L18 9"
+  />
+}
+
 pub view CallIcon(call: Call?) {
   <svg class="call-icon" viewBox="-15 -15 30 30" aria-hidden="true"><Glyph call={call}/></svg>
 }
@@ -35,6 +44,10 @@ pub view Legend() {
     <li>
       <svg class="call-icon" viewBox="-10 -10 20 20" aria-hidden="true"><DisputeGlyph/></svg>
       "Tests disagree"
+    </li>
+    <li>
+      <svg class="call-icon" viewBox="-19 -19 38 38" aria-hidden="true"><Shade/></svg>
+      "Out of reach"
     </li>
     <li><span class="swatch cluster"></span>"Cluster"</li>
     <li><span class="swatch unconfirmed"></span>"Unconfirmed row"</li>

@@ -34,6 +34,14 @@ pub fn OutOfReach.columns_in(self, pattern: Pattern, row: Row, side: Side) -> Li
   pattern.stays_in(row).filter(stay => @has(stay, side)).map(stay => stay.column)
 }
 
+pub fn OutOfReach.within(self, pattern: Pattern) -> OutOfReach {
+  stays = pattern.stays()
+  OutOfReach {
+    inside: Set.of(stays.filter(stay => @inside.has(stay))),
+    outside: Set.of(stays.filter(stay => @outside.has(stay))),
+  }
+}
+
 pub fn OutOfReach.set(edit self, stays: [Stay], from: Side, is_marked: Bool) {
   claim every stay: Stay {
     every side: Side {

@@ -1,5 +1,7 @@
 import test_tabs { BrowserTab, css, open_tab }
-import ./page_helpers { drawn_call, open_example, place, press_all, set_up, totals }
+import ./page_helpers {
+  drawn_call, mark, open_example, open_grid, place, press_all, set_up, totals,
+}
 
 with test_tabs
 
@@ -139,4 +141,21 @@ test "a bad call past the end of its row may be in the next" {
   press_all(tab, "112113.")
   tab.click("Both sides")
   expect tab.is_visible("Doubtful, near A1 to A3. Broken, near A3, or in the next row tapped.")
+}
+
+test "a card gives its stay's marks, and a retest from either side leaves them alone" {
+  set_time_limit(120s)
+  tab = open_grid(1, 4)
+  mark(tab, "A1 A2", "Inside")
+  mark(tab, "A2 A3", "Outside")
+  tab.click("Both sides")
+  for (name, side) in [("A1", "inside"), ("A2", "both sides"), ("A3", "outside")] {
+    tab.click(css(".seen-inside [data-stay={name}]"))
+    tab.click("Retest as doubtful")
+    expect tab.texts(css("h2")) == ["{name} Doubtful"]
+    expect tab.texts(css(".marked")) == ["Out of reach from {side}."]
+  }
+
+  tab.click(css(".seen-inside [data-stay=A4]"))
+  expect tab.count(css(".marked")) == 0
 }

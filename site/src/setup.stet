@@ -3,7 +3,7 @@ import extra/zoomable { Zoomable }
 import widgets/dialog
 import ./details_fields { DetailsFields }
 import ./draft { Draft }
-import ./drawing { Drawing }
+import ./drawing { Drawing, Shading }
 import ./geometry { center, pitch }
 import ./kinds { Kind }
 import ./pattern { Pattern, Side, Stay, max_columns, max_rows, row_letter }
@@ -56,6 +56,7 @@ pub view Setup(start: Draft, on.change: Draft, on.close) {
       </figcaption>
       <Zoomable class="with-zoom" label="The pattern of stays">
         <Drawing pattern={@pattern} kind={@draft.kind} side={@draft.side}>
+          <Shading pattern={@pattern} out_of_reach={@draft.out_of_reach} side={@draft.side}/>
           <Places pattern={@pattern} side={@draft.side} on.pick={@draft.toggle(value)}/>
         </Drawing>
       </Zoomable>

@@ -6,7 +6,7 @@ import ./pattern { Side, Stay, row_letter }
 import ./plate { Plate }
 import ./shelf
 import ./strays { Stray }
-import ./wording { source_of, whereabouts }
+import ./wording { reach_of, source_of, whereabouts }
 
 pub view StayCard(plate: Plate, stay: Stay, strays: List<Stray>) {
   log = plate.sounding.log
@@ -20,6 +20,9 @@ pub view StayCard(plate: Plate, stay: Stay, strays: List<Stray>) {
         "{stay.name()} " <small><CallIcon call={verdict}/>{verdict?.label else "No result"}</small>
       </h2>
       <p class="muted">"Row {row_letter(stay.row)}: {from_low}, {from_high}."</p>
+      if reach_of(plate.sounding.out_of_reach, stay) is some(words) {
+        <p class="marked"><strong>"{words}."</strong></p>
+      }
       <ol class="readings">
         for index, reading in log.readings(stay) key index {
           <li><CallIcon call={reading.call}/>"{source_of(reading)}: {reading.call.name}"</li>

@@ -2,6 +2,7 @@
 import ./call { Call }
 import ./logbook { RowState, was_called }
 import ./pattern { Pattern, Stay }
+import ./reach { OutOfReach }
 import ./sounding { Sounding }
 import ./strays { Stray, has_bad_calls, is_stray_of, strays_in, strays_in_open }
 import ./suspects { Cluster, Suspect, find_clusters, list_suspects }
@@ -10,6 +11,7 @@ pub data Mark { key stay: Stay, call: Call?, is_disputed: Bool }
 
 pub data Survey {
   pattern: Pattern,
+  out_of_reach: OutOfReach,
   marks: List<Mark>,
   rows: List<RowState>,
   clusters: List<Cluster>,
@@ -19,7 +21,7 @@ pub data Survey {
 
 pub fn Survey.new(sounding: Sounding) -> Survey {
   spec pattern = sounding.log.pattern
-  claim identical(result.pattern, pattern)
+  claim identical(result.pattern, pattern) and identical(result.out_of_reach, sounding.out_of_reach)
   claim result.marks.map(mark => mark.stay) == pattern.stays()
   claim every mark in result.marks { mark.call == sounding.log.verdict(mark.stay) }
   claim every mark in result.marks { mark.is_disputed == sounding.log.is_disputed(mark.stay) }
@@ -69,6 +71,7 @@ pub fn Survey.new(sounding: Sounding) -> Survey {
 
   Survey {
     pattern: log.pattern,
+    out_of_reach: sounding.out_of_reach,
     marks: log.pattern.stays()
       .map(stay => Mark { stay, call: log.verdict(stay), is_disputed: log.is_disputed(stay) }),
     rows: log.row_states(),

@@ -1,7 +1,8 @@
 // Phrases that the screens and the report share.
 import ./kinds { Kind }
 import ./logbook { Reading }
-import ./pattern { End, Pattern, Stay }
+import ./pattern { End, Pattern, Side, Stay }
+import ./reach { OutOfReach }
 import ./strays { Stray }
 
 pub fn count_against(calls: Int, stays: Int) -> Text {
@@ -17,6 +18,12 @@ pub fn source_of(reading: Reading) -> Text {
 pub fn whereabouts(pattern: Pattern, kind: Kind, stay: Stay, from: End) -> Text {
   position = pattern.route(stay.row, from).find(stay) else panic("the stay is on the plate")
   "stay {position + 1} from the {kind.edge(from)}"
+}
+
+pub fn reach_of(out_of_reach: OutOfReach, stay: Stay) -> Text? {
+  if out_of_reach.has_from_both(stay) { return "Out of reach from both sides" }
+  side = try Side.all.first_where(side => out_of_reach.has(stay, side))
+  "Out of reach from {side.name}"
 }
 
 pub fn stray_place(stray: Stray) -> Text {

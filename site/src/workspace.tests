@@ -1,6 +1,6 @@
 import test_tabs { BrowserTab, css, open_tab }
 import ./backup
-import ./page_helpers { choose, drawn_call, open_file, open_grid, place, press_all, record }
+import ./page_helpers { choose, drawn_call, marks, open_file, open_grid, place, press_all, record }
 
 with test_tabs
 
@@ -152,4 +152,5 @@ test "a plate or a backup that was saved earlier still opens, with its entries s
   }
 
   expect not loses_a_test(tab) and drawn_call(tab, "B2") == "broken"
+  expect marks(tab) == ["", ""]
 }
