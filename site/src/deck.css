@@ -18,7 +18,7 @@ p { margin: 0 }
 
 .keys, .row-keys { display: grid; grid-auto-columns: 1fr; grid-auto-flow: column; gap: 0.5rem }
 button { touch-action: manipulation; user-select: none }
-.row-keys button { min-height: 3rem; padding: 0 0.5rem; line-height: 1.2; white-space: normal }
+.row-keys button { flex-direction: column; gap: 0.1rem; min-height: 3rem; padding: 0 0.3rem; line-height: 1.2; text-align: center; white-space: normal }
 
 .key {
   display: grid;
