@@ -6,8 +6,9 @@ h2 { font: 700 clamp(1.2rem, 5vw, 1.9rem) / 1.2 var(--font-heading); overflow-wr
 .kicker, h3 { font-size: 0.78rem; font-weight: 700; letter-spacing: 0.1em; text-transform: uppercase }
 h3 { margin-bottom: 0.3rem }
 
-.not-placed, .unfinished { display: flex; flex-wrap: wrap; gap: 0 0.4em; padding: 0.5rem 0.8rem; border: 2px dotted var(--unconfirmed); border-radius: 8px }
+.not-placed, .out-of-reach, .unfinished { display: flex; flex-wrap: wrap; gap: 0 0.4em; padding: 0.5rem 0.8rem; border: 2px dotted var(--unconfirmed); border-radius: 8px }
 .not-placed { border-color: var(--broken) }
+.out-of-reach { border-color: var(--shade) }
 
 small { display: block; color: var(--muted-foreground) }
 .item-call { display: inline-flex; align-items: center; gap: 0.3rem }
@@ -28,7 +29,7 @@ footer { font-size: 0.8rem }
 @media print {
   .paper { --drawing-height: 80mm; max-width: none; print-color-adjust: exact }
   .paper > :global(* + *) { margin-top: 0.4rem }
-  .not-placed, .unfinished { padding-block: 0.2rem }
+  .not-placed, .out-of-reach, .unfinished { padding-block: 0.2rem }
   button { display: none }
   figure, footer { break-inside: avoid }
   .work { break-before: page }

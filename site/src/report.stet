@@ -8,7 +8,9 @@ import ./pattern { Side }
 import ./plate { Plate }
 import ./survey { Survey }
 import ./tally { Tally }
-import ./work_list { Item, not_placed_notice, round_summaries, unfinished_rows, work_items }
+import ./work_list {
+  Item, not_placed_notice, out_of_reach_notice, round_summaries, unfinished_rows, work_items,
+}
 
 pub view Report(plate: Plate, survey: Survey) {
   <article class="paper light">
@@ -24,6 +26,9 @@ pub view Report(plate: Plate, survey: Survey) {
     <Tally survey={survey}/>
     if not_placed_notice(survey.strays) is some(notice) {
       <p class="not-placed"><strong>{notice}</strong></p>
+    }
+    if out_of_reach_notice(survey) is some(notice) {
+      <p class="out-of-reach"><strong>{notice}</strong></p>
     }
     <Unfinished lines={unfinished_rows(plate, survey)}/>
     for side in Side.all {

@@ -2,7 +2,9 @@ import test_tabs { BoundingBox, BrowserTab, css, open_tab, role }
 import ./geometry { pitch }
 import ./kinds { Kind }
 import ./pattern { Side, row_letter }
-import ./page_helpers { open_example, open_grid, press_all, set_up, totals }
+import ./page_helpers {
+  drawn_call, mark, marks, open_example, open_grid, place, press_all, set_up, totals,
+}
 
 with test_tabs
 
@@ -189,6 +191,117 @@ test "a row that's confirmed from one side doesn't make up for the other" {
     "Not confirmed from inside: A.",
     "Not confirmed from outside: B.",
   ]
+}
+
+const incomplete = "This test isn’t complete."
+
+fn show_card(tab: BrowserTab, name: Str) {
+  tab.click("Both sides")
+  tab.click(css(".seen-inside [data-stay={name}]"))
+}
+
+test "a stay that was skipped is still to tap, with or without its mark, until it's retested" {
+  set_time_limit(120s)
+  tab = open_grid(1, 5)
+  mark(tab, "A2", "Inside")
+  press_all(tab, "1")
+  expect place(tab) == "A3"
+  press_all(tab, "311.")
+  for is_cleared in [false, true] {
+    if is_cleared { mark(tab, "A2", "Inside", button: "Clear") }
+    tab.click("Report")
+    expect column(tab, "place") == "A3" and column(tab, "call") == "Broken"
+    expect tab.texts(css("td small")) == ["stay 3 from the datum end"]
+    expect totals(tab) == "3, 0, 1, 0, 1, 0, 1 of 1"
+    expect warning(tab) == [incomplete, "Still to tap: A2."]
+  }
+
+  show_card(tab, "A2")
+  tab.type("Retest from", "Outside")
+  tab.click("Retest as sound")
+  expect warning(tab).is_empty()
+}
+
+test "a side doesn't lack a row while it's wholly out of reach from there" {
+  set_time_limit(120s)
+  tab = open_grid(3, 3, keys: "111.111.111.")
+  mark(tab, "B3 B1", "Outside")
+  mark(tab, "A3", "Outside")
+  tab.click("Sound it from outside")
+  expect place(tab) == "A2"
+  press_all(tab, "21.")
+  expect drawn_call(tab, "A2") == "doubtful" and place(tab) == "C1"
+  press_all(tab, "111.")
+  expect tab.is_visible("Round 2 is over") and warning(tab).is_empty()
+  mark(tab, "B1", "Outside", button: "Clear")
+  expect warning(tab) == [incomplete, "Not confirmed from outside: B."]
+}
+
+test "a mark doesn't make an earlier short count right" {
+  set_time_limit(120s)
+  tab = open_grid(1, 5, keys: "1311.")
+  mark(tab, "A5", "Inside")
+  press_all(tab, "<")
+  expect tab.has_text(css(".miscount"), "4 calls for 5 stays")
+  tab.click("Report")
+  expect totals(tab) == "0, 0, 0, 1, 5, 0, 0 of 1" and column(tab, "place") == "A2 or A3"
+  expect warning(tab) == [incomplete, "Row A is unconfirmed, with 4 calls for 5 stays."]
+
+  tab.click("Tap row A again")
+  press_all(tab, "1311.")
+  expect drawn_call(tab, "A2") == "broken" and totals(tab) == "3, 0, 1, 1, 1, 0, 1 of 1"
+  expect warning(tab) == [incomplete, "Still to tap: A5."]
+}
+
+test "an extra call that's broken may be for the stay that was skipped" {
+  set_time_limit(120s)
+  tab = open_grid(1, 5)
+  mark(tab, "A3", "Inside")
+  press_all(tab, "11311.")
+  expect warning(tab) == [incomplete, "Row A is unconfirmed, with 5 calls for 4 stays."]
+  tab.click("Report")
+  expect column(tab, "place") == "A2 to A4" and column(tab, "call") == "Broken"
+  show_card(tab, "A3")
+  expect tab.is_visible("A broken call that isn’t placed may belong to this stay.")
+}
+
+test "stays that are out of reach from both sides are listed, and leave the test complete" {
+  set_time_limit(120s)
+  tab = open_grid(2, 3)
+  mark(tab, "A1", "Both sides")
+  mark(tab, "B1 B3", "Both sides")
+  press_all(tab, "11.")
+  expect tab.is_visible("Round 1 is over") and tab.is_visible("Rows confirmed: 1 of 2.")
+  expect totals(tab) == "2, 0, 0, 0, 4, 0, 1 of 2" and warning(tab).is_empty()
+  tab.click("Report")
+  expect tab.texts(css(".out-of-reach strong"))
+    == ["Out of reach: 4 stays have no result. See the work list."]
+  expect column(tab, "place") == "A1, B1, B2, B3"
+  expect tab.texts(css(".evidence div")) == List.filled(4, "Out of reach from both sides")
+
+  show_card(tab, "B2")
+  tab.click("Retest as broken")
+  tab.click("Report")
+  expect tab.is_visible("Out of reach: 3 stays have no result. See the work list.")
+  expect column(tab, "place") == "B2, A1, B1, B3"
+}
+
+test "marked stays keep their results and cluster, and a row hidden from one side isn't tapped" {
+  set_time_limit(120s)
+  tab = open_grid(3, 3, keys: "331.")
+  mark(tab, "A1 D3", "Inside")
+  tab.click("Cancel")
+  expect marks(tab) == ["", ""]
+  mark(tab, "A1 B3", "Inside")
+  expect totals(tab) == "1, 0, 2, 0, 6, 1, 1 of 3" and place(tab) == "C3"
+  expect drawn_call(tab, "A1") == "broken" and drawn_call(tab, "A2") == "broken"
+
+  press_all(tab, "1")
+  tab.click("Out of reach…")
+  expect not tab.is_visible("Mark") and tab.has_text(css("dialog"), "Row C is still open.")
+  tab.click("Cancel")
+  press_all(tab, "11.")
+  expect tab.is_visible("Round 1 is over") and warning(tab) == [incomplete, "Rows not tapped: B."]
 }
 
 fn print_sheet(tab: BrowserTab) {

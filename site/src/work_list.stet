@@ -1,11 +1,12 @@
 // The lines of the report: what the inspector has to judge, and which rows aren't finished.
 import fields
 import ./call { Call }
-import ./logbook { Logbook, Reading, was_called, was_confirmed_from }
+import ./logbook { Logbook, Reading, RowState, was_called, was_confirmed_from }
 import ./pattern { Row, Side, Stay, row_letter }
 import ./plate { Plate }
+import ./sounding { Sounding }
 import ./strays { Stray }
-import ./survey { Survey }
+import ./survey { Mark, Survey }
 import ./wording { count_against, or_next_row, source_of, stray_place, whereabouts }
 
 pub data Item {
@@ -27,11 +28,21 @@ spec fn written(reading: Reading) -> Text {
   }
 }
 
-// The item names this stay, and has its note and a line for each of its tests.
+// The stay has no result, and is marked from both sides.
+spec fn is_untestable(sounding: Sounding, stay: Stay) -> Bool {
+  sounding.log.verdict(stay) is none and every side: Side { sounding.out_of_reach.has(stay, side) }
+}
+
+// The item names this stay, and has its note and a line for each of its tests, or why it has none.
 spec fn is_about(item: Item, plate: Plate, stay: Stay) -> Bool {
   item.place == stay.name()
     and item.note == plate.note(stay).trim()
-    and item.evidence == plate.sounding.log.readings(stay).map(written).join("\n")
+    and item.evidence
+      == if is_untestable(plate.sounding, stay) {
+        "Out of reach from both sides"
+      } else {
+        plate.sounding.log.readings(stay).map(written).join("\n")
+      }
 }
 
 fn stay_item(plate: Plate, stay: Stay, call: Call?, cluster: Int?) -> Item {
@@ -39,6 +50,7 @@ fn stay_item(plate: Plate, stay: Stay, call: Call?, cluster: Int?) -> Item {
   claim result.call == call and result.cluster == cluster
 
   log = plate.sounding.log
+  readings = log.readings(stay)
   is_in_low_half = stay.column * 2 < log.pattern.columns
   Item {
     place: stay.name(),
@@ -50,7 +62,11 @@ fn stay_item(plate: Plate, stay: Stay, call: Call?, cluster: Int?) -> Item {
     ),
     call,
     cluster,
-    evidence: log.readings(stay).map(it => "{source_of(it)}: {it.call.name}").join("\n"),
+    evidence: if readings.is_empty() and plate.sounding.out_of_reach.has_from_both(stay) {
+      "Out of reach from both sides"
+    } else {
+      readings.map(it => "{source_of(it)}: {it.call.name}").join("\n")
+    },
     note: plate.note(stay).trim(),
   }
 }
@@ -64,7 +80,12 @@ fn stray_item(stray: Stray) -> Item {
   }
 }
 
-// The suspects, then the bad calls that aren't placed, and then any other stay that has a note.
+fn is_left_untested(survey: Survey, mark: Mark) -> Bool {
+  mark.call is none and survey.out_of_reach.has_from_both(mark.stay)
+}
+
+// The suspects, then the bad calls that aren't placed, and then any other stay that has a note or
+// couldn't be tested.
 pub fn work_items(plate: Plate, survey: Survey) -> List<Item> {
   spec bad_count = survey.suspects.size + survey.strays.size
   claim result.size >= bad_count
@@ -86,13 +107,20 @@ pub fn work_items(plate: Plate, survey: Survey) -> List<Item> {
     }
   }
 
+  claim every mark in survey.marks {
+    if is_left_untested(survey, mark) {
+      any item in result { is_about(item, plate, mark.stay) and item.call is none }
+    }
+  }
+
   // The table tells its rows apart by these numbers.
   claim every at, item in result { item.number == at + 1 }
 
   var items = survey.suspects.map(it => stay_item(plate, it.stay, it.call, it.cluster))
   items.append(survey.strays.map(stray_item))
   for mark in survey.marks {
-    if (mark.call else :sound) == :sound and not plate.note(mark.stay).is_blank() {
+    is_noted = (mark.call else :sound) == :sound and not plate.note(mark.stay).is_blank()
+    if is_noted or is_left_untested(survey, mark) {
       items.push(stay_item(plate, mark.stay, mark.call, none))
     }
   }
@@ -115,25 +143,57 @@ pub fn not_placed_notice(strays: [Stray]) -> Text? {
   if kinds.is_empty() { none } else { "Not placed: {kinds.join(" and ")}. See the work list." }
 }
 
-// Rows have been ended from both sides, and some row isn't confirmed from one of them.
-spec fn is_half_done(log: Logbook) -> Bool {
+pub fn out_of_reach_notice(survey: Survey) -> Text? {
+  claim (result is none) == (every mark in survey.marks { not is_left_untested(survey, mark) })
+
+  count = survey.marks.count(mark => is_left_untested(survey, mark))
+  if count == 0 { return none }
+  "Out of reach: {count.with_noun("stay has", "stays have")} no result. See the work list."
+}
+
+// Rows have been ended from both sides, and one of them has a row in reach that isn't confirmed.
+spec fn is_half_done(sounding: Sounding) -> Bool {
   (every side: Side {
-    any pass in log.passes { pass.side == side }
+    any pass in sounding.log.passes { pass.side == side }
   })
     and any side: Side {
-      any row in 0..log.pattern.rows { not was_confirmed_from(log, row, side) }
+      any row in 0..sounding.log.pattern.rows {
+        sounding.can_tap(row, side) and not was_confirmed_from(sounding.log, row, side)
+      }
     }
 }
 
-fn unfinished_sides(log: Logbook) -> List<Text> {
-  claim result.is_empty() == not is_half_done(log)
+fn unfinished_sides(sounding: Sounding) -> List<Text> {
+  claim result.is_empty() == not is_half_done(sounding)
 
+  log = sounding.log
   if not Side.all.all(side => log.passes.any(pass => pass.side == side)) { return [] }
   Side.all.filter_map(side => {
-    letters = log.unconfirmed_from(side).map(row_letter)
+    letters = log.unconfirmed_from(side).filter(row => sounding.can_tap(row, side)).map(row_letter)
     if letters.is_empty() { return none }
     "Not confirmed from {side.name}: {letters.join(", ")}."
   })
+}
+
+// The stays that a confirmed row left without a result, and that could be tapped from one side.
+fn still_to_tap(survey: Survey) -> List<Stay> {
+  claim every stay: Stay {
+    result.has(stay) == any mark in survey.marks { mark.stay == stay and is_owed(survey, mark) }
+  }
+
+  survey.marks.filter(mark => is_owed(survey, mark)).map(mark => mark.stay)
+}
+
+fn is_owed(survey: Survey, mark: Mark) -> Bool {
+  mark.call is none
+    and survey.rows[mark.stay.row] == :confirmed
+    and not survey.out_of_reach.has_from_both(mark.stay)
+}
+
+// The row is confirmed, or it hasn't been tapped and can't be.
+spec fn is_settled(sounding: Sounding, row: Int, state: RowState) -> Bool {
+  state == :confirmed
+    or (state == :untapped and every side: Side { not sounding.can_tap(row, side) })
 }
 
 spec fn names_unconfirmed(lines: [Text], row: Row) -> Bool {
@@ -144,8 +204,9 @@ pub fn unfinished_rows(plate: Plate, survey: Survey) -> List<Text> {
   spec has_open_row = plate.sounding.is_mid_row() and plate.sounding.pass.row < survey.rows.size
   claim result.is_empty()
     == (not has_open_row
-      and not is_half_done(plate.sounding.log)
-      and every state in survey.rows { state == :confirmed })
+      and not is_half_done(plate.sounding)
+      and (every row, state in survey.rows { is_settled(plate.sounding, row, state) })
+      and every mark in survey.marks { not is_owed(survey, mark) })
   claim every row, state in survey.rows {
     if state is :unconfirmed(_, _) { names_unconfirmed(result, row) }
   }
@@ -166,13 +227,16 @@ pub fn unfinished_rows(plate: Plate, survey: Survey) -> List<Text> {
       pass = plate.sounding.pass
       count = count_against(pass.calls.size, pass.route(survey.pattern).size)
       lines.push("Row {letter} is still open, with {count}.")
-    } else if state == :untapped {
+    } else if state == :untapped and Side.all.any(side => plate.sounding.can_tap(row, side)) {
       untapped.push(letter)
     }
   }
 
   if not untapped.is_empty() { lines.push("Rows not tapped: {untapped.join(", ")}.") }
-  lines + unfinished_sides(plate.sounding.log)
+  lines.append(unfinished_sides(plate.sounding))
+  owed = still_to_tap(survey).map(stay => stay.name())
+  if not owed.is_empty() { lines.push("Still to tap: {owed.join(", ")}.") }
+  lines
 }
 
 // Both views are always drawn, so this says how much was really tapped from each side.
@@ -210,15 +274,39 @@ pub proof fn totals_show_bad_call(plate: Plate, call: Call) {
   }
 }
 
-// The sheet looks complete just when no row is open, every row's latest count was right, and
-// neither side is half done.
+// The sheet looks complete just when no row is open, every row's latest count was right unless it
+// can't be tapped at all, neither side is half done, and no stay is still to tap.
 pub proof fn sheet_owns_up(plate: Plate) {
   spec log = plate.sounding.log
   claim if Survey(plate.sounding) returns survey and unfinished_rows(plate, survey) returns lines {
     lines.is_empty()
       == (not plate.sounding.is_mid_row()
-        and not is_half_done(log)
-        and every row in 0..log.pattern.rows { log.row_state(row) == :confirmed })
+        and not is_half_done(plate.sounding)
+        and (every row in 0..log.pattern.rows {
+          is_settled(plate.sounding, row, log.row_state(row))
+        })
+        and every stay: Stay {
+          if log.pattern.has(stay) {
+            log.verdict(stay) is not none or is_untestable(plate.sounding, stay)
+          }
+        })
+  }
+}
+
+// Nobody signs for a plate with a stay that was never tested, unless the sheet says so.
+pub proof fn sheet_accounts_for_stay(plate: Plate, stay: Stay) {
+  require plate.sounding.log.pattern.has(stay) and plate.sounding.log.verdict(stay) is none
+  claim if Survey(plate.sounding) returns survey
+      and unfinished_rows(plate, survey) returns lines
+      and work_items(plate, survey) returns items
+      and out_of_reach_notice(survey) returns notice {
+    if lines.is_empty() {
+      notice is not none and any item in items {
+        item.place == stay.name()
+          and item.call is none
+          and item.evidence == "Out of reach from both sides"
+      }
+    }
   }
 }
 
@@ -228,10 +316,10 @@ spec fn was_tapped_from(plate: Plate, side: Side) -> Bool {
     or (plate.sounding.is_mid_row() and plate.sounding.pass.side == side)
 }
 
-// Nobody signs for both sides of a plate while a row is missing from either.
+// Nobody signs for both sides of a plate while a row that's in reach is missing from either.
 pub proof fn sheet_owns_up_to_each_side(plate: Plate, row: Row, side: Side) {
   require was_tapped_from(plate, :inside) and was_tapped_from(plate, :outside)
-  require row < plate.sounding.log.pattern.rows
+  require plate.sounding.can_tap(row, side)
   claim if Survey(plate.sounding) returns survey and unfinished_rows(plate, survey) returns lines {
     if lines.is_empty() { was_confirmed_from(plate.sounding.log, row, side) }
   }

@@ -1,4 +1,4 @@
-import ./helpers { play, stay, this_visit }
+import ./helpers { marking, play, stay, this_visit }
 import ./logbook { Retest }
 import ./pattern { Pattern }
 import ./plate { Details }
@@ -131,6 +131,42 @@ test "however far a row runs on, the sheet leads to the stay that's really broke
   is_in_next_row = route[broken].starts_with("B")
   expect items(plate)[0].directions.contains("next row") == is_in_next_row
   expect is_in_next_row or Survey(plate.sounding).strays[0].near.has(stay(route[broken]))
+}
+
+test "a stay that couldn't be tested is listed once, in reading order among those with notes" {
+  var plate = plate_after("ssss.")
+  plate.sounding.mark(marking("A4 B4", Side.all))
+  plate.sounding.mark(marking("C2", Side.all))
+  plate.sounding.mark(marking("C3", [:inside]))
+  for name in ["A4", "C1", "C2"] { plate.set_note(stay(name), "Behind the arch") }
+
+  expect headings(plate)
+    == ["1. A4: sound", "2. B4: no result", "3. C1: no result", "4. C2: no result"]
+  line = "Out of reach from both sides"
+  expect items(plate).map(it => it.evidence) == ["Round 1, inside: sound", line, "", line]
+
+  plate.sounding.mark(marking("C2", [:outside], is_marked: false))
+  expect out_of_reach_notice(Survey(plate.sounding))
+    == "Out of reach: 1 stay has no result. See the work list."
+}
+
+test "stays still to tap are named last and in reading order, if their row is confirmed" {
+  var plate = plate_after("ss0s.0ss0.")
+  plate.sounding.begin_round(:outside)
+  play(edit plate.sounding, "0s0s.")
+  expect unfinished_rows(plate, Survey(plate.sounding)) == [
+    "Rows not tapped: C.",
+    "Not confirmed from inside: C.",
+    "Not confirmed from outside: B, C.",
+    "Still to tap: B1, B4.",
+  ]
+}
+
+test "a miscounted row is still named when it's wholly out of reach" {
+  var plate = plate_after("ssss.ssss.sss.")
+  plate.sounding.mark(marking("C1 C4", Side.all))
+  expect unfinished_rows(plate, Survey(plate.sounding))
+    == ["Row C is unconfirmed, with 3 calls for 4 stays."]
 }
 
 type Trip { is_new_round: Bool, side: Side, row: u8, is_right: Bool }
