@@ -18,8 +18,8 @@ text { fill: var(--muted-foreground); text-anchor: middle; dominant-baseline: ce
 .stay { cursor: var(--stay-cursor, default) }
 
 .cluster-number { pointer-events: none }
-.cluster-number circle { fill: var(--cluster-edge) }
-.cluster-number text { fill: var(--backdrop); font-size: 13px; font-weight: 700 }
+.cluster-number rect { fill: var(--cluster-edge) }
+.cluster-number text { fill: var(--backdrop); font-weight: 700 }
 
 .unconfirmed { fill: var(--unconfirmed); fill-opacity: 0.16; stroke: var(--unconfirmed); stroke-dasharray: 2 4 }
 .stray { fill: none; stroke: var(--stray); stroke-width: 2; stroke-dasharray: 6 4 }

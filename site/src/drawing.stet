@@ -1,6 +1,6 @@
 // A plate as it's seen from one side. `Drawing` is the bare metal, and the rest are layers for it.
-import ./frame { Frame }
-import ./geometry { center, links, openings, outline, pitch, right_x, row_y }
+import ./frame { Frame, usual_cluster_size }
+import ./geometry { Point, center, links, openings, outline, pitch, right_x, row_y }
 import ./kinds { Kind }
 import ./marks { DisputeGlyph, Glyph, Shade }
 import ./pattern { Pattern, Row, Side, Stay, row_letter }
@@ -72,7 +72,12 @@ view Labels(pattern: Pattern, kind: Kind, side: Side, frame: Frame) {
 }
 
 // `on.pick` is for the pointer. A screen that uses it also has a StayField, for the keyboard.
-pub view Findings(survey: Survey, side: Side, on.pick: Stay) {
+pub view Findings(
+  survey: Survey,
+  side: Side,
+  cluster_size: Int = usual_cluster_size,
+  on.pick: Stay,
+) {
   pattern = survey.pattern
 
   for row, state in survey.rows key row {
@@ -107,11 +112,27 @@ pub view Findings(survey: Survey, side: Side, on.pick: Stay) {
   for cluster in survey.clusters {
     centers = cluster.stays.map(stay => center(pattern, stay, side))
     at = centers.min_by(point => (point.y, point.x)) else continue
-    <g class="cluster-number" transform="translate({at.x - 20} {at.y - 20})">
-      <circle r="10"/>
-      <text>"{cluster.number}"</text>
-    </g>
+    <ClusterNumber number={cluster.number} corner={at} size={cluster_size}/>
   }
+}
+
+// It sits above and to the left of its cluster's top left stay. Large type grows upward, over that
+// stay's neighbors, since none of those is a suspect. It keeps clear of the rows' letters.
+view ClusterNumber(number: Int, corner: Point, size: Int) {
+  half_height = max(10, (size + 1) / 2)
+  half_width = max(half_height, "{number}".size * size * 3 / 10 + size / 6)
+  (x, y) = (corner.x - 20 + max(half_width - 14, 0), corner.y - 10 - half_height)
+
+  <g class="cluster-number" transform="translate({x} {y})" font-size={size}>
+    <rect
+      x={-half_width}
+      y={-half_height}
+      width={2 * half_width}
+      height={2 * half_height}
+      rx={half_height}
+    />
+    <text>"{number}"</text>
+  </g>
 }
 
 pub view Shading(pattern: Pattern, out_of_reach: OutOfReach, side: Side) {

@@ -13,9 +13,19 @@ const usual_type = 12
 const largest_type = 31
 type TypeSize = Int where usual_type <= it <= largest_type
 
-// These are in the drawing's units. `edge_size` is for the edges' names, and `letter_size` for the
-// rows' letters and the columns' numbers.
-pub data Frame { left: Int, top: Int, width: Int, height: Int, edge_size: Int, letter_size: Int }
+pub const usual_cluster_size = 13
+
+// These are in the drawing's units. `edge_size` is for the edges' names, `letter_size` for the
+// rows' letters and the columns' numbers, and `cluster_size` for the clusters' numbers.
+pub data Frame {
+  left: Int,
+  top: Int,
+  width: Int,
+  height: Int,
+  edge_size: Int,
+  letter_size: Int,
+  cluster_size: Int,
+}
 
 pub fn Frame.new(pattern: Pattern, kind: Kind, edge_size: TypeSize = usual_type) -> Frame {
   letter_size = max(edge_size, 15)
@@ -33,12 +43,13 @@ pub fn Frame.new(pattern: Pattern, kind: Kind, edge_size: TypeSize = usual_type)
     height: above + last_row + max(38, overhang),
     edge_size,
     letter_size,
+    cluster_size: max(edge_size, usual_cluster_size),
   }
 }
 
 // A large plate is shrunk to fit the sheet, so its type is made larger by just enough.
 pub fn Frame.for_sheet(pattern: Pattern, kind: Kind) -> Frame {
-  spec least = min(result.edge_size, result.letter_size)
+  spec least = min(result.edge_size, min(result.letter_size, result.cluster_size))
   claim least * sheet_width >= least_printed_px * result.width
   claim least * sheet_height >= least_printed_px * result.height
 

@@ -16,7 +16,15 @@ test numbered_count {
 test "on the other screens, even the largest plate has the usual type and all its numbers" {
   pattern = Pattern { rows: 26, columns: 60 }
   frame = Frame(pattern, :door)
-  expect frame
-    == Frame { left: -90, top: -62, width: 2540, height: 1100, edge_size: 12, letter_size: 15 }
+  expect frame == Frame {
+    left: -90,
+    top: -62,
+    width: 2540,
+    height: 1100,
+    edge_size: 12,
+    letter_size: 15,
+    cluster_size: 13,
+  }
+
   expect frame.shows_number(pattern, each(1..=60))
 }

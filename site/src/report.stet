@@ -3,6 +3,7 @@ import icons { Icon }
 import locale
 import extra/data_table
 import ./drawing { Drawing, Findings }
+import ./frame { Frame }
 import ./marks { CallIcon, Legend }
 import ./pattern { Side }
 import ./plate { Plate }
@@ -13,6 +14,8 @@ import ./work_list {
 }
 
 pub view Report(plate: Plate, survey: Survey) {
+  frame = Frame.for_sheet(survey.pattern, plate.kind)
+
   <article class="paper light">
     <header>
       <div>
@@ -35,7 +38,7 @@ pub view Report(plate: Plate, survey: Survey) {
       <figure>
         <h3>"Seen from {side.name}"</h3>
         <Drawing pattern={survey.pattern} kind={plate.kind} side={side} is_for_sheet={true}>
-          <Findings survey={survey} side={side}/>
+          <Findings survey={survey} side={side} cluster_size={frame.cluster_size}/>
         </Drawing>
       </figure>
     }

@@ -1,9 +1,12 @@
 import test_tabs { BoundingBox, BrowserTab, css, open_tab, role }
+import ./backup
+import ./draft { Draft }
+import ./helpers { play }
 import ./geometry { pitch }
 import ./kinds { Kind }
 import ./pattern { Side, row_letter }
 import ./page_helpers {
-  drawn_call, mark, marks, open_example, open_grid, place, press_all, set_up, totals,
+  drawn_call, mark, marks, open_example, open_file, open_grid, place, press_all, set_up, totals,
 }
 
 with test_tabs
@@ -385,6 +388,43 @@ test "no shape of plate has a printed label that's small, cut off or overlapped"
   fifths = List.filled_by(columns / 5, at => " {5 * at + 5}").join("")
   numbers = check_labels(tab, :throat, rows)
   expect numbers == every_number(columns) or (columns > 10 and numbers == "1{fifths}")
+}
+
+// The top rows have a broken pair in every third place, with a sound row under each.
+fn open_clustered(rows: Int, columns: Int, is_staggered: Bool) -> BrowserTab {
+  var plate = Draft { ..Draft(:other), rows, columns, is_staggered }.plate(Clock.now())
+  for row in 0..min(rows, 11) {
+    play(edit plate.sounding, (if row % 2 == 0 { "bbs" } else { "sss" }).repeat(columns / 3) + ".")
+  }
+
+  tab = open_tab("/")
+  open_file(tab, backup.write(plate))
+  tab
+}
+
+test "a cluster's printed number is at least 8 px, and hides no other label or bad stay" {
+  set_time_limit(240s)
+  (rows, columns, is_staggered, count) =
+    each((26, 60, true, 120), (26, 3, false, 6), (1, 60, false, 20), (2, 3, false, 1))
+  tab = open_clustered(rows, columns, is_staggered)
+  print_sheet(tab)
+  for side in Side.all {
+    drawing = ".seen-{side.name}"
+    scale = tab.bounding_box(css("{drawing} [data-stay=A1] .reach")).width / F64(pitch)
+    size = tab.attribute(css("{drawing} .cluster-number:last-child"), "font-size")?.to_float()
+    expect (size else 0.0) * scale >= 8.0
+
+    frame = tab.bounding_box(css(drawing))
+    numbers = tab.bounding_boxes(css("{drawing} .cluster-number text"))
+    badges = tab.bounding_boxes(css("{drawing} .cluster-number rect"))
+    others = tab.bounding_boxes(css("{drawing} :is(.letters text, .edge, .glyph-sign)"))
+    expect numbers.size == count and numbers.all(box => box.height >= 8.99)
+    for at, badge in badges {
+      expect numbers[at].width <= badge.width and is_within(badge, frame)
+      expect not badges[..at].any(it => it.overlaps(badge))
+        and not others.any(it => it.overlaps(badge))
+    }
+  }
 }
 
 test "each line of the printed work list has its three tick boxes side by side, and whole" {
