@@ -29,7 +29,8 @@ footer { font-size: 0.8rem }
 @media print {
   .paper { --drawing-height: 80mm; max-width: none; print-color-adjust: exact }
   .paper > :global(* + *) { margin-top: 0.4rem }
-  .not-placed, .out-of-reach, .unfinished { padding-block: 0.2rem }
+  .not-placed, .out-of-reach, .unfinished { padding-block: 0.1rem; font-size: 0.8rem }
+  header .muted { display: inline; margin-right: 0.6em }
   button { display: none }
   figure, footer { break-inside: avoid }
   .work { break-before: page }

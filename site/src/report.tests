@@ -441,9 +441,15 @@ test "each line of the printed work list has its three tick boxes side by side, 
 }
 
 // Inside the usual margins, A4 is about 715 px wide, and Letter is about 980 px tall.
-test "both views and the legend fit on the first page, under a notice and a warning" {
+test "both views and the legend fit on the first page, under the notices and a warning" {
   set_time_limit(120s)
   tab = open_example()
+  if each(false, true) {
+    press_all(tab, "1111111.")
+    mark(tab, "H4 H5", "Both sides")
+    press_all(tab, "1")
+  }
+
   print_sheet(tab)
   tab.resize(715, 980)
   legend = tab.bounding_box(css(".legend"))
