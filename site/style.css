@@ -17,6 +17,7 @@
   --broken: light-dark(#c8201e, #f0443c);
   --untested: light-dark(#78716c, #b5a79c);
   --shade: light-dark(#292524, #a8a29e);
+  --tapped: light-dark(#1668b0, #4da6ff);
   --unconfirmed: light-dark(#5b3fc4, #bba8ff);
   --stray: light-dark(#9a6400, #ffc53d);
   --cluster: light-dark(#ffdcd3, #6e1c1c);

@@ -2,7 +2,7 @@
 import ./frame { Frame, usual_cluster_size }
 import ./geometry { Point, center, links, openings, outline, pitch, right_x, row_y }
 import ./kinds { Kind }
-import ./marks { DisputeGlyph, Glyph, Shade }
+import ./marks { DisputeGlyph, Glyph, Shade, Tapped }
 import ./pattern { Pattern, Row, Side, Stay, row_letter }
 import ./reach { OutOfReach }
 import ./strays { Stray }
@@ -76,6 +76,7 @@ pub view Findings(
   survey: Survey,
   side: Side,
   cluster_size: Int = usual_cluster_size,
+  progress: Set<Stay> = Set(),
   on.pick: Stay,
 ) {
   pattern = survey.pattern
@@ -87,6 +88,10 @@ pub view Findings(
     halo = links(pattern, cluster.stays, side)
     <path class="halo-edge" d={halo}/>
     <path class="halo" d={halo}/>
+  }
+  for stay in progress key stay {
+    at = center(pattern, stay, side)
+    <g class="tapped" data-tapped={stay.name()} transform="translate({at.x} {at.y})"><Tapped/></g>
   }
   <Shading pattern={pattern} out_of_reach={survey.out_of_reach} side={side}/>
   for index, stray in survey.strays key index {

@@ -8,6 +8,7 @@
 .glyph-dispute-sign { stroke: #1c1917; stroke-width: 1.3; stroke-linecap: round }
 .glyph-shade { fill: var(--shade); fill-opacity: 0.25 }
 .glyph-hatch { fill: none; stroke: var(--shade); stroke-width: 2 }
+.glyph-tapped { fill: var(--tapped); fill-opacity: 0.4 }
 
 .call-icon { display: inline-block; flex: none; width: 1.3em; height: 1.3em; vertical-align: -0.28em }
 

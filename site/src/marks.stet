@@ -31,11 +31,14 @@ pub view Shade() {
   />
 }
 
+// This goes under the mark of a stay that the round has tapped.
+pub view Tapped() { <circle class="glyph-tapped" r="17"/> }
+
 pub view CallIcon(call: Call?) {
   <svg class="call-icon" viewBox="-15 -15 30 30" aria-hidden="true"><Glyph call={call}/></svg>
 }
 
-pub view Legend() {
+pub view Legend(shows_progress: Bool = false) {
   <ul class="legend" aria-label="What the marks mean">
     for call in Call.all {
       <li><CallIcon call={call}/>{call.label}</li>
@@ -52,5 +55,11 @@ pub view Legend() {
     <li><span class="swatch cluster"></span>"Cluster"</li>
     <li><span class="swatch unconfirmed"></span>"Unconfirmed row"</li>
     <li><span class="swatch stray"></span>"Bad call, not placed"</li>
+    if shows_progress {
+      <li>
+        <svg class="call-icon" viewBox="-19 -19 38 38" aria-hidden="true"><Tapped/></svg>
+        "Tapped this round"
+      </li>
+    }
   </ul>
 }

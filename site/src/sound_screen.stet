@@ -87,11 +87,11 @@ view LivePlate(plate: Plate, survey: Survey, side: Side, on.turn: Side) {
     <Turntable side={side}>
       <Drawing pattern={survey.pattern} kind={plate.kind} side={side}>
         <Trail sounding={plate.sounding} side={side}/>
-        <Findings survey={survey} side={side}/>
+        <Findings survey={survey} side={side} progress={plate.sounding.progress()}/>
         <Cursor sounding={plate.sounding} side={side}/>
       </Drawing>
     </Turntable>
-    <div class="wide-only"><Legend/></div>
+    <div class="wide-only"><Legend shows_progress={true}/></div>
   </figure>
 }
 

@@ -212,3 +212,19 @@ test "key 0 marks a stay only while its row stands confirmed" {
     and tab.has_text(css(".miscount"), "2 calls for 3 stays")
   expect marks(tab) == ["", ""] and totals(tab) == "2, 1, 0, 0, 3, 0, 1 of 2"
 }
+
+test "a second round lights the stays that it has tapped, on this screen alone" {
+  set_time_limit(120s)
+  tab = open_grid(2, 3, keys: "111.111.")
+  expect tab.count(css(".tapped")) == 6 and tab.is_visible("Tapped this round")
+  tab.click("Sound it from outside")
+  expect tab.count(css(".tapped")) == 0
+
+  press_all(tab, "111.11<")
+  expect tab.count(css(".tapped")) == 4
+  expect tab.attribute(css("[data-tapped=B1]"), "transform") == "translate(80 40)"
+  tab.click("Inside view")
+  expect tab.attribute(css("[data-tapped=B1]"), "transform") == "translate(0 40)"
+  tab.click("Report")
+  expect tab.count(css(".glyph-tapped")) == 0
+}

@@ -174,6 +174,22 @@ pub fn Sounding.cursor(self) -> Stay? {
   @pass.route(@log.pattern).get(@pass.calls.size)
 }
 
+// The stays that this round has tapped, in the open row or in one that counted right.
+pub fn Sounding.progress(self) -> Set<Stay> {
+  var counted =
+    @log.passes.filter(ended => ended.round == @pass.round and ended.surplus(@log.pattern) == 0)
+  if @stage == :tapping { counted.push(@pass) }
+
+  var stays = Set<Stay>()
+  for pass in counted {
+    for at, stay in pass.route(@log.pattern) {
+      if pass.calls.get(at) is some(some(_)) { stays.add(stay) }
+    }
+  }
+
+  stays
+}
+
 // However its row goes on from here, if the count comes out right, the next call becomes a test of
 // the stay that the cursor is on. "Can't reach" becomes no test.
 pub proof fn call_lands_at_cursor(sounding: Sounding, stay: Stay, ended: Pass) {

@@ -136,6 +136,19 @@ test "a row that's open or miscounted marks nothing" {
   expect after(each("s0s", "s0.", "s0s0.")).out_of_reach == OutOfReach {}
 }
 
+test "a round's progress has the stays that it tapped, and none from a miscount or another round" {
+  var sounding = after("sss.ss.sss.")
+  sounding.mark(marking("A2", [:outside]))
+  sounding.begin_round(:outside)
+  expect sounding.progress().size == 0
+
+  play(edit sounding, "sb.s.")
+  expect sounding.progress() == Set.of([stay("A1"), stay("A3")])
+  sounding.go_on()
+  play(edit sounding, "0d")
+  expect sounding.progress() == Set.of([stay("A1"), stay("A3"), stay("C2")])
+}
+
 type Place = Int where 0 <= it < 3
 
 type Step =
