@@ -6,7 +6,14 @@ import ./reach { Marking, is_marked_by }
 import ./sounding { Sounding, Visit, has_gone_on, has_kept_place, has_turned, is_starting }
 
 // To hear none is to be told "Can't reach".
-pub type Move = hear(Call?) | end_row | take_back | go_on | go_to(Row, End) | begin_round(Side) | mark(Marking)
+pub type Move =
+  | hear(Call?)
+  | end_row
+  | take_back
+  | go_on
+  | go_to(Row, End)
+  | begin_round(Side)
+  | mark(Marking)
 
 // Every call of every pass so far, in the order that they were heard.
 spec fn calls_heard(sounding: Sounding) -> [Call?] {
