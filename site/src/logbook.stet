@@ -39,7 +39,15 @@ pub fn Pass.route(self, pattern: Pattern) -> List<Stay> {
     }
   }
 
-  pattern.route(@row, @from).filter(stay => not @skipped.has(stay.column))
+  // This runs for each test of each stay at every key press, so it makes just one list.
+  var stays = List<Stay>()
+  for column in 0..pattern.columns {
+    stay = Stay { row: @row, column }
+    if not @skipped.has(column) and pattern.has(stay) { stays.push(stay) }
+  }
+
+  if @from == :high { stays.reverse() }
+  stays
 }
 
 // How many more calls there are than stays in reach. It's negative if there are too few.
