@@ -9,7 +9,7 @@ import ./sounding { Sounding, Visit }
 import ./wording { count_against }
 
 pub table key_for(call: Call?) -> Keys {
-  none => "0"
+  none            => "0"
   some(:sound)    => "1"
   some(:doubtful) => "2"
   some(:broken)   => "3"

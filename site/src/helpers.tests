@@ -18,7 +18,7 @@ pub fn names(stays: [Stay]) -> Text { stays.map(it => it.name()).join(" ") }
 table call_for(initial: Char) -> Call? {
   'b'  => :broken
   'd'  => :doubtful
-  '0' => none
+  '0'  => none
   else => :sound
 }
 

@@ -42,6 +42,11 @@ pub fn Pass.route(self, pattern: Pattern) -> List<Stay> {
   // This runs for each test of each stay at every key press, so it makes just one list.
   var stays = List<Stay>()
   for column in 0..pattern.columns {
+    invariant every listed in stays { listed.column < column }
+    invariant every later in 0..stays.size {
+      every earlier in 0..later { stays[earlier].column < stays[later].column }
+    }
+
     stay = Stay { row: @row, column }
     if not @skipped.has(column) and pattern.has(stay) { stays.push(stay) }
   }
@@ -122,6 +127,18 @@ pub fn Logbook.verdict(self, stay: Stay) -> Call? {
   claim if was_called(self, stay, :sound) { result is not none }
 
   worst(@readings(stay).map(reading => reading.call))
+}
+
+// A stay that nobody tapped has no result, whether the cursor skipped it or it couldn't be reached.
+pub proof fn no_result_without_a_tap(log: Logbook, stay: Stay) {
+  require every retest in log.retests { retest.stay != stay }
+  require every pass in log.passes {
+    pass.row != stay.row or pass.skipped.has(stay.column) or every at, call in pass.calls {
+      call is none or pass.route(log.pattern).get(at) != some(stay)
+    }
+  }
+
+  claim log.verdict(stay) is none
 }
 
 pub fn Logbook.is_disputed(self, stay: Stay) -> Bool {

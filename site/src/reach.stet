@@ -62,7 +62,9 @@ pub fn Marking.fits(self, pattern: Pattern) -> Bool {
     and max(@corner.column, @opposite.column) < pattern.columns
 }
 
-spec fn is_between(at: Int, one: Int, other: Int) -> Bool { one <= at <= other or other <= at <= one }
+spec fn is_between(at: Int, one: Int, other: Int) -> Bool {
+  one <= at <= other or other <= at <= one
+}
 
 // Every stay in the block has changed from the chosen sides, and nothing else has.
 pub spec fn is_marked_by(

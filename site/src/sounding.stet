@@ -174,6 +174,16 @@ pub fn Sounding.cursor(self) -> Stay? {
   @pass.route(@log.pattern).get(@pass.calls.size)
 }
 
+// The open row needs a call for just those of its stays that aren't marked from the round's side.
+pub proof fn cursor_skips_marked(sounding: Sounding, stay: Stay) {
+  require sounding.stage == :tapping
+
+  spec is_marked = sounding.out_of_reach.has(stay, sounding.pass.side)
+  claim sounding.pass.route(sounding.log.pattern).has(stay)
+    == (stay.row == sounding.pass.row and sounding.log.pattern.has(stay) and not is_marked)
+  claim if is_marked { sounding.cursor() != some(stay) }
+}
+
 // The stays that this round has tapped, in the open row or in one that counted right.
 pub fn Sounding.progress(self) -> Set<Stay> {
   var counted =
@@ -272,6 +282,12 @@ fn Sounding.start_next_row(edit self, from: End) {
 
   rows = @log.pattern.rows
   for step in 0..rows {
+    invariant every passed in 0..rows {
+      if rows_on(@log, @pass.row, passed) < step {
+        not is_waiting(self, @pass.round, @pass.side, passed)
+      }
+    }
+
     row: Row = (@pass.row + step) % rows
     if @can_tap(row, @pass.side)
         and not @log.passes.any(ended => ended.round == @pass.round and ended.row == row) {
@@ -384,31 +400,29 @@ pub fn Sounding.take_back(edit self, visit: Visit) {
 
   claim if old @can_take_back(visit) { @stage == :tapping } else { identical(self, old self) }
 
+  // A reopened row's marks go back to those that its pass began with, and no other mark changes.
+  spec is_reopened = old @can_take_back(visit) and not old @is_mid_row()
+  claim every stay: Stay {
+    every side: Side {
+      is_in_row = side == @pass.side and stay.row == @pass.row and @log.pattern.has(stay)
+      @out_of_reach.has(stay, side)
+        == if is_reopened and is_in_row {
+          @pass.skipped.has(stay.column)
+        } else {
+          (old @out_of_reach).has(stay, side)
+        }
+    }
+  }
+
   if @is_mid_row() {
     _ = @pass.calls.pop()
   } else if @can_take_back(visit) {
     @pass = @log.passes.pop() else panic("a row has just been ended")
-
-    // The row's marks go back to those that the pass began with.
     stays = @log.pattern.stays_in(@pass.row)
     @out_of_reach.set(stays, @pass.side, false)
     @out_of_reach.set(stays.filter(stay => @pass.skipped.has(stay.column)), @pass.side, true)
     (@stage, @fresh) = (:tapping, :nothing)
   }
-}
-
-// Taking back a row end removes the marks that it made, and no others.
-pub proof fn take_back_undoes_marks(sounding: Sounding, visit: Visit, stay: Stay, side: Side) {
-  require sounding.is_mid_row()
-  claim reopened(sounding, visit).out_of_reach.has(stay, side)
-    == sounding.out_of_reach.has(stay, side)
-}
-
-spec fn reopened(sounding: Sounding, visit: Visit) -> Sounding {
-  var after = sounding
-  after.end_row(visit)
-  after.take_back(visit)
-  after
 }
 
 pub fn Sounding.retest(edit self, retest: Retest, visit: Visit) {

@@ -84,6 +84,23 @@ fn is_left_untested(survey: Survey, mark: Mark) -> Bool {
   mark.call is none and survey.out_of_reach.has_from_both(mark.stay)
 }
 
+fn is_noted(plate: Plate, mark: Mark) -> Bool {
+  mark.call is none | some(:sound) and not plate.note(mark.stay).is_blank()
+}
+
+fn other_items(plate: Plate, survey: Survey) -> List<Item> {
+  claim every item in result { item.call is none | some(:sound) }
+  claim every mark in survey.marks {
+    if is_noted(plate, mark) or is_left_untested(survey, mark) {
+      any item in result { is_about(item, plate, mark.stay) and item.call == mark.call }
+    }
+  }
+
+  survey.marks
+    .filter(mark => is_noted(plate, mark) or is_left_untested(survey, mark))
+    .map(mark => stay_item(plate, mark.stay, mark.call, none))
+}
+
 // The suspects, then the bad calls that aren't placed, and then any other stay that has a note or
 // couldn't be tested.
 pub fn work_items(plate: Plate, survey: Survey) -> List<Item> {
@@ -118,13 +135,7 @@ pub fn work_items(plate: Plate, survey: Survey) -> List<Item> {
 
   var items = survey.suspects.map(it => stay_item(plate, it.stay, it.call, it.cluster))
   items.append(survey.strays.map(stray_item))
-  for mark in survey.marks {
-    is_noted = (mark.call else :sound) == :sound and not plate.note(mark.stay).is_blank()
-    if is_noted or is_left_untested(survey, mark) {
-      items.push(stay_item(plate, mark.stay, mark.call, none))
-    }
-  }
-
+  items.append(other_items(plate, survey))
   for index in 0..items.size { items[index].number = index + 1 }
   items
 }
@@ -218,6 +229,10 @@ pub fn unfinished_rows(plate: Plate, survey: Survey) -> List<Text> {
       if survey.rows[above] is :unconfirmed(_, _) { names_unconfirmed(lines, above) }
     }
 
+    invariant (lines.is_empty() and untapped.is_empty()) == every above in 0..row {
+      open_row != some(above) and is_settled(plate.sounding, above, survey.rows[above])
+    }
+
     letter = row_letter(row)
     if state is :unconfirmed(calls, stays) {
       lines.push("Row {letter} is unconfirmed, with {count_against(calls, stays)}.")
@@ -227,7 +242,8 @@ pub fn unfinished_rows(plate: Plate, survey: Survey) -> List<Text> {
       pass = plate.sounding.pass
       count = count_against(pass.calls.size, pass.route(survey.pattern).size)
       lines.push("Row {letter} is still open, with {count}.")
-    } else if state == :untapped and Side.all.any(side => plate.sounding.can_tap(row, side)) {
+    } else if state == :untapped
+        and (plate.sounding.can_tap(row, :inside) or plate.sounding.can_tap(row, :outside)) {
       untapped.push(letter)
     }
   }
@@ -293,21 +309,41 @@ pub proof fn sheet_owns_up(plate: Plate) {
   }
 }
 
+spec fn lists_as_out_of_reach(items: [Item], stay: Stay) -> Bool {
+  any item in items {
+    item.place == stay.name()
+      and item.call is none
+      and item.evidence == "Out of reach from both sides"
+  }
+}
+
+// Whether or not the test is complete, such a stay is on the work list and brings up the notice.
+pub proof fn sheet_has_untestable_stay(plate: Plate, stay: Stay) {
+  require plate.sounding.log.pattern.has(stay) and is_untestable(plate.sounding, stay)
+  claim if Survey(plate.sounding) returns survey and work_items(plate, survey) returns items {
+    lists_as_out_of_reach(items, stay)
+  }
+
+  claim if Survey(plate.sounding) returns survey and out_of_reach_notice(survey) returns notice {
+    notice is not none
+  }
+
+  prove if Survey(plate.sounding) returns survey {
+    any mark in survey.marks { mark.stay == stay and is_left_untested(survey, mark) }
+  }
+}
+
 // Nobody signs for a plate with a stay that was never tested, unless the sheet says so.
 pub proof fn sheet_accounts_for_stay(plate: Plate, stay: Stay) {
   require plate.sounding.log.pattern.has(stay) and plate.sounding.log.verdict(stay) is none
   claim if Survey(plate.sounding) returns survey
       and unfinished_rows(plate, survey) returns lines
-      and work_items(plate, survey) returns items
-      and out_of_reach_notice(survey) returns notice {
-    if lines.is_empty() {
-      notice is not none and any item in items {
-        item.place == stay.name()
-          and item.call is none
-          and item.evidence == "Out of reach from both sides"
-      }
-    }
+      and work_items(plate, survey) returns items {
+    if lines.is_empty() { lists_as_out_of_reach(items, stay) }
   }
+
+  sheet_owns_up(plate)
+  if is_untestable(plate.sounding, stay) { sheet_has_untestable_stay(plate, stay) }
 }
 
 // Even one call in an open row counts.
