@@ -16,11 +16,13 @@ been tried only in Chromium.
 2. **Sounding.** Press <kbd>1</kbd> for sound, <kbd>2</kbd> for doubtful and <kbd>3</kbd> for broken,
    as the cursor snakes down the plate. <kbd>Backspace</kbd> takes a call back. The page says "End of
    row Charlie" when its count runs out. Press <kbd>Enter</kbd> when *the inspector* reaches the end.
-   If the two disagree, the keys stop until you choose to tap the row again or go on.
+   If the two disagree, the keys stop until you choose to tap the row again or go on. The stays
+   that this round has tapped are lit in blue.
 3. **Both sides** rings the same stay in the inside and outside views. It lists that stay's tests,
    and takes a retest or a note.
 4. **Report** prints both views and the work list, with boxes for the inspector to tick on paper.
-   Under its totals, it says if a bad call isn't placed, or if the test isn't complete.
+   Under its totals, it says if a bad call isn't placed, if stays are out of reach and have no
+   result, or if the test isn't complete.
 
 A row end or a retest can be taken back only in the tab that made it, and only until that tab leaves
 the plate or is reloaded. Changing among the three screens isn't leaving. Calls in an open row can
@@ -43,16 +45,11 @@ the next examination.
 - **Earlier work.** A pass is judged for good by the marks that it began with. A marked stay keeps
   its tests, result and cluster, and can be retested from either side.
 - **Showing it.** Each view shades the stays that are out of reach from its side, and a stay's card
-  gives its marks. The "Sounding" plate also shows which stays this round has been over.
+  gives its marks.
 - **The sheet.** A stay with no result that's marked from both sides goes on the work list, and a
   notice counts those. Any other with no result in a confirmed row is "Still to tap". A side doesn't
-  lack a row that's wholly marked from it, and a row that's wholly marked from both needn't be tapped.
-
-These must always hold:
-- Changing a mark never moves a call to another stay, alters a result, or changes whether a row
-  counted right.
-- A stay that nobody tapped never has a result.
-- The sheet looks complete only if every stay has a result or is on the work list as out of reach.
+  lack a row that's wholly marked from it, and a row that's wholly marked from both needn't be
+  tapped.
 
 ## The rules, and what's proved
 
@@ -64,19 +61,37 @@ a name, and that writing one stay's note changes no other's.
 **The page keeps the inspector's place.** It's proved that:
 - A call adds just that call, and taking one back removes just the last. No other move of the cursor
   adds, loses or alters a call.
-- In a row that counts right, each call becomes a test of the stay that the cursor was on.
-- The next row starts with no calls, from the other end. It's the next one down that the round hasn't
-  been along, going on at the top after the last, and the round is over only when there's none.
-- A new round begins at the inspector's top left, and never takes an earlier round's number.
+- In a row that counts right, each call becomes a test of the stay that the cursor was on, except
+  for "Can't reach", which becomes none.
+- The next row starts with no calls, from the other end. It's the next one down that has a stay in
+  reach and that the round hasn't been along, going on at the top after the last, and the round is
+  over only when there's none.
+- A new round begins at the inspector's left, in the top row that has a stay in reach, and never takes
+  an earlier round's number.
+
+**Changing a mark never moves a call, alters a result or changes whether a row counted right.** It's
+proved that:
+- Marking or clearing changes just the stays in the block, from just the chosen sides. It leaves every
+  ended pass and retest as it was, and does nothing in an open row. Results and counts are worked out
+  from those alone.
+- The cursor skips just the stays that are marked from the round's side.
+- A row end marks just the stays that were called "Can't reach", and only if it counts right. Taking
+  it back puts that row's marks back to those that it began with. No other move of the cursor, and no
+  entering of a retest, changes a mark.
+
+**A stay that nobody tapped never has a result.** It's proved that a stay has none if it hasn't been
+retested, and each pass along its row either skipped it or had "Can't reach" in its place.
 
 **A row with too many or too few calls stays unconfirmed.** It's proved that:
-- A row is confirmed just when its latest pass has one call for each stay.
+- A row is confirmed just when its latest pass has one call for each stay that was in reach as that
+  pass began.
 - A miscounted pass gives no stay a result, and no call is taken until someone chooses what to do. An
   extra call never spills into the next row.
 - Each doubtful or broken call in a miscounted or open row is among the findings, even after the row
-  is tapped again, with just the stays of that row that it could belong to. That supposes that the
+  is tapped again, with just the stays of that row that it could belong to. Those are counted along
+  the stays that were in reach, and take in any that were skipped between them. That supposes that the
   row's slips were all missed calls or all doubled ones, and that an open row has missed none. A call
-  that came after the row's last stay is marked, since it may be from the next row.
+  that came after the row's last stay in reach is flagged, since it may be from the next row.
 
 **When two tests disagree, both are kept and the worse is displayed.** It's proved that:
 - A stay's record has each of its tests and retests, with its round, side and call, and nothing else.
@@ -98,16 +113,22 @@ stays, and then by size.
 - Every bad call that isn't placed is on it too, and so is every stay that has a note.
 - If the work list has a broken call, then either the total for "Broken" isn't 0, or the one for "Not
   placed" isn't and a notice goes under the totals. The same goes for a doubtful call.
-- There's a warning that the test isn't complete just when a row is unconfirmed, open or not tapped,
-  or when rows have been ended from both sides and one isn't confirmed from each. A row is confirmed
-  from a side when its latest ended pass from that side counted right, in whichever round.
-- The warning names each unconfirmed row. Its lists of the rows that each side lacks are only tested.
+- A stay with no result that's marked from both sides is on the work list as out of reach, and a
+  notice goes under the totals.
+- **The sheet looks complete only if every stay has a result or is on the work list as out of reach.**
+- There's a warning that the test isn't complete just when that isn't so, when a row is unconfirmed or
+  open, when one that has a stay in reach isn't tapped, or when rows have been ended from both sides
+  and one isn't confirmed from a side that can reach it. A row is confirmed from a side when its
+  latest ended pass from that side counted right, in whichever round.
+- The warning names each unconfirmed row. Its lists of the rows that each side lacks, and of the stays
+  still to tap, are only tested.
 
 **A printed drawing can be read.** It's never split. It's proved that for any plate, the type that's
-chosen for the row letters, column numbers and edge names comes to at least 8 px, when the drawing is
-fitted into 720 px by 80 mm. That they're drawn in that type, whole and apart, is only tested. Where
-the column numbers don't all fit, the sheet gives 1 and the multiples of 5. The clusters' numbers and
-the marks still shrink with the drawing.
+chosen for the row letters, column numbers, edge names and clusters' numbers comes to at least 8 px,
+when the drawing is fitted into 720 px by 80 mm. That they're drawn in that type, whole and apart, is
+only tested. Where the column numbers don't all fit, the sheet gives 1 and the multiples of 5. The
+stays still shrink with the drawing, so on a large plate a cluster's number can cover part of a
+neighbor that isn't a suspect.
 
 **Where the proofs stop.** Apart from deleting, they're about the values that the screens are given,
 and about calls that return, so they don't rule out a panic. These are only tested:
@@ -115,20 +136,22 @@ and about calls that return, so they don't rule out a panic. These are only test
   removes a saved plate, as when another is deleted or its names are edited
 - that a visit ends when its tab leaves the plate. Going to another site and back was tried by hand.
 - which places have a stay, and whether a row is open, since the claims ask the code for both
-- that the screens and the printed sheet draw what they're given, in the right place
+- that the screens and the printed sheet draw what they're given, in the right place, and offer only
+  the rows in reach
+- which stays are lit as tapped in this round, and the marks that a card gives
 - how a name is spelled, and which edge of a plate is its front
 - the totals' figures, the order of the suspects, the directions to a stay and each round's summary
-- the wording for a call that isn't placed, such as "E5 to E7", the notice's words and numbers, and
+- the wording for a call that isn't placed, such as "E5 to E7", the notices' words and numbers, and
   the rest of the warning's words
-- setting up a pattern, backups, and the words that are spoken
+- setting up a pattern, reading a block's corners, copying marks, backups, and the words that are spoken
 
 The tests check what's sent to the browser's voice, but nobody has listened to it, so try "Say my
 place" before you start.
 
 **Checked at run time.** A saved plate or a backup is refused as it's read if it's larger than 26 by
 60, has a test of a row or a stay that isn't on the plate, has an ended row that's missing from its
-logbook, or has rounds that are out of order. A new plate or a backup is also refused if a row has no
-stays.
+logbook, has rounds that are out of order, or has a cursor that doesn't skip just the marked stays. A
+new plate or a backup is also refused if a row has no stays.
 
 ## Choices that the brief left open
 
@@ -141,6 +164,16 @@ stays.
 - Neighbors are the eight stays round one in a square pattern, or the six in a staggered one. Two
   suspects are enough for a cluster.
 - A pattern is fixed once sounding begins, so that a result can never come to mean another stay.
+- A block can be marked from both sides at once, and its corner may be at a gap. "Mark" and "Clear"
+  settle the earlier entries even if every stay was already that way.
+- Clearing a mark never moves the cursor back to a row, or reopens a round that's over. A round that's
+  still going comes back for that row, if it hasn't been along it.
+- "Next is stay 2 of 4" counts the stays in reach. The spoken "Next is stay 3 from the back" is a
+  direction, and counts them all. "Can't reach" has no tone.
+- A stay is lit as tapped in this round if it has a call in the open row or in one that counted right.
+  A miscounted row lights none, and nor does "Can't reach".
+- A copied pattern keeps the marks of the stays that it still has. Choosing another kind of plate drops
+  them, and asks first.
 - Opening "New plate with this pattern…" counts as leaving the plate, even if it's then canceled, and
   so does going to another site.
 - Two tabs can work on one plate, with no lock, so the later save wins. That loses a change if both
@@ -154,11 +187,11 @@ stays.
     stet test --thorough --scripts   # runs the tests, some of them in Chromium
     stet release                     # writes the site to site/dist
 
-It's all in site/src. Read the rules first: `pattern`, `call`, `logbook`, `sounding`, `moves`,
-`groups`, `suspects`, `strays`, `survey`, `work_list` and `frame`. The saved plates are in `shelf`,
-and the views start at `app`.
+It's all in site/src. Read the rules first: `pattern`, `call`, `reach`, `logbook`, `sounding`,
+`moves`, `groups`, `suspects`, `strays`, `survey`, `work_list` and `frame`. The saved plates are in
+`shelf`, and the views start at `app`.
 
 The page uses Stet's look, icons, tabs, menus, dialogs, toasts, shortcuts, uploads, data table and
 zoomable frame. The sounding screen does without that frame, since a zoomed plate could hide the
-cursor. A stay is found with a plain field and not the combobox, since its whole name is at most three
-characters.
+cursor. A stay or a corner is named in a plain field and not the combobox, since its whole name is at
+most three characters.
