@@ -13,6 +13,7 @@ been tried only in Chromium.
 1. **Set up a plate,** or try the example. Start from a typical shape of up to 26 rows by 60 columns,
    and click stays in or out until it matches the real one. The form outlasts a reload, but not the
    closing of its tab. Choosing another kind of plate starts the pattern again, and asks first.
+   The grid's size and stagger are fixed once you begin, but stays can still be added and removed.
 2. **Sounding.** Press <kbd>1</kbd> for sound, <kbd>2</kbd> for doubtful and <kbd>3</kbd> for broken,
    as the cursor snakes down the plate. <kbd>Backspace</kbd> takes a call back. The page says "End of
    row Charlie" when its count runs out. Press <kbd>Enter</kbd> when *the inspector* reaches the end.
@@ -50,6 +51,20 @@ the next examination.
   notice counts those. Any other with no result in a confirmed row is "Still to tap". A side doesn't
   lack a row that's wholly marked from it, and a row that's wholly marked from both needn't be
   tapped.
+
+## Mending a pattern
+
+- **Adding or removing.** "Add or remove a stay…", under "This plate", turns a gap into a stay or a
+  stay into a gap, in any row and at any stage. An added stay has no result and no marks, and a
+  removed stay's marks go with it. Afterward, no earlier row end or retest can be taken back. The new
+  pattern is saved, goes into backups and is the one that's copied.
+- **It's refused,** with the reason, while a row is open, for a place outside the grid, for a stay
+  that has a test or a note, and for a row's only stay.
+- **The cursor.** A row that's about to be tapped begins from the same end with its new count, or is
+  skipped if it has nothing left in reach. A round that's over stays over.
+- **Earlier work.** A pass is judged for good by the stays that its row had then. A miscounted row
+  stays unconfirmed until it's tapped again, even if the change explains the miscount. A confirmed row
+  stays confirmed, and a stay that's added to it is "Still to tap".
 
 ## The rules, and what's proved
 
@@ -163,7 +178,11 @@ new plate or a backup is also refused if a row has no stays.
   belong to. It has a total of its own, and isn't counted in the other totals or the clusters.
 - Neighbors are the eight stays round one in a square pattern, or the six in a staggered one. Two
   suspects are enough for a cluster.
-- A pattern is fixed once sounding begins, so that a result can never come to mean another stay.
+- "Can't reach" and a call in a miscounted row aren't tests, and a blank note isn't a note, so none of
+  them stops a stay from being removed.
+- A call that isn't placed is never listed with a stay that has been removed. If all of its stays have
+  gone, it's listed with the nearest one on either side. A stay that's added counts as one that the
+  pass skipped, so it's listed only if it lies between two that are.
 - A block can be marked from both sides at once, and its corner may be at a gap. "Mark" and "Clear"
   settle the earlier entries even if every stay was already that way.
 - Clearing a mark never moves the cursor back to a row, or reopens a round that's over. A round that's
