@@ -58,3 +58,17 @@ test "a file whose rounds are misnumbered is refused" {
   (good, bad) = each((`"round":2`, `"round":9223372036854775807`), (`"round":1`, `"round":3`))
   expect read(write(example_plate(Clock.now())).replace(good, bad)) is none
 }
+
+test "a file is refused if a removed stay has a test, or could be given one" {
+  (keys, removed, is_read) = each(
+    ("s0.s", `"removed":[1]}]`, true),
+    ("s0.s", `"removed":[0]}]`, false),
+    ("s0.s", `"removed":[1]},"stage"`, false),
+    ("s0.", `"removed":[1]}]`, false),
+  )
+  var plate = example_plate(Clock.now())
+  plate.sounding = Sounding(Pattern { rows: 2, columns: 2 }, :inside)
+  play(edit plate.sounding, keys)
+  file = write(plate).replace("\"removed\":[]" + removed[13..], removed)
+  expect file != write(plate) and (read(file) is not none) == is_read
+}

@@ -5,8 +5,10 @@ import ./pattern { Column, End, Pattern, Row, Side, Stay }
 
 // One trip along a row with the hammer. The calls are kept as they were heard, with no stays
 // attached, since nobody knows which stays they belong to until the count comes out right.
-// `skipped` has the columns that were marked out of reach as it began, and it's judged by those for
-// good. A call of none is "Can't reach", which is counted like any other but tests nothing.
+// It's judged for good by the stays that it needed a call for. So `skipped` has the columns that
+// were marked out of reach as it began or have been given a stay since, and `removed` has those on
+// its route whose stays were removed later. A call of none is "Can't reach", which is counted like
+// any other but tests nothing.
 pub data Pass is Json {
   round: Int,
   side: Side,
@@ -14,6 +16,7 @@ pub data Pass is Json {
   from: End,
   calls: List<Call?> = [],
   skipped: List<Column> = [],
+  removed: List<Column> = [],
 }
 
 // One stay that was tapped again by itself.
@@ -29,7 +32,10 @@ pub data Logbook is Json { pattern: Pattern, passes: List<Pass> = [], retests: L
 // The stays that need a call, in the order that the hammer meets them.
 pub fn Pass.route(self, pattern: Pattern) -> List<Stay> {
   claim every stay: Stay {
-    result.has(stay) == (stay.row == @row and pattern.has(stay) and not @skipped.has(stay.column))
+    result.has(stay)
+      == (stay.row == @row
+        and (pattern.has(stay) or (stay.column < pattern.columns and @removed.has(stay.column)))
+        and not @skipped.has(stay.column))
   }
 
   claim every later in 0..result.size {
@@ -48,11 +54,24 @@ pub fn Pass.route(self, pattern: Pattern) -> List<Stay> {
     }
 
     stay = Stay { row: @row, column }
-    if not @skipped.has(column) and pattern.has(stay) { stays.push(stay) }
+    if not @skipped.has(column) and (pattern.has(stay) or @removed.has(column)) { stays.push(stay) }
   }
 
   if @from == :high { stays.reverse() }
   stays
+}
+
+// This pass as it's kept once a stay has been added or removed at `place`, so that its route is the
+// same. `pattern` is the one from before the change.
+pub fn Pass.pinned(self, pattern: Pattern, place: Stay) -> Pass {
+  claim result == Pass { ..self, skipped: result.skipped, removed: result.removed }
+
+  if place.row != @row or @skipped.has(place.column) or @removed.has(place.column) { return self }
+  if pattern.has(place) {
+    Pass { ..self, removed: @removed + [place.column] }
+  } else {
+    Pass { ..self, skipped: @skipped + [place.column] }
+  }
 }
 
 // How many more calls there are than stays in reach. It's negative if there are too few.

@@ -54,3 +54,14 @@ test "a pass needs a call for each stay that it didn't skip, and gives the other
   over = logbook([Pass { ..pass_on("A", "ssss"), skipped: [2] }])
   expect verdicts(over, 0) == "- - - -" and over.row_state(0) == :unconfirmed(4, 3)
 }
+
+test "a pass keeps its route, whichever stays are added and removed after it" (places: List<u8>) {
+  var pattern = logbook([]).pattern
+  var pass = Pass { ..pass_on("B", "sb", from: :high), skipped: [2] }
+  for number in places {
+    place = Stay { row: Int(number % 2), column: Int(number / 2 % 4) }
+    pass = pass.pinned(pattern, place)
+    pattern.toggle(place)
+    expect pass.route(pattern) == [stay("B4"), stay("B1")]
+  }
+}

@@ -58,8 +58,21 @@ pub fn End.other(self) -> End {
   if self == :low { :high } else { :low }
 }
 
+// Whether this place is in the grid, with or without a stay.
+pub fn Pattern.fits(self, place: Stay) -> Bool { place.row < @rows and place.column < @columns }
+
 pub fn Pattern.has(self, stay: Stay) -> Bool {
   stay.row < @rows and stay.column < @columns and not @gaps.has(stay)
+}
+
+// A gap becomes a stay, and a stay becomes a gap.
+pub fn Pattern.toggle(edit self, place: Stay) {
+  claim identical(self, Pattern { ..old self, gaps: @gaps })
+  claim every stay: Stay {
+    @has(stay) == if stay == place and @fits(place) { not old @has(stay) } else { old @has(stay) }
+  }
+
+  if @has(place) { @gaps.add(place) } else { _ = @gaps.swap_remove(place) }
 }
 
 pub fn Pattern.stays_in(self, row: Row) -> List<Stay> {

@@ -40,6 +40,10 @@ pub type Sounding {
   // The cursor skips just the stays that are marked from the round's side.
   claim if @stage == :tapping { skips_marked(@pass, @log.pattern, @out_of_reach) }
   claim every retest in @log.retests { @log.pattern.has(retest.stay) }
+  // No stay that was tested has been removed, and none from under a pass that can take more calls.
+  claim every ended in @log.passes { tests_none_removed(ended, @log.pattern) }
+  claim if @stage == :tapping { @pass.removed.is_empty() }
+  claim if @fresh == :row_end { @log.passes[@log.passes.size - 1].removed.is_empty() }
   // Rounds are numbered in order from 1, and no faster than rows are ended.
   claim 1 <= @pass.round <= @log.passes.size + 1
   claim every at, ended in @log.passes { 1 <= ended.round <= min(at + 1, @pass.round) }
@@ -54,6 +58,10 @@ pub Sounding is Json
 fn skips_marked(pass: Pass, pattern: Pattern, out_of_reach: OutOfReach) -> Bool {
   pattern.stays_in(pass.row)
     .all(stay => pass.skipped.has(stay.column) == out_of_reach.has(stay, pass.side))
+}
+
+fn tests_none_removed(pass: Pass, pattern: Pattern) -> Bool {
+  pass.removed.all(column => pass.reading(pattern, Stay { row: pass.row, column }) is none)
 }
 
 // The pattern is fixed, and so is every test but the one that has only just been entered.
@@ -205,7 +213,7 @@ pub fn Sounding.progress(self) -> Set<Stay> {
 pub proof fn call_lands_at_cursor(sounding: Sounding, stay: Stay, ended: Pass) {
   require sounding.cursor() == some(stay)
   require ended.row == sounding.pass.row and ended.from == sounding.pass.from
-  require ended.skipped == sounding.pass.skipped
+  require ended.skipped == sounding.pass.skipped and ended.removed == sounding.pass.removed
   require ended.calls.size == ended.route(sounding.log.pattern).size
   claim ended.reading(sounding.log.pattern, stay)?.call == ended.calls[sounding.pass.calls.size]
 }
@@ -268,7 +276,7 @@ fn Sounding.start_row(edit self, row: Row, from: End) {
   claim is_starting(self, old @pass.round, old @pass.side, row, from)
 
   skipped = @out_of_reach.columns_in(@log.pattern, row, @pass.side)
-  @pass = Pass { ..@pass, row, from, calls: [], skipped }
+  @pass = Pass { ..@pass, row, from, calls: [], skipped, removed: [] }
   @stage = :tapping
 }
 

@@ -34,14 +34,30 @@ pub spec fn is_stray_of(stray: Stray, pattern: Pattern, pass: Pass, surplus: Int
     }
 }
 
-// `near` has these stays of the row and any that lie between them, and no others.
+spec fn is_among(stay: Stay, counted: [Stay]) -> Bool {
+  (any low in counted { low.column <= stay.column })
+    and (any high in counted { high.column >= stay.column })
+}
+
+// None of `stays` comes between this one and those that were counted.
+spec fn is_beside(stay: Stay, counted: [Stay], stays: [Stay]) -> Bool {
+  any place in counted {
+    every other in stays {
+      not (stay.column < other.column < place.column or place.column < other.column < stay.column)
+    }
+  }
+}
+
+// `near` has those of these stays that the row still has, and any that lie between them. If that
+// leaves none, it has the nearest on either side.
 spec fn spans(near: [Stay], pattern: Pattern, row: Row, counted: [Stay]) -> Bool {
+  stays = pattern.stays_in(row)
+  are_all_gone = every stay in stays { not is_among(stay, counted) }
   every stay: Stay {
     near.has(stay)
       == (stay.row == row
         and pattern.has(stay)
-        and (any low in counted { low.column <= stay.column })
-        and (any high in counted { high.column >= stay.column }))
+        and if are_all_gone { is_beside(stay, counted, stays) } else { is_among(stay, counted) })
   }
 }
 
@@ -80,10 +96,18 @@ fn candidates(route: [Stay], position: Size, call_count: Size) -> List<Stay> {
 fn with_skipped(pattern: Pattern, row: Row, counted: [Stay]) -> List<Stay> {
   claim spans(result, pattern, row, counted)
 
+  // Removing stays never leaves the inspector with nowhere to look.
+  claim result.is_empty() == (counted.is_empty() or pattern.stays_in(row).is_empty())
+
   columns = counted.map(stay => stay.column)
   low = columns.min() else return []
   high = columns.max() else return []
-  pattern.stays_in(row).filter(stay => low <= stay.column <= high)
+  stays = pattern.stays_in(row)
+  near = stays.filter(stay => low <= stay.column <= high)
+  if not near.is_empty() { return near }
+
+  above = stays.find_where(stay => stay.column > high) else stays.size
+  stays[max(above - 1, 0)..min(above + 1, stays.size)]
 }
 
 // The bad calls in a pass that has, or is expected to have, `call_count` calls in all.

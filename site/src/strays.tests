@@ -52,3 +52,18 @@ test "a row's end comes after its last stay in reach" {
 test "a stay that couldn't be reached takes up a call, and isn't a bad one" {
   expect places(pass_on("A", "0b0s")) == ["A2 A3"]
 }
+
+// Where a pass's bad calls may be, once these stays of its row of five have been removed.
+fn places_without(initials: Str, gone: Str) -> List<Text> {
+  gaps = gone.words().list().map(name => stay(name))
+  pass = Pass { ..pass_on("A", initials), removed: gaps.map(it => it.column) }
+  strays_in(Pattern { rows: 1, columns: 5, gaps: Set.of(gaps) }, pass).map(it => names(it.near))
+}
+
+test places_without {
+  "sbss", "A5"         => ["A2 A3"]
+  "sbss", "A3"         => ["A2"]
+  "sbs", "A3"          => ["A2 A4"]
+  "sbss", "A2 A3"      => ["A1 A4"]
+  "bssssd", "A1 A4 A5" => ["A2", "A3"]
+}
