@@ -2,7 +2,7 @@
 import json { Json }
 import ./kinds { Kind }
 import ./pattern { Stay }
-import ./sounding { Sounding }
+import ./sounding { Refusal, Sounding, is_mended, keeps_work }
 
 pub data Details is Json { name: Text, engine: Text = "", inspector: Text = "" }
 
@@ -35,4 +35,33 @@ pub fn Plate.set_note(edit self, stay: Stay, note: Str) {
   }
 
   @notes[stay.name()] = note
+}
+
+// Why a stay can't be added or removed at this place, if it can't.
+pub fn Plate.refusal(self, place: Stay) -> Refusal? {
+  spec log = @sounding.log
+  claim (result is none)
+    == (not @sounding.is_mid_row()
+      and place.row < log.pattern.rows
+      and place.column < log.pattern.columns
+      and if log.pattern.has(place) {
+        log.readings(place).is_empty() and @note(place).is_blank() and any other: Stay {
+          other.row == place.row and other != place and log.pattern.has(other)
+        }
+      })
+
+  if @sounding.refusal(place) is some(reason) { return reason }
+  if @sounding.log.pattern.has(place) and not @note(place).is_blank() { :noted } else { none }
+}
+
+// Adds a stay at a gap, or removes the one that's there.
+pub fn Plate.mend(edit self, place: Stay) {
+  claim identical(self, Plate { ..old self, sounding: @sounding })
+  claim if old @refusal(place) is none {
+    is_mended(place, old @sounding, @sounding) and keeps_work(old @sounding.log, @sounding.log)
+  } else {
+    identical(self, old self)
+  }
+
+  if @refusal(place) is none { @sounding.mend(place) }
 }

@@ -18,6 +18,9 @@ pub data Visit is Json { id: Text }
 pub type Fresh = nothing | row_end | retest
 Fresh is Json
 
+// Why a stay can't be added or removed at a place.
+pub type Refusal = open_row | outside_grid | tested | noted | only_stay
+
 // While the stage is `tapping`, `pass` is the one that's under way, and isn't in the logbook yet.
 // Otherwise it's the last one that was ended, or an empty one if the round ran out of rows in
 // reach. `made_in` is the visit that made the latest entry. The marks are kept out of the logbook,
@@ -48,10 +51,9 @@ pub type Sounding {
   claim 1 <= @pass.round <= @log.passes.size + 1
   claim every at, ended in @log.passes { 1 <= ended.round <= min(at + 1, @pass.round) }
   claim every at in 1..@log.passes.size { @log.passes[at - 1].round <= @log.passes[at].round }
-  // This binds any method that's added later, too.
-  claim every method {
-    keeps_tests(old self, self) and freshens_only_new(old self, self)
-  }
+  // These bind any method that's added later, too.
+  claim every method except [mend] { keeps_tests(old self, self) }
+  claim every method { freshens_only_new(old self, self) }
 
 pub Sounding is Json
 
@@ -64,7 +66,7 @@ fn tests_none_removed(pass: Pass, pattern: Pattern) -> Bool {
   pass.removed.all(column => pass.reading(pattern, Stay { row: pass.row, column }) is none)
 }
 
-// The pattern is fixed, and so is every test but the one that has only just been entered.
+// The pattern is unchanged, and so is every test but the one that has only just been entered.
 spec fn keeps_tests(was: Sounding, now: Sounding) -> Bool {
   passes = was.log.passes.size - (if was.fresh == :row_end { 1 } else { 0 })
   retests = was.log.retests.size - (if was.fresh == :retest { 1 } else { 0 })
@@ -304,6 +306,17 @@ fn Sounding.start_next_row(edit self, from: End) {
   }
 }
 
+// Starts the cursor's row again from the same end, or the next if it has nothing left in reach.
+fn Sounding.restart_row(edit self) {
+  proved require @stage == :finished
+
+  if @can_tap(@pass.row, @pass.side) {
+    @start_row(@pass.row, @pass.from)
+  } else {
+    @start_next_row(@pass.from)
+  }
+}
+
 // Leaves a miscounted row as it is, and carries on.
 pub fn Sounding.go_on(edit self) {
   claim identical(@log, old @log)
@@ -381,11 +394,73 @@ pub fn Sounding.mark(edit self, marking: Marking) {
   if @stage != :tapping { return }
 
   @stage = :finished
-  if @can_tap(@pass.row, @pass.side) {
-    @start_row(@pass.row, @pass.from)
+  @restart_row()
+}
+
+// Notes are kept with the plate, which has the last word.
+pub fn Sounding.refusal(self, place: Stay) -> Refusal? {
+  if @is_mid_row() { return :open_row }
+  if not @log.pattern.fits(place) { return :outside_grid }
+  if not @log.pattern.has(place) { return none }
+  if @log.verdict(place) is not none { return :tested }
+  if @log.pattern.stays_in(place.row).all(stay => stay == place) { return :only_stay }
+  none
+}
+
+// Just this place has changed, and it has no marks. The cursor has kept its place.
+pub spec fn is_mended(place: Stay, was: Sounding, now: Sounding) -> Bool {
+  identical(now.log.pattern, Pattern { ..was.log.pattern, gaps: now.log.pattern.gaps })
+    and (every stay: Stay {
+      now.log.pattern.has(stay) == (was.log.pattern.has(stay) != (stay == place))
+    })
+    and (every stay: Stay {
+      every side: Side {
+        now.out_of_reach.has(stay, side) == (stay != place and was.out_of_reach.has(stay, side))
+      }
+    })
+    and (if was.stage == :tapping {
+      has_kept_place(was, now)
+    } else {
+      now.stage == was.stage
+        and is_judged_alike(was.pass, was.log.pattern, now.pass, now.log.pattern)
+    })
+    and now.fresh == :nothing
+}
+
+// The same calls, in the same round and from the same side, are for the same stays.
+spec fn is_judged_alike(was: Pass, was_on: Pattern, now: Pass, now_on: Pattern) -> Bool {
+  now == Pass { ..was, skipped: now.skipped, removed: now.removed }
+    and now.route(now_on) == was.route(was_on)
+}
+
+pub spec fn keeps_work(was: Logbook, now: Logbook) -> Bool {
+  now.retests == was.retests
+    and now.passes.size == was.passes.size
+    and every at, pass in was.passes {
+      is_judged_alike(pass, was.pattern, now.passes[at], now.pattern)
+    }
+}
+
+// Adds a stay at a gap, or removes the one that's there.
+pub fn Sounding.mend(edit self, place: Stay) {
+  claim if old @refusal(place) is none {
+    is_mended(place, old self, self)
   } else {
-    @start_next_row(@pass.from)
+    identical(self, old self)
   }
+
+  claim keeps_work(old @log, @log)
+
+  if @refusal(place) is not none { return }
+  @log.passes = @log.passes.map(ended => ended.pinned(@log.pattern, place))
+  @pass = @pass.pinned(@log.pattern, place)
+  @log.pattern.toggle(place)
+  for side in Side.all { @out_of_reach.set([place], side, false) }
+  @fresh = :nothing
+  if @stage != :tapping { return }
+
+  @stage = :finished
+  @restart_row()
 }
 
 pub fn Sounding.can_take_back(self, visit: Visit) -> Bool {
