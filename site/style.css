@@ -28,6 +28,11 @@
   html, body { background: light-dark(#f6f1e9, #0e0c0b) }
 }
 
+/* On a narrow screen the keys are at the bottom, where a toast would swallow a press. */
+@media (max-width: 860px) {
+  .toasts { --toasts-inset: 7rem 1rem auto auto }
+}
+
 /* The dark panel that a plate is drawn on. */
 .stage {
   display: grid;

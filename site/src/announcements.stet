@@ -46,3 +46,9 @@ pub fn announcement(move: Move, before: Sounding, after: Sounding, kind: Kind) -
     else => place
   }
 }
+
+// The inspector is told their place again if a change to the pattern has altered it.
+pub fn with_new_place(news: Str, before: Sounding, after: Sounding, kind: Kind) -> Text {
+  place = spoken_place(after, kind)
+  if place == spoken_place(before, kind) { news } else { "{news} {place}" }
+}

@@ -1,5 +1,5 @@
-// A plate that's being set up. Its pattern is fixed once sounding begins, so that no result can
-// ever come to mean another stay.
+// A plate that's being set up. Its grid is fixed once sounding begins, so that no name can ever
+// come to mean another stay.
 import json { Json }
 import ./kinds { Kind }
 import ./pattern { ColumnCount, Pattern, RowCount, Side, Stay }

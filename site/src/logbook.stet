@@ -63,15 +63,10 @@ pub fn Pass.route(self, pattern: Pattern) -> List<Stay> {
 
 // This pass as it's kept once a stay has been added or removed at `place`, so that its route is the
 // same. `pattern` is the one from before the change.
-pub fn Pass.pinned(self, pattern: Pattern, place: Stay) -> Pass {
-  claim result == Pass { ..self, skipped: result.skipped, removed: result.removed }
-
+pub fn Pass.pinned(take self, pattern: Pattern, place: Stay) -> Pass {
   if place.row != @row or @skipped.has(place.column) or @removed.has(place.column) { return self }
-  if pattern.has(place) {
-    Pass { ..self, removed: @removed + [place.column] }
-  } else {
-    Pass { ..self, skipped: @skipped + [place.column] }
-  }
+  if pattern.has(place) { @removed.push(place.column) } else { @skipped.push(place.column) }
+  self
 }
 
 // How many more calls there are than stays in reach. It's negative if there are too few.

@@ -78,3 +78,22 @@ pub fn marks(tab: BrowserTab) -> List<Text> {
     names(sounding.log.pattern.places().filter(it => sounding.out_of_reach.has(it, side)))
   })
 }
+
+pub fn mend(tab: BrowserTab, name: Str) {
+  choose(tab, "Add or remove a stay…")
+  tab.type("Place", name)
+  tab.click("Add or remove")
+}
+
+// Looks at the sheet, and goes back to the keys.
+pub fn warning(tab: BrowserTab) -> List<Text> {
+  tab.click("Report")
+  lines = tab.texts(css(".unfinished > *"))
+  tab.click("Sounding")
+  lines
+}
+
+pub fn show_card(tab: BrowserTab, name: Str) {
+  tab.click("Both sides")
+  tab.click(css(".seen-inside [data-stay={name}]"))
+}

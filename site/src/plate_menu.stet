@@ -7,6 +7,7 @@ import widgets/menus { Menu, MenuItem }
 import widgets/toasts
 import ./backup
 import ./details_fields { DetailsFields }
+import ./mend_dialog { MendDialog }
 import ./plate { Plate }
 import ./shelf
 
@@ -47,6 +48,7 @@ pub view OpenBackup() {
 
 pub view PlateMenu(plate: Plate, on.copy_pattern) {
   var is_editing = false
+  var is_mending = false
 
   fn download() {
     Files.download(File([backup.write(plate)], "{plate.title()}.json"))
@@ -58,10 +60,14 @@ pub view PlateMenu(plate: Plate, on.copy_pattern) {
     <MenuItem on.click={@is_editing = true}>"Edit the names…"</MenuItem>
     <MenuItem on.click={on.copy_pattern()}>"New plate with this pattern…"</MenuItem>
     <MenuItem on.click={download()}>"Download a backup"</MenuItem>
+    <MenuItem on.click={@is_mending = true}>"Add or remove a stay…"</MenuItem>
     <MenuItem on.click={ask_to_delete(shelf.open_id, plate.title())}>"Delete…"</MenuItem>
   </Menu>
   if @is_editing {
     <DetailsDialog plate={plate} on.close={@is_editing = false}/>
+  }
+  if @is_mending {
+    <MendDialog on.close={@is_mending = false}/>
   }
 }
 

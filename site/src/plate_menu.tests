@@ -119,6 +119,7 @@ test "however the menu is used by pointer, Enter then ends the row" {
     ("Edit the names…", "Save"),
     ("Edit the names…", "Cancel"),
     ("New plate with this pattern…", "Cancel"),
+    ("Add or remove a stay…", "Cancel"),
     ("Delete…", "Cancel"),
   )
   tab.click(first)

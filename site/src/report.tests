@@ -6,7 +6,8 @@ import ./geometry { pitch }
 import ./kinds { Kind }
 import ./pattern { Side, row_letter }
 import ./page_helpers {
-  drawn_call, mark, marks, open_example, open_file, open_grid, place, press_all, set_up, totals,
+  drawn_call, mark, marks, open_example, open_file, open_grid, place, press_all, set_up, show_card,
+  totals, warning,
 }
 
 with test_tabs
@@ -162,14 +163,6 @@ test "however a bad call is made, the totals count each line that it puts on the
   expect (tab.count(css(".not-placed")) == 0) == (figures[3] == "0")
 }
 
-// Looks at the sheet, and goes back to the keys.
-fn warning(tab: BrowserTab) -> List<Text> {
-  tab.click("Report")
-  lines = tab.texts(css(".unfinished > *"))
-  tab.click("Sounding")
-  lines
-}
-
 test "a second side that's half done isn't complete" {
   set_time_limit(120s)
   tab = open_grid(3, 3, keys: "111.111.111.")
@@ -197,11 +190,6 @@ test "a row that's confirmed from one side doesn't make up for the other" {
 }
 
 const incomplete = "This test isn’t complete."
-
-fn show_card(tab: BrowserTab, name: Str) {
-  tab.click("Both sides")
-  tab.click(css(".seen-inside [data-stay={name}]"))
-}
 
 test "a stay that was skipped is still to tap, with or without its mark, until it's retested" {
   set_time_limit(120s)

@@ -11,14 +11,25 @@ import ./survey { Survey }
 import ./suspects { Suspect }
 import ./wording { or_next_row, stray_place }
 
+fn first_pick(survey: Survey) -> Stay { survey.suspects.first()?.stay else survey.marks[0].stay }
+
 pub view ReviewScreen(plate: Plate, survey: Survey) {
-  var picked = survey.suspects.first()?.stay else survey.marks[0].stay
+  var picked = first_pick(survey)
+
+  // The stay that was picked may since have been removed, here or in another tab.
+  live shown = if survey.pattern.has(@picked) { @picked } else { first_pick(survey) }
+
+  task keep_what_is_shown {
+    run while @shown != @picked
+
+    @picked = @shown
+  }
 
   <div class="review">
     <div class="stage dark">
       <div class="views">
         for side in Side.all {
-          at = center(survey.pattern, @picked, side)
+          at = center(survey.pattern, @shown, side)
           <figure>
             <figcaption>"From {side.name}"</figcaption>
             <Zoomable class="with-zoom" label="{side.label} view">
@@ -32,7 +43,7 @@ pub view ReviewScreen(plate: Plate, survey: Survey) {
       </div>
       <Legend/>
     </div>
-    <StayCard plate={plate} stay={@picked} strays={survey.strays}/>
+    <StayCard plate={plate} stay={@shown} strays={survey.strays}/>
     <section class="card suspects" aria-label="Suspects">
       <SuspectGroups survey={survey} picked={edit @picked}/>
       <StayField

@@ -27,7 +27,7 @@ pub view Setup(start: Draft, on.change: Draft, on.close) {
 
   <h1>"Set up a plate"</h1>
   <div class="setup">
-    // Enter in a field would otherwise send the form, and fix a pattern that's only half made.
+    // Enter in a field would otherwise send the form, and fix a grid that's only half made.
     <form
       class="card"
       on.submit={begin()}
@@ -52,7 +52,7 @@ pub view Setup(start: Draft, on.change: Draft, on.close) {
         <strong>
           "{@pattern.stays().size.with_noun("stay", "stays")}, seen from {@draft.side.name}."
         </strong>
-        " Click to remove or add stays until this matches the real plate. It can’t be changed once you begin."
+        " Click to remove or add stays until this matches the real plate. You can do that later too, but the grid’s size and stagger are fixed once you begin."
       </figcaption>
       <Zoomable class="with-zoom" label="The pattern of stays">
         <Drawing pattern={@pattern} kind={@draft.kind} side={@draft.side}>

@@ -26,6 +26,10 @@ pub fn press_key(event: KeyEvent) {
   if @screen == :sounding { sound_screen.press_key(event) }
 }
 
+pub fn focus_keys() {
+  if @screen == :sounding { sound_screen.focus_deck() }
+}
+
 // A tab that's clicked would otherwise keep the focus, and Enter wouldn't end the row.
 action return_to_the_keys() {
   restart if running

@@ -1,6 +1,8 @@
 import test_tabs { BrowserTab, css, open_tab }
 import ./backup
-import ./page_helpers { choose, drawn_call, marks, open_file, open_grid, place, press_all, record }
+import ./page_helpers {
+  choose, drawn_call, marks, mend, open_file, open_grid, place, press_all, record,
+}
 
 with test_tabs
 
@@ -153,4 +155,21 @@ test "a plate or a backup that was saved earlier still opens, with its entries s
 
   expect not loses_a_test(tab) and drawn_call(tab, "B2") == "broken"
   expect marks(tab) == ["", ""]
+}
+
+test "a plate that was saved earlier can be mended, and its results stay where they were" {
+  set_time_limit(120s)
+  tab = open_tab("/")
+  tab.store_file(
+    "plates/earlier",
+    earlier_plate.replace(
+      `"columns":3`,
+      `"columns":4,"gaps":[{"row":0,"column":0},{"row":1,"column":3}]`,
+    ),
+  )
+  tab.click(css(".progress"))
+  mend(tab, "B4")
+  tab.reload()
+  expect drawn_call(tab, "B2") == "broken" and drawn_call(tab, "B4") == "none"
+  expect tab.is_visible("Round 1 is over") and tab.is_visible("Rows confirmed: 2 of 2.")
 }

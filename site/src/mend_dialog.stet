@@ -1,0 +1,68 @@
+// Adds a stay at a gap in the open plate's pattern, or removes one.
+import widgets/dialog
+import widgets/toasts
+import ./announcements { with_new_place }
+import ./pattern { Stay, named, row_letter }
+import ./plate { Plate }
+import ./shelf
+import ./sounding { Refusal }
+import ./voice
+import ./workspace
+
+fn explain(refusal: Refusal, plate: Plate) -> Text {
+  pattern = plate.sounding.log.pattern
+  last = Stay { row: pattern.rows - 1, column: pattern.columns - 1 }
+  match refusal {
+    :open_row => "Row {row_letter(plate.sounding.pass.row)} is still open. End it, or take its calls back, and then change the pattern."
+    :outside_grid => "The place has to be on the grid, from A1 to {last.name()}."
+    :tested => "That stay has a test, so it can’t be removed."
+    :noted => "That stay has a note, so it can’t be removed."
+    :only_stay => "That’s the only stay in its row, so it can’t be removed."
+  }
+}
+
+pub view MendDialog(on.close) {
+  var typed = ""
+  var problem = ""
+
+  fn mend() {
+    before = shelf.open_plate else return
+    pattern = before.sounding.log.pattern
+    place = named(pattern.places(), @typed) else {
+      @problem = explain(:outside_grid, before)
+      return
+    }
+
+    if before.refusal(place) is some(reason) {
+      @problem = explain(reason, before)
+      return
+    }
+
+    var after = copy before
+    after.mend(place)
+    shelf.change(it => it.sounding = copy after.sounding)
+    news = if pattern.has(place) { "Removed {place.name()}." } else { "Added {place.name()}." }
+    toasts.show(news, kind: :success)
+    voice.say(with_new_place(news, before.sounding, after.sounding, before.kind))
+    on.close()
+    workspace.focus_keys()
+  }
+
+  <dialog.Dialog aria-label="Add or remove a stay" on.close={on.close()}>
+    <form on.submit={mend()}>
+      <h2>"Add or remove a stay"</h2>
+      <label>
+        "Place"
+        <input placeholder="C7" autocomplete="off" value={edit @typed} on.input={@problem = ""}/>
+      </label>
+      <p class="muted">
+        "A gap becomes a stay, and a stay becomes a gap. Afterward, no earlier row end or retest can be taken back."
+      </p>
+      <p class="danger" role="status">{@problem}</p>
+      <footer>
+        <button class="primary">"Add or remove"</button>
+        <button type="button" on.click={on.close()}>"Cancel"</button>
+      </footer>
+    </form>
+  </dialog.Dialog>
+}
