@@ -4,9 +4,11 @@ import ./plate { Details, Plate }
 import ./survey { Survey }
 import ./work_list { unfinished_rows, work_items }
 
-// A plate of three rows by three columns, written from the rules for stays that are out of reach.
-// It ties each call to its stay as it's made, and never works that out again.
+// A plate of three rows by three columns, written from the rules for stays that are out of reach
+// and for mending a pattern. It ties each call to its stay as it's made, and never works that out
+// again.
 data Model {
+  gaps: Set<Stay> = Set(),
   side: Side = :inside,
   row: Int = 0,
   from: End = :low,
@@ -17,11 +19,16 @@ data Model {
   marked: Set<(Stay, Side)> = Set(),
   tests: List<(Stay, Call)> = [],
   is_confirmed: Map<Int, Bool> = Map(),
+  unplaced: List<Call> = [],
+}
+
+fn Model.stays_in(self, row: Int) -> List<Stay> {
+  columns = if @from == :low { [0, 1, 2] } else { [2, 1, 0] }
+  columns.map(column => Stay { row, column }).filter(stay => not @gaps.has(stay))
 }
 
 fn Model.in_reach(self, row: Int) -> List<Stay> {
-  columns = if @from == :low { [0, 1, 2] } else { [2, 1, 0] }
-  columns.map(column => Stay { row, column }).filter(stay => not @marked.has((stay, @side)))
+  @stays_in(row).filter(stay => not @marked.has((stay, @side)))
 }
 
 fn Model.cursor(self) -> Stay? {
@@ -46,7 +53,10 @@ fn Model.end_row(edit self) {
   @rows_done.add(@row)
   heard = replace(edit @heard, [])
   @is_stopped = true
-  if not is_right { return }
+  if not is_right {
+    @unplaced.append(heard.filter_map(it => it.1).filter(call => call != :sound))
+    return
+  }
 
   for (at, made) in heard {
     stay = at else panic("a right count has no extra call")
@@ -59,6 +69,7 @@ fn Model.end_row(edit self) {
 fn Model.mark(edit self, marking: Marking) {
   for row in marking.corner.row..=marking.opposite.row {
     for column in marking.opposite.column..=marking.corner.column {
+      if @gaps.has(Stay { row, column }) { continue }
       for side in marking.sides {
         key = (Stay { row, column }, side)
         if marking.is_marked { @marked.add(key) } else { _ = @marked.swap_remove(key) }
@@ -66,6 +77,17 @@ fn Model.mark(edit self, marking: Marking) {
     }
   }
 
+  if not @is_stopped and not @is_over and @in_reach(@row).is_empty() { @find_row() }
+}
+
+fn Model.mend(edit self, place: Stay, edit undo: Model?) {
+  if not @heard.is_empty() or @tests.any(it => it.0 == place) or @stays_in(place.row) == [place] {
+    return
+  }
+
+  if @gaps.has(place) { _ = @gaps.swap_remove(place) } else { @gaps.add(place) }
+  for side in Side.all { _ = @marked.swap_remove((place, side)) }
+  undo = none
   if not @is_stopped and not @is_over and @in_reach(@row).is_empty() { @find_row() }
 }
 
@@ -114,6 +136,7 @@ type Step =
   | begin(Side)
   | mark(Place, Place, Side?, Bool)
   | mark_row(Place, Side?)
+  | mend(Place, Place)
 
 fn marking_of(corner: Stay, opposite: Stay, side: Side?, is_marked: Bool) -> Move {
   :mark(Marking {
@@ -142,6 +165,7 @@ fn moves_for(step: Step, model: Model) -> List<Move> {
     :mark_row(row, side) => [
       marking_of(Stay { row, column: 2 }, Stay { row, column: 0 }, side, true),
     ]
+    :mend(_, _) => []
   }
 }
 
@@ -152,6 +176,12 @@ fn check_sheet(sounding: Sounding, model: Model) {
   hidden = untested.filter(stay => Side.all.all(side => model.marked.has((stay, side))))
   expect work_items(plate, survey).filter(it => it.call is none).map(it => it.place)
     == hidden.map(it => it.name())
+
+  in_open_row = model.heard.filter_map(it => it.1).filter(call => call != :sound)
+  expect survey.strays.map(it => it.call) == model.unplaced + in_open_row
+  for stray in survey.strays {
+    expect not stray.near.is_empty() and stray.near.all(it => model.stays_in(stray.row).has(it))
+  }
 
   lines = unfinished_rows(plate, survey)
   owed = untested.filter(it => not hidden.has(it) and model.is_confirmed.get(it.row) == true)
@@ -168,13 +198,20 @@ test "the cursor, the marks, the tests and the sheet agree with a plain model" (
   var sounding = Sounding(Pattern { rows: 3, columns: 3 }, :inside)
   var model = Model {}, undo: Model? = none
   for step in steps {
+    if step is :mend(row, column) {
+      sounding.mend(Stay { row, column })
+      model.mend(Stay { row, column }, edit undo)
+      expect sounding.cursor() == model.cursor() and (sounding.stage == :finished) == model.is_over
+    }
+
     for move in moves_for(step, model) {
       move.apply(edit sounding, this_visit)
       model.make(move, edit undo)
       expect sounding.cursor() == model.cursor() and (sounding.stage == :finished) == model.is_over
     }
 
-    for stay in sounding.log.pattern.stays() {
+    for stay in sounding.log.pattern.places() {
+      expect sounding.log.pattern.has(stay) == not model.gaps.has(stay)
       expect sounding.log.readings(stay).map(it => it.call)
         == model.tests.filter(it => it.0 == stay).map(it => it.1)
       expect Side.all.all(
