@@ -11,6 +11,10 @@ path { stroke-linecap: round; stroke-linejoin: round }
 .halo-edge { fill: none; stroke: var(--cluster-edge); stroke-width: 39 }
 .halo { fill: none; stroke: var(--cluster); stroke-width: 36 }
 
+/* A crowded sheet's bad stays are larger (marks.css), and would hide the usual halo. */
+:global(.crowded) .halo-edge { stroke-width: 53 }
+:global(.crowded) .halo { stroke-width: 47 }
+
 text { fill: var(--muted-foreground); text-anchor: middle; dominant-baseline: central }
 .edge { font-weight: 700; letter-spacing: 0.16em; text-transform: uppercase }
 

@@ -64,6 +64,9 @@ pub fn Frame.for_sheet(pattern: Pattern, kind: Kind) -> Frame {
   Frame(pattern, kind, edge_size: largest_type)
 }
 
+// Whether the stays are printed less than about 20 px apart.
+pub fn Frame.is_crowded(self) -> Bool { @edge_size * 20 > least_printed_px * pitch }
+
 // Two digits and a space take up to 1.6 times their type's size, and are first side by side at 11.
 pub fn Frame.shows_number(self, pattern: Pattern, number: Int) -> Bool {
   do_all_fit = pattern.columns <= 10 or @letter_size * 16 <= pitch * 10

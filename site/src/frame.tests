@@ -1,3 +1,5 @@
+import ./pattern { ColumnCount, RowCount }
+
 fn numbered_count(rows: Int, columns: Int) -> Int {
   pattern = Pattern { rows, columns }
   frame = Frame.for_sheet(pattern, :other)
@@ -27,4 +29,16 @@ test "on the other screens, even the largest plate has the usual type and all it
   }
 
   expect frame.shows_number(pattern, each(1..=60))
+}
+
+fn is_crowded(rows: RowCount, columns: ColumnCount) -> Bool {
+  Frame.for_sheet(Pattern { rows, columns }, :other).is_crowded()
+}
+
+test is_crowded {
+  10, 18 => false
+  11, 13 => false
+  18, 32 => true
+  1, 60  => true
+  26, 60 => true
 }

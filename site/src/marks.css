@@ -10,6 +10,13 @@
 .glyph-hatch { fill: none; stroke: var(--shade); stroke-width: 2 }
 .glyph-tapped { fill: var(--tapped); fill-opacity: 0.4 }
 
+/* On a sheet whose stays are tiny, hatching runs together into a gray that hides the bad ones. So it's
+   finer there, and they're larger and edged in black, which also shows on a printer with no color. */
+:global(.crowded .drawing) .glyph-shade { fill-opacity: 0.06 }
+:global(.crowded .drawing) .glyph-hatch { stroke-width: 0.8 }
+:global(.crowded .drawing) :is(.glyph-broken, .glyph-doubtful, .glyph-sign) { scale: 1.3 }
+:global(.crowded) :is(.glyph-broken, .glyph-doubtful) { stroke: black; stroke-width: 2.4 }
+
 .call-icon { display: inline-block; flex: none; width: 1.3em; height: 1.3em; vertical-align: -0.28em }
 
 .legend {

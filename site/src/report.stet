@@ -16,7 +16,7 @@ import ./work_list {
 pub view Report(plate: Plate, survey: Survey) {
   frame = Frame.for_sheet(survey.pattern, plate.kind)
 
-  <article class="paper light">
+  <article class="paper light" class.crowded={frame.is_crowded()}>
     <header>
       <div>
         <p class="kicker">"Hammer test of stays"</p>

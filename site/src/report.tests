@@ -1,7 +1,7 @@
 import test_tabs { BoundingBox, BrowserTab, css, open_tab, role }
 import ./backup
 import ./draft { Draft }
-import ./helpers { play }
+import ./helpers { marking, play }
 import ./geometry { pitch }
 import ./kinds { Kind }
 import ./pattern { Side, row_letter }
@@ -411,6 +411,26 @@ test "a cluster's printed number is at least 8 px, and hides no other label or b
       expect numbers[at].width <= badge.width and is_within(badge, frame)
       expect not badges[..at].any(it => it.overlaps(badge))
         and not others.any(it => it.overlaps(badge))
+    }
+  }
+}
+
+test "on the largest plate, a shaded stay that's bad is printed about twice as wide as a sound one" {
+  set_time_limit(240s)
+  var plate = Draft { ..Draft(:other), rows: 26, columns: 60 }.plate(Clock.now())
+  play(edit plate.sounding, "sbsd" + "s".repeat(56) + ".")
+  plate.sounding.mark(marking("A1 C60", Side.all))
+  tab = open_tab("/")
+  open_file(tab, backup.write(plate))
+  print_sheet(tab)
+  for side in Side.all {
+    drawing = ".crowded .seen-{side.name}"
+    sound = tab.bounding_box(css("{drawing} [data-stay=A1] .glyph-sound"))
+    for (name, call) in [("A2", "broken"), ("A4", "doubtful")] {
+      bad = tab.bounding_box(css("{drawing} [data-stay={name}] .glyph-{call}"))
+      expect bad.width >= 1.9 * sound.width and bad.width >= 8.0
+      expect is_within(bad, tab.bounding_box(css("{drawing} [data-stay={name}] .reach")))
+      expect tab.is_visible(css("{drawing} [data-shaded={name}] .glyph-hatch"))
     }
   }
 }
