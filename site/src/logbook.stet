@@ -1,7 +1,7 @@
 // Everything that's been heard on one plate, and what it says about each stay and each row.
 import json { Json }
 import ./call { Call, worst }
-import ./pattern { Column, End, Pattern, Row, Side, Stay }
+import ./pattern { Column, End, Pattern, Row, Side, Stay, is_toggled }
 
 // One trip along a row with the hammer. The calls are kept as they were heard, with no stays
 // attached, since nobody knows which stays they belong to until the count comes out right.
@@ -61,12 +61,60 @@ pub fn Pass.route(self, pattern: Pattern) -> List<Stay> {
   stays
 }
 
-// This pass as it's kept once a stay has been added or removed at `place`, so that its route is the
-// same. `pattern` is the one from before the change.
-pub fn Pass.pinned(take self, pattern: Pattern, place: Stay) -> Pass {
-  if place.row != @row or @skipped.has(place.column) or @removed.has(place.column) { return self }
+// Keeps the route as it is on `pattern`, once a stay has been added or removed at `place`.
+pub fn Pass.pin(edit self, pattern: Pattern, place: Stay) {
+  claim is_pinned(old self, self, pattern, place)
+
+  if place.row != @row or @skipped.has(place.column) or @removed.has(place.column) { return }
   if pattern.has(place) { @removed.push(place.column) } else { @skipped.push(place.column) }
-  self
+}
+
+pub spec fn is_pinned(was: Pass, now: Pass, pattern: Pattern, place: Stay) -> Bool {
+  if place.row != was.row or was.skipped.has(place.column) or was.removed.has(place.column) {
+    return now == was
+  }
+
+  now == Pass { ..was, skipped: now.skipped, removed: now.removed }
+    and now.removed == was.removed + (if pattern.has(place) { [place.column] } else { [] })
+    and now.skipped == was.skipped + (if pattern.has(place) { [] } else { [place.column] })
+}
+
+// The same calls, in the same round and from the same side, are for the same stays.
+pub spec fn is_judged_alike(was: Pass, was_on: Pattern, now: Pass, now_on: Pattern) -> Bool {
+  now == Pass { ..was, skipped: now.skipped, removed: now.removed }
+    and now.route(now_on) == was.route(was_on)
+    and every stay: Stay { now.reading(now_on, stay) == was.reading(was_on, stay) }
+}
+
+pub proof fn pin_keeps_route(was: Pass, was_on: Pattern, now: Pass, now_on: Pattern, place: Stay) {
+  require is_pinned(was, now, was_on, place) and is_toggled(place, was_on, now_on)
+  claim is_judged_alike(was, was_on, now, now_on)
+
+  same_in_order(was.route(was_on), now.route(now_on), was.from)
+}
+
+spec fn is_in_order(stays: [Stay], from: End) -> Bool {
+  every later in 0..stays.size {
+    every earlier in 0..later {
+      stays[earlier].column != stays[later].column
+        and (stays[earlier].column < stays[later].column) == (from == :low)
+    }
+  }
+}
+
+// There's only one way to go along the same stays from the same end.
+proof fn same_in_order(these: [Stay], those: [Stay], from: End) {
+  require is_in_order(these, from) and is_in_order(those, from)
+  require every stay: Stay { these.has(stay) == those.has(stay) }
+  claim these == those
+
+  if these.size > 0 {
+    prove those.has(these[0]) and these.has(those[0])
+    prove these[0] == those[0]
+    same_in_order(these[1..], those[1..], from)
+  } else if those.size > 0 {
+    prove those.has(those[0])
+  }
 }
 
 // How many more calls there are than stays in reach. It's negative if there are too few.
@@ -118,6 +166,46 @@ pub fn Logbook.readings(self, stay: Stay) -> List<Reading> {
   retests = @retests.filter(retest => retest.stay == stay)
   @passes.filter_map(pass => pass.reading(@pattern, stay))
     + retests.map(retest => Reading { round: none, side: retest.side, call: retest.call })
+}
+
+pub spec fn keeps_work(was: Logbook, now: Logbook) -> Bool {
+  now.retests == was.retests
+    and now.passes.size == was.passes.size
+    and every at, pass in was.passes {
+      is_judged_alike(pass, was.pattern, now.passes[at], now.pattern)
+    }
+}
+
+// A gap becomes a stay or a stay becomes a gap, and every pass keeps its route.
+pub fn Logbook.toggle(edit self, place: Stay) {
+  require @pattern.fits(place)
+  claim is_toggled(place, old @pattern, @pattern) and keeps_work(old self, self)
+  claim every at, pass in old @passes { is_pinned(pass, @passes[at], old @pattern, place) }
+
+  for edit pass in @passes { pass.pin(@pattern, place) }
+  @pattern.toggle(place)
+  prove every at, pass in old @passes {
+    is_judged_alike(pass, old @pattern, @passes[at], @pattern)
+  } by {
+    pin_keeps_route(pass, old @pattern, @passes[at], @pattern, place)
+  }
+}
+
+// No stay gains or loses a test, and no row's count is judged anew.
+pub proof fn work_keeps_findings(was: Logbook, now: Logbook, stay: Stay) {
+  require keeps_work(was, now)
+  claim now.readings(stay) == was.readings(stay)
+  claim now.row_state(stay.row) == was.row_state(stay.row)
+
+  reads_alike(was, now, stay, was.passes.size)
+}
+
+proof fn reads_alike(was: Logbook, now: Logbook, stay: Stay, count: Size) {
+  require keeps_work(was, now) and count <= was.passes.size
+  claim now.passes[..count].filter_map(pass => pass.reading(now.pattern, stay))
+    == was.passes[..count].filter_map(pass => pass.reading(was.pattern, stay))
+
+  if count > 0 { reads_alike(was, now, stay, count - 1) }
 }
 
 // Whether a test of this stay had this round, side and call.

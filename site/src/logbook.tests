@@ -60,7 +60,7 @@ test "a pass keeps its route, whichever stays are added and removed after it" (p
   var pass = Pass { ..pass_on("B", "sb", from: :high), skipped: [2] }
   for number in places {
     place = Stay { row: Int(number % 2), column: Int(number / 2 % 4) }
-    pass = pass.pinned(pattern, place)
+    pass.pin(pattern, place)
     pattern.toggle(place)
     expect pass.route(pattern) == [stay("B4"), stay("B1")]
   }

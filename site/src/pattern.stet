@@ -65,12 +65,15 @@ pub fn Pattern.has(self, stay: Stay) -> Bool {
   stay.row < @rows and stay.column < @columns and not @gaps.has(stay)
 }
 
-// A gap becomes a stay, and a stay becomes a gap.
+// The grid is the same, and just this place has gained or lost its stay.
+pub spec fn is_toggled(place: Stay, was: Pattern, now: Pattern) -> Bool {
+  identical(now, Pattern { ..was, gaps: now.gaps })
+    and every stay: Stay { now.has(stay) == (was.has(stay) != (stay == place)) }
+}
+
 pub fn Pattern.toggle(edit self, place: Stay) {
-  claim identical(self, Pattern { ..old self, gaps: @gaps })
-  claim every stay: Stay {
-    @has(stay) == if stay == place and @fits(place) { not old @has(stay) } else { old @has(stay) }
-  }
+  require @fits(place)
+  claim is_toggled(place, old self, self)
 
   if @has(place) { @gaps.add(place) } else { _ = @gaps.swap_remove(place) }
 }

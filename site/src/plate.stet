@@ -1,8 +1,9 @@
 // The whole record of one plate, as it's saved.
 import json { Json }
 import ./kinds { Kind }
+import ./logbook { keeps_work }
 import ./pattern { Stay }
-import ./sounding { Refusal, Sounding, is_mended, keeps_work }
+import ./sounding { Refusal, Sounding, is_mended }
 
 pub data Details is Json { name: Text, engine: Text = "", inspector: Text = "" }
 

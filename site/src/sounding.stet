@@ -1,8 +1,8 @@
 // The inspector's place on a plate. These methods are the only way to write in its logbook.
 import json { Json }
 import ./call { Call }
-import ./logbook { Logbook, Pass, Retest }
-import ./pattern { End, Pattern, Row, Side, Stay }
+import ./logbook { Logbook, Pass, Retest, is_judged_alike, keeps_work, pin_keeps_route }
+import ./pattern { End, Pattern, Row, Side, Stay, is_toggled }
 import ./reach { Marking, OutOfReach, is_marked_by }
 
 // After a miscount, no call is taken until someone says where the hammer is going. A guess would be
@@ -53,7 +53,9 @@ pub type Sounding {
   claim every at in 1..@log.passes.size { @log.passes[at - 1].round <= @log.passes[at].round }
   // These bind any method that's added later, too.
   claim every method except [mend] { keeps_tests(old self, self) }
-  claim every method { freshens_only_new(old self, self) }
+  claim every method {
+    keeps_grid(old @log.pattern, @log.pattern) and freshens_only_new(old self, self)
+  }
 
 pub Sounding is Json
 
@@ -73,6 +75,19 @@ spec fn keeps_tests(was: Sounding, now: Sounding) -> Bool {
   identical(now.log.pattern, was.log.pattern)
     and (every at in 0..passes { now.log.passes.get(at) == some(was.log.passes[at]) })
     and (every at in 0..retests { now.log.retests.get(at) == some(was.log.retests[at]) })
+}
+
+// No place moves in either view, and no row loses its last stay.
+spec fn keeps_grid(was: Pattern, now: Pattern) -> Bool {
+  identical(now, Pattern { ..was, gaps: now.gaps })
+    and (every stay: Stay {
+      every side: Side { now.across(stay, side) == was.across(stay, side) }
+    })
+    and every stay: Stay {
+      if was.has(stay) {
+        any kept: Stay { kept.row == stay.row and now.has(kept) }
+      }
+    }
 }
 
 // An entry that has been settled never becomes fresh again, and none passes to another visit.
@@ -409,10 +424,7 @@ pub fn Sounding.refusal(self, place: Stay) -> Refusal? {
 
 // Just this place has changed, and it has no marks. The cursor has kept its place.
 pub spec fn is_mended(place: Stay, was: Sounding, now: Sounding) -> Bool {
-  identical(now.log.pattern, Pattern { ..was.log.pattern, gaps: now.log.pattern.gaps })
-    and (every stay: Stay {
-      now.log.pattern.has(stay) == (was.log.pattern.has(stay) != (stay == place))
-    })
+  is_toggled(place, was.log.pattern, now.log.pattern)
     and (every stay: Stay {
       every side: Side {
         now.out_of_reach.has(stay, side) == (stay != place and was.out_of_reach.has(stay, side))
@@ -427,20 +439,6 @@ pub spec fn is_mended(place: Stay, was: Sounding, now: Sounding) -> Bool {
     and now.fresh == :nothing
 }
 
-// The same calls, in the same round and from the same side, are for the same stays.
-spec fn is_judged_alike(was: Pass, was_on: Pattern, now: Pass, now_on: Pattern) -> Bool {
-  now == Pass { ..was, skipped: now.skipped, removed: now.removed }
-    and now.route(now_on) == was.route(was_on)
-}
-
-pub spec fn keeps_work(was: Logbook, now: Logbook) -> Bool {
-  now.retests == was.retests
-    and now.passes.size == was.passes.size
-    and every at, pass in was.passes {
-      is_judged_alike(pass, was.pattern, now.passes[at], now.pattern)
-    }
-}
-
 // Adds a stay at a gap, or removes the one that's there.
 pub fn Sounding.mend(edit self, place: Stay) {
   claim if old @refusal(place) is none {
@@ -451,11 +449,15 @@ pub fn Sounding.mend(edit self, place: Stay) {
 
   claim keeps_work(old @log, @log)
 
+  // No result goes with a removed stay, and none comes with an added one.
+  claim if @log.pattern.has(place) != (old @log.pattern).has(place) { @log.verdict(place) is none }
+
   if @refusal(place) is not none { return }
-  @log.passes = @log.passes.map(ended => ended.pinned(@log.pattern, place))
-  @pass = @pass.pinned(@log.pattern, place)
-  @log.pattern.toggle(place)
-  for side in Side.all { @out_of_reach.set([place], side, false) }
+  @pass.pin(@log.pattern, place)
+  @log.toggle(place)
+  proof pin_keeps_route(old @pass, old @log.pattern, @pass, @log.pattern, place)
+  @out_of_reach.set([place], :inside, false)
+  @out_of_reach.set([place], :outside, false)
   @fresh = :nothing
   if @stage != :tapping { return }
 

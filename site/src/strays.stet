@@ -106,6 +106,7 @@ fn with_skipped(pattern: Pattern, row: Row, counted: [Stay]) -> List<Stay> {
   near = stays.filter(stay => low <= stay.column <= high)
   if not near.is_empty() { return near }
 
+  // They've all been removed since, so the call was for one on either side.
   above = stays.find_where(stay => stay.column > high) else stays.size
   stays[max(above - 1, 0)..min(above + 1, stays.size)]
 }
