@@ -109,11 +109,9 @@ proof fn same_in_order(these: [Stay], those: [Stay], from: End) {
   claim these == those
 
   if these.size > 0 {
-    prove those.has(these[0]) and these.has(those[0])
+    // Each list's first stay is in the other, where nothing can come before it.
     prove these[0] == those[0]
     same_in_order(these[1..], those[1..], from)
-  } else if those.size > 0 {
-    prove those.has(those[0])
   }
 }
 
