@@ -94,6 +94,18 @@ proved that:
   it back puts that row's marks back to those that it began with. No other move of the cursor, and no
   entering of a retest, changes a mark.
 
+**Adding or removing a stay changes no other stay, and no earlier work.** It's proved that:
+- Just that place gains or loses its stay, and it's left with no result and no marks. The grid, the
+  other marks and the notes are as they were. No place moves in either view, and a name comes from the
+  place alone.
+- No row ever loses its last stay.
+- A change is refused just when a row is open, the place is outside the grid, or the stay has a test
+  or a note or is its row's only one. A change that's refused changes nothing.
+- Each ended pass keeps its calls and the stays that they're counted against. So every stay has the
+  same tests, and every row is confirmed or unconfirmed as it was.
+- A row that's about to be tapped starts from the same end, or gives way to the next if it has nothing
+  in reach. A miscount or a round that's over stays so, and no earlier entry can be taken back.
+
 **A stay that nobody tapped never has a result.** It's proved that a stay has none if it hasn't been
 retested, and each pass along its row either skipped it or had "Can't reach" in its place.
 
@@ -104,15 +116,17 @@ retested, and each pass along its row either skipped it or had "Can't reach" in 
   extra call never spills into the next row.
 - Each doubtful or broken call in a miscounted or open row is among the findings, even after the row
   is tapped again, with just the stays of that row that it could belong to. Those are counted along
-  the stays that were in reach, and take in any that were skipped between them. That supposes that the
-  row's slips were all missed calls or all doubled ones, and that an open row has missed none. A call
-  that came after the row's last stay in reach is flagged, since it may be from the next row.
+  the stays that were in reach, and take in any that were skipped or added between them. They leave
+  out any that have been removed, and if that leaves none, the nearest on either side stand in. That
+  supposes that the row's slips were all missed calls or all doubled ones, and that an open row has
+  missed none. A call that came after the row's last stay in reach is flagged, since it may be from
+  the next row.
 
 **When two tests disagree, both are kept and the worse is displayed.** It's proved that:
 - A stay's record has each of its tests and retests, with its round, side and call, and nothing else.
 - Its result is the worst of those calls, and it's marked as disputed just when any two differ.
-- No step of sounding changes the pattern or a test, except for taking back the latest entry if that's
-  a row end or a retest.
+- No step changes a test, except for taking back the latest entry if that's a row end or a retest.
+  None changes the pattern, except for adding or removing a stay.
 - Only the visit that made that entry can take it back. A visit is one tab's time at the plate.
 - The function that deletes a plate is called only after a yes. This one relies on Stet's experimental
   model of a page.
@@ -143,7 +157,9 @@ chosen for the row letters, column numbers, edge names and clusters' numbers com
 when the drawing is fitted into 720 px by 80 mm. That they're drawn in that type, whole and apart, is
 only tested. Where the column numbers don't all fit, the sheet gives 1 and the multiples of 5. The
 stays still shrink with the drawing, so on a large plate a cluster's number can cover part of a
-neighbor that isn't a suspect.
+neighbor that isn't a suspect. Where they're printed less than about 20 px apart, the shading is
+finer, and broken and doubtful stays are larger and edged in black. Their size is tested, and the rest
+was judged from pictures in color and in gray.
 
 **Where the proofs stop.** Apart from deleting, they're about the values that the screens are given,
 and about calls that return, so they don't rule out a panic. These are only tested:
@@ -158,15 +174,18 @@ and about calls that return, so they don't rule out a panic. These are only test
 - the totals' figures, the order of the suspects, the directions to a stay and each round's summary
 - the wording for a call that isn't placed, such as "E5 to E7", the notices' words and numbers, and
   the rest of the warning's words
-- setting up a pattern, reading a block's corners, copying marks, backups, and the words that are spoken
+- which reason is given when a stay can't be added or removed
+- setting up a pattern, reading a place or a block's corners, copying a pattern and its marks, backups,
+  and the words that are spoken
 
 The tests check what's sent to the browser's voice, but nobody has listened to it, so try "Say my
 place" before you start.
 
 **Checked at run time.** A saved plate or a backup is refused as it's read if it's larger than 26 by
 60, has a test of a row or a stay that isn't on the plate, has an ended row that's missing from its
-logbook, has rounds that are out of order, or has a cursor that doesn't skip just the marked stays. A
-new plate or a backup is also refused if a row has no stays.
+logbook, has rounds that are out of order, has a cursor that doesn't skip just the marked stays, or has
+a removed stay in a pass that's open or can be reopened. A new plate or a backup is also refused if a
+row has no stays.
 
 ## Choices that the brief left open
 
@@ -183,6 +202,7 @@ new plate or a backup is also refused if a row has no stays.
 - A call that isn't placed is never listed with a stay that has been removed. If all of its stays have
   gone, it's listed with the nearest one on either side. A stay that's added counts as one that the
   pass skipped, so it's listed only if it lies between two that are.
+- "Added B2." is shown and spoken. The voice goes on to give the inspector's place, if that has changed.
 - A block can be marked from both sides at once, and its corner may be at a gap. "Mark" and "Clear"
   settle the earlier entries even if every stay was already that way.
 - Clearing a mark never moves the cursor back to a row, or reopens a round that's over. A round that's
@@ -207,10 +227,10 @@ new plate or a backup is also refused if a row has no stays.
     stet release                     # writes the site to site/dist
 
 It's all in site/src. Read the rules first: `pattern`, `call`, `reach`, `logbook`, `sounding`,
-`moves`, `groups`, `suspects`, `strays`, `survey`, `work_list` and `frame`. The saved plates are in
-`shelf`, and the views start at `app`.
+`moves`, `plate`, `groups`, `suspects`, `strays`, `survey`, `work_list` and `frame`. The saved plates
+are in `shelf`, and the views start at `app`.
 
 The page uses Stet's look, icons, tabs, menus, dialogs, toasts, shortcuts, uploads, data table and
 zoomable frame. The sounding screen does without that frame, since a zoomed plate could hide the
-cursor. A stay or a corner is named in a plain field and not the combobox, since its whole name is at
-most three characters.
+cursor. A stay, a place or a corner is named in a plain field and not the combobox, since its whole
+name is at most three characters.
