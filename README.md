@@ -68,6 +68,13 @@ the next examination.
 
 ## The rules, and what's proved
 
+A *pass* is one trip along a row, and a *round* is one trip over the plate from one side. A *test* is a
+stay's call in a pass that counted right, or a retest. A *bad* call is doubtful or broken, and a
+*suspect* is a stay with a bad test. A *mark* says that a stay is out of reach from one side.
+
+The proofs know only which keys were pressed. If one call is missed and another is doubled in the same
+row, it counts right, and the calls between them go to the wrong stays.
+
 **A stay keeps its identity from either side.** Its name is its row's letter and its column's number,
 counted from the left inside the firebox. It's proved that a stay's positions in the two views are
 mirror images, with the numbers rising to the right from inside, that no two stays share a position or
@@ -78,9 +85,9 @@ a name, and that writing one stay's note changes no other's.
   adds, loses or alters a call.
 - In a row that counts right, each call becomes a test of the stay that the cursor was on, except
   for "Can't reach", which becomes none.
-- The next row starts with no calls, from the other end. It's the next one down that has a stay in
-  reach and that the round hasn't been along, going on at the top after the last, and the round is
-  over only when there's none.
+- The next row starts with no calls, from the other end. The cursor goes down the plate and then on
+  from the top, passing over rows that this round has been along or that have nothing in reach. The
+  round is over only when no row is left.
 - A new round begins at the inspector's left, in the top row that has a stay in reach, and never takes
   an earlier round's number.
 
@@ -114,13 +121,14 @@ retested, and each pass along its row either skipped it or had "Can't reach" in 
   pass began.
 - A miscounted pass gives no stay a result, and no call is taken until someone chooses what to do. An
   extra call never spills into the next row.
-- Each doubtful or broken call in a miscounted or open row is among the findings, even after the row
-  is tapped again, with just the stays of that row that it could belong to. Those are counted along
-  the stays that were in reach, and take in any that were skipped or added between them. They leave
-  out any that have been removed, and if that leaves none, the nearest on either side stand in. That
-  supposes that the row's slips were all missed calls or all doubled ones, and that an open row has
-  missed none. A call that came after the row's last stay in reach is flagged, since it may be from
-  the next row.
+- Each bad call in a miscounted or open row is kept as "not placed". One from a miscounted row stays
+  so, even after the row is tapped again.
+- Such a call is listed with a run of stays. The run has each stay in reach that the call could be for,
+  if the row's slips were all missed calls or all doubled ones. An open row is taken to have missed none.
+- A stay that was skipped, or added later, is listed only if it lies inside that run, so **the stay
+  that's really bad may not be named.** A removed stay is left out, and if the whole run has gone, the
+  nearest stay on either side is listed.
+- A bad call that came after the row's last stay in reach is flagged, since it may be from the next row.
 
 **When two tests disagree, both are kept and the worse is displayed.** It's proved that:
 - A stay's record has each of its tests and retests, with its round, side and call, and nothing else.
@@ -136,7 +144,9 @@ six if the rows are staggered, and that any two neighboring suspects are in the 
 cluster is two or more suspects in one piece, and touches no other. They're numbered by most broken
 stays, and then by size.
 
-**The report leaves nothing out.** It's proved that:
+**The report leaves nothing out, but a printout can.** The "Print" button drops most of a long work
+list, from about 84 lines, so **print with Ctrl+P** until that's mended (see REVIEWS.md). Of the report
+as it's worked out, it's proved that:
 - Every stay that a test called doubtful or broken is on the work list, with its worst call, its
   cluster, its note and a line for each of its tests.
 - Every bad call that isn't placed is on it too, and so is every stay that has a note.
@@ -145,10 +155,13 @@ stays, and then by size.
 - A stay with no result that's marked from both sides is on the work list as out of reach, and a
   notice goes under the totals.
 - **The sheet looks complete only if every stay has a result or is on the work list as out of reach.**
-- There's a warning that the test isn't complete just when that isn't so, when a row is unconfirmed or
-  open, when one that has a stay in reach isn't tapped, or when rows have been ended from both sides
-  and one isn't confirmed from a side that can reach it. A row is confirmed from a side when its
-  latest ended pass from that side counted right, in whichever round.
+  One result, from either side, is enough for a stay.
+- The sheet warns that the test isn't complete in these cases, and no others:
+  - A stay has no result, and isn't marked from both sides.
+  - A row is unconfirmed or open, or has a stay in reach and hasn't been tapped.
+  - Rows have been ended from both sides, and a row isn't confirmed from a side that can reach it. It's
+    confirmed from a side if its latest ended pass from there counted right, in whichever round, even
+    if every call was "Can't reach".
 - The warning names each unconfirmed row. Its lists of the rows that each side lacks, and of the stays
   still to tap, are only tested.
 
@@ -161,12 +174,13 @@ neighbor that isn't a suspect. Where they're printed less than about 20 px apart
 finer, and broken and doubtful stays are larger and edged in black. Their size is tested, and the rest
 was judged from pictures in color and in gray.
 
-**Where the proofs stop.** Apart from deleting, they're about the values that the screens are given,
-and about calls that return, so they don't rule out a panic. These are only tested:
+**Where the proofs stop.** Apart from deleting, they're about what the page works out, and not what it
+shows, saves or prints. They don't rule out a crash. The "Print" button is neither proved nor tested.
+These are only tested:
 - that a key or a button makes its move, that the result is saved, and that nothing else overwrites or
   removes a saved plate, as when another is deleted or its names are edited
 - that a visit ends when its tab leaves the plate. Going to another site and back was tried by hand.
-- which places have a stay, and whether a row is open, since the claims ask the code for both
+- which places have a stay, and whether a row is open. The proofs take the code's word for both.
 - that the screens and the printed sheet draw what they're given, in the right place, and offer only
   the rows in reach
 - which stays are lit as tapped in this round, and the marks that a card gives
