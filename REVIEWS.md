@@ -71,3 +71,80 @@ listened to the voice. Nothing else went wrong in:
 - Backups that were opened after a delete, opened twice, cut short, doubled or empty.
 - The number pad, keys with Shift, Ctrl or Alt, double clicks and taps in dialogs at five sizes, odd and
   long names, and printing in dark mode.
+
+## 2027-01-08, a second review, at 0b257ce
+
+Three more bugs. The code is as it was, so the two above are still open. Cases are written as above.
+
+### Bugs
+
+**1. After a reload, a tab can be on another plate, and its calls go into that plate's record.**
+
+- Input: set up a 2 by 3 named "One", and press `111.`. Set up another named "Two", and close the tab.
+  Open the page in a new tab, which comes up on "Two", and press `111.`. In a second tab, click "All
+  plates" and then "One", just to look, and close that tab. Reload the first tab, and press `131.`.
+- Right answer: the first tab is still on "Two", whose B2 is broken, and "One" is unchanged. SPEC.md
+  says that the page keeps the inspector's place, and setup.tests has "opening another plate in another
+  tab doesn't redirect this one's calls".
+- What it did: the tab came back on "One", with the keys on and the cursor on B3 as before. Only the
+  title differed, and the voice said "Count agrees." B2 of "One" is now broken, in a confirmed row, and
+  once the plate is left that can't be taken back. "Two" has "0 to judge".
+- A plate made by "New plate with this pattern…" keeps its original's names, so even the title can be
+  the same. A tab in which "Two" had been picked from the list stayed on it.
+
+**2. On a phone, a key press scrolls the page, and the next press in that spot is on another key.**
+
+- Input: a touch screen with 390 by 664 for the page, as on a phone whose browser shows its bars. Tap
+  "Try the example", and don't scroll. Tap the middle of "Sound" seven times, in the same spot.
+- Right answer: row E goes from 11 calls to 18, and the page says "End of row Echo." The assistant
+  finds the keys by feel, and app.tests has "the keys never move under a finger".
+- What it did: the first tap counted, and the page jumped by 119 px, which put "Take back" under the
+  finger. The other six taps each erased a call. Row E was left with 6, and the cursor on E12.
+- The other keys do the same. On a 6 by 10 opened from the list, two taps on "Doubtful" entered doubtful
+  and "Can't reach". With eight sound calls after them the row was confirmed, with no cluster, and A2
+  was "Still to tap" and not on the work list. Two taps on "Broken" ended the row 9 short. The voice
+  does say what was entered.
+- The taps went wrong at 360 by 640, 375 by 667 and 412 by 700 too, and with a mouse at 683 by 600. At
+  390 by 740 and 390 by 800, the page moved too little to matter.
+- "Begin sounding" also leaves a small screen scrolled down past the plate. At 375 by 553, the first tap
+  then moved the page the other way, and four more in that spot hit no key.
+
+**3. "Download a backup" saves nothing if the plate's names are very long and not in Latin letters.**
+This one will be rare.
+
+- Input: give both "Locomotive" and "Plate name" 60 of "Я", or 42 of "機". The fields allow 60. Choose
+  "Download a backup".
+- Right answer: a file is saved, or the page says that none was.
+- What it did: no file was saved, and the page said nothing. It worked with 55 of "Я", 38 of "機" and 60
+  of "x". This was on Linux.
+
+### For the owner to decide
+
+1. **Should the page work with no network?** Once it's loaded, all three screens do. But a reload while
+   offline gives the browser's error page, so the test can't go on and no backup can be made until the
+   network is back. Opened from a file, it says "Put it on a web server." README.md says only that it
+   needs no server.
+2. **Should the list tell a plate from an older backup of it?** 2 by 3: `131.111.`, download a backup,
+   sound it from outside with `111.111.`, and open the backup. The list has two entries that read alike,
+   word for word, and only one has round 2. Deleting the wrong one can't be undone.
+3. **Should a name that nobody typed follow the kind of plate?** Begin a "Left side" with no name, choose
+   "New plate with this pattern…", and change the kind to "Right side". The form's name stays "Left side",
+   so the right side's sheet is titled "Left side", and nothing on it says "Right side".
+
+### What was tried
+
+All of it was on the built page in Chromium 156. Phones were Chromium's emulation with touch events, and
+not real ones. Nobody listened to the voice. Nothing else went wrong in:
+
+- Scrolling through a work list of 1,560 lines, and one of 180 on a phone, and sorting a short one by each
+  column. By DevTools' `Page.printToPDF`, the 1,560 printed whole on Letter, and the 180 on A4, A5 and
+  sideways too.
+- The setup form, with clicks and drags while zoomed, a double click on "Begin sounding", and sizes that
+  are blank, 0, 27, negative or not whole.
+- Notes that were edited in the middle, typed through an input method, cut at the limit or full of markup.
+- Digits while the menu or the question about deleting is up, which aren't calls, and a French keyboard,
+  which needs Shift for them.
+- Backups with a byte order mark or new line ends, which open, and UTF-16, 30 MB of noise and deep
+  nesting, which are refused.
+- 121 saved plates of 18 by 32, where a key took about 25 ms and the list 0.7 s, and three other locales
+  and time zones.
