@@ -1,4 +1,5 @@
 """Plates to print, and what their printouts have to show."""
+import base64
 import re
 
 from .pdf import page_texts
@@ -30,6 +31,11 @@ def plate(rows, columns, keys, hidden_rows=()):
 def by_button(tab):
     tab.click("Print")
     return tab.saved_pdf()
+
+
+def by_browser(tab):
+    """Prints as Ctrl+P does, with none of the page's own code asked first."""
+    return base64.b64decode(tab.send("Page.printToPDF")["data"])
 
 
 def work_pages(pdf):
