@@ -14,6 +14,24 @@ import ./work_list {
 }
 
 pub view Report(plate: Plate, survey: Survey) {
+  // Only the lines in view are drawn at first, which keeps a long work list quick to open. This
+  // never goes back, since a browser may lay its printout out again after saying that it's done.
+  var draws_every_line = false
+
+  task notice_printing {
+    await Window.wait_for(["beforeprint"])
+    @draws_every_line = true
+  }
+
+  // The page can't be redrawn during a call to print, so the lines have to be there before it.
+  action print() {
+    skip if running
+
+    @draws_every_line = true
+    await next_draw()
+    Window.print()
+  }
+
   frame = Frame.for_sheet(survey.pattern, plate.kind)
 
   <article class="paper light" class.crowded={frame.is_crowded()}>
@@ -24,7 +42,7 @@ pub view Report(plate: Plate, survey: Survey) {
         <p class="muted">"Begun {locale.moment_date(plate.begun)}"</p>
         <p class="muted rounds">{round_summaries(plate.sounding.log).join(" ")}</p>
       </div>
-      <button class="primary" on.click={Window.print()}><Icon name={icons.printer}/>"Print"</button>
+      <button class="primary" on.click={print()}><Icon name={icons.printer}/>"Print"</button>
     </header>
     <Tally survey={survey}/>
     if not_placed_notice(survey.strays) is some(notice) {
@@ -45,7 +63,7 @@ pub view Report(plate: Plate, survey: Survey) {
     <Legend/>
     <section class="work">
       <h3>"Work list for {plate.title()}"</h3>
-      <WorkTable items={work_items(plate, survey)}/>
+      <WorkTable items={work_items(plate, survey)} draws_every_line={@draws_every_line}/>
     </section>
     <footer>
       <p class="muted">
@@ -69,7 +87,7 @@ view Unfinished(lines: List<Text>) {
   </div>
 }
 
-view WorkTable(items: List<Item>) {
+view WorkTable(items: List<Item>, draws_every_line: Bool) {
   live columns = [
     data_table.column("place", "Stay", width: 140, cell_class: "wrap"),
     data_table.column("call", "Called", width: 105),
@@ -90,8 +108,22 @@ view WorkTable(items: List<Item>) {
     label="Work list"
     empty="Nothing has been called doubtful or broken."
   >
-    view cell(item, field) { <WorkCell item={item} field={field}/> }
+    view body() {
+      if draws_every_line {
+        for index, row in @table.page key row.id {
+          <WorkRow table={@table} index={index} row={row}/>
+        }
+      } else {
+        <data_table.Rows table={@table}>
+          view row(index, row) { <WorkRow table={@table} index={index} row={row}/> }
+        </data_table.Rows>
+      }
+    }
   </data_table.Table>
+}
+
+view WorkRow(table: data_table.table<Item>, index: Size, row: data_table.Row<Item>) {
+  <data_table.TableRow table={table} index={index} row={row} cell={WorkCell}/>
 }
 
 view WorkCell(item: Item, field: Str) {
