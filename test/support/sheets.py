@@ -28,6 +28,12 @@ def plate(rows, columns, keys, hidden_rows=()):
     }
 
 
+def retest(backup, row, column, keys):
+    backup["sounding"]["log"].setdefault("retests", []).extend(
+        {"stay": {"row": row, "column": column}, "side": "inside", "call": CALLS[key]}
+        for key in keys)
+
+
 def by_button(tab):
     tab.click("Print")
     return tab.saved_pdf()
