@@ -5,6 +5,8 @@ import re
 from .pdf import page_texts
 
 CALLS = {"1": "sound", "2": "doubtful", "3": "broken"}
+TITLE = "WORKLISTFOROTHERPLATE"
+FOOTER = "Wheretestsdisagree.*SignedDate"
 HEADER = "StayCalledClusterTestsandnotesInspector’sdecision"
 BOXES = "RenewWatchAccept"
 
@@ -39,17 +41,17 @@ def by_button(tab):
     return tab.saved_pdf()
 
 
-def by_browser(tab):
+def by_browser(tab, **paper):
     """Prints as Ctrl+P does, with none of the page's own code asked first."""
-    return base64.b64decode(tab.send("Page.printToPDF")["data"])
+    return base64.b64decode(tab.send("Page.printToPDF", **paper)["data"])
 
 
 def work_pages(pdf):
-    """The text of each page from the work list on, without the table's header."""
+    """The text of each page from the work list on, without the headings and the signature."""
     pages = [text.replace(HEADER, "") for text in page_texts(pdf)]
     assert all(pages), "a page is blank"
-    first = next(at for at, text in enumerate(pages) if text.startswith("WORKLISTFOR"))
-    return pages[first:]
+    first = next(at for at, text in enumerate(pages) if TITLE in text)
+    return [re.sub(f"{TITLE}|{FOOTER}", "", text) for text in pages[first:]]
 
 
 def check_lines(pdf, places):
