@@ -32,7 +32,7 @@ footer { font-size: 0.8rem }
   .not-placed, .out-of-reach, .unfinished { padding-block: 0.1rem; font-size: 0.8rem }
   header .muted { display: inline; margin-right: 0.6em }
   button { display: none }
-  figure, footer { break-inside: avoid }
+  figure, footer, .work :global(tr) { break-inside: avoid }
   .work { break-before: page }
   .boxes { flex-wrap: nowrap; white-space: nowrap }
 
