@@ -6,6 +6,7 @@ import widgets/toasts
 import ./draft { Draft }
 import ./plate_list { PlateList }
 import ./plate_menu { OpenBackup, PlateMenu }
+import ./save_warning { SaveWarning }
 import ./setup { Setup }
 import ./shelf
 import ./speaker { BrowserSpeaker, Speaker }
@@ -32,11 +33,8 @@ view Page() {
   <div class="app" on.keydown={press_key(event)}>
     <Masthead/>
     <main>
-      if shelf.cannot_save {
-        <p class="alert danger" role="alert">
-          "This browser isn’t saving your work. Download a backup before you leave. Until this clears, changes made in another tab may be lost."
-        </p>
-      }
+      // The sounding screen has its own place for this, where it doesn't push the keys down.
+      if not (@is_at_work and workspace.is_at_the_keys) { <SaveWarning/> }
       if @setting_up is some(start) {
         <Setup start={start} on.change={@saved_draft.set(value)} on.close={@saved_draft.set(none)}/>
       } else if shelf.open_plate is some(plate) {

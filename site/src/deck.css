@@ -1,10 +1,11 @@
-.counter { display: grid; gap: 0.3rem }
+/* It's out of the flow, so that the keys stay put however its words wrap. */
+.counter { position: absolute; inset: 0; display: grid; align-content: start; gap: 0.3rem; overflow-y: auto }
 p { margin: 0 }
 .heading { font-size: 1rem; font-weight: 600 }
 .place { font: 700 var(--place-size) / 1.05 var(--font-heading); font-variant-numeric: lining-nums }
 .over .place { color: var(--broken) }
 
-/* There's always room for two lines, so that the keys never move under a finger. */
+/* There's always room for two lines, so that the tape doesn't jump. */
 .advice { min-height: 2lh; color: var(--muted-foreground) }
 
 .tape { display: flex; gap: 2px; height: 1.4rem; overflow: hidden }
@@ -17,7 +18,9 @@ p { margin: 0 }
 .tape .extra { background-image: repeating-linear-gradient(45deg, #0009 0 3px, transparent 3px 6px) }
 
 .keys, .row-keys { display: grid; grid-auto-columns: 1fr; grid-auto-flow: column; gap: 0.5rem }
-button { touch-action: manipulation; user-select: none }
+
+/* A key that sank or shrank as it was pressed would miss a press at its edge. */
+button { scale: none; touch-action: manipulation; user-select: none }
 .row-keys button { flex-direction: column; gap: 0.1rem; min-height: 3rem; padding: 0 0.3rem; line-height: 1.2; text-align: center; white-space: normal }
 
 .key {
@@ -34,7 +37,7 @@ button { touch-action: manipulation; user-select: none }
   font-size: 1.05rem;
 }
 .off .key { filter: grayscale(1); opacity: 0.4 }
-.key:active { box-shadow: none; translate: 0 4px }
+.key:active { box-shadow: none; background: color-mix(in srgb, var(--tone) 40%, var(--card)) }
 .key :global(.call-icon) { font-size: 1.8rem }
 .key-sound { --tone: var(--sound) }
 .key-doubtful { --tone: var(--doubtful) }

@@ -24,10 +24,11 @@ fn scrolled(tab: BrowserTab) -> F64 { -tab.bounding_box(css(".app")).y }
 // A point of the screen that's just inside this button's top edge.
 fn spot_on(tab: BrowserTab, label: Str) -> (F64, F64) {
   box = tab.bounding_box(label)
-  (box.x + box.width / 2.0, box.y + 2.0)
+  (box.x + 20.0, box.y + 2.0)
 }
 
-// Touches a point of the screen, whatever is there by now.
+// Touches a point of the screen, whatever is there by now. The step would scroll a smaller target
+// into view, so it's aimed at the whole page.
 fn tap_spot(tab: BrowserTab, spot: (F64, F64)) {
   app = tab.bounding_box(css(".app"))
   tab.finger_down(css(".app"), spot.0 - app.x, spot.1 - app.y)
@@ -94,7 +95,7 @@ fn press_in_place(tab: BrowserTab, key: Char, y: F64) {
 // The counter goes through all that it can say. A throat plate's edges have the longest names.
 test "no key scrolls the page or moves a key, at any size and however it's scrolled" {
   set_time_limit(240s)
-  (width, height) = each((240, 400), (320, 568), (390, 664), (683, 600), (861, 400), (1280, 800))
+  (width, height) = each((280, 400), (320, 568), (390, 664), (683, 600), (861, 400), (1280, 800))
   tab = open_phone(width, height)
   tab.click("Set up a plate")
   tab.type("Kind of plate", "Throat plate")

@@ -1,4 +1,5 @@
 // The screen that the assistant works at while the inspector taps.
+import browser
 import icons { Icon }
 import widgets/shortcuts { Command }
 import ./announcements { announcement, spoken_place }
@@ -13,6 +14,7 @@ import ./pattern { Side }
 import ./plate { Plate }
 import ./prompts { Miscount, RoundOver }
 import ./reach_dialog { ReachDialog }
+import ./save_warning { SaveWarning }
 import ./shelf
 import ./speaker { Speaker }
 import ./survey { Survey }
@@ -23,7 +25,13 @@ import ./voice { VoiceSwitches }
 var listener = shortcuts.Listener()
 
 // Each control hands the focus back, so that Enter ends the row and doesn't press it again.
-pub fn focus_deck() { Window.focus("deck") }
+// Window.focus would also scroll, and put another key under the finger.
+pub action focus_deck() {
+  restart if running
+
+  await next_draw()
+  if document.get_element_by_id("deck") is some(deck) { deck.focus(prevent_scroll: true) }
+}
 
 fn make(move: Move) {
   before = shelf.open_plate else return
@@ -92,6 +100,7 @@ view LivePlate(plate: Plate, survey: Survey, side: Side, on.turn: Side) {
       </Drawing>
     </Turntable>
     <div class="wide-only"><Legend shows_progress={true}/></div>
+    <div class="over-plate"><SaveWarning/></div>
   </figure>
 }
 

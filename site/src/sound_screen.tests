@@ -178,8 +178,9 @@ test "when the cursor stops, all that's offered is in sight, and none of it is w
   (width, height) = each((320, 780), (360, 780), (820, 1180), (1280, 800))
   tab.resize(width, height)
 
-  // The first call scrolls the keys into sight.
-  press_all(tab, "1<")
+  // The assistant scrolls just far enough to see the keys.
+  deck = tab.bounding_box(css("#deck"))
+  tab.scroll_by(css("html"), 0.0, max(deck.y + deck.height - F64(height), 0.0))
   keys =
     ["Sound", "Doubtful", "Broken", "Can't reach", "End row"].map(label => tab.bounding_box(label))
   others = css("button:not(.key, [aria-label='End row'])")

@@ -14,6 +14,7 @@ table Screen | label: Str {
 }
 
 var screen = Screen.sounding
+pub live is_at_the_keys = @screen == :sounding
 
 task open_at_the_keys {
   restart on shelf.open_id
@@ -23,18 +24,18 @@ task open_at_the_keys {
 
 // A key is a call only while the cursor is in sight.
 pub fn press_key(event: KeyEvent) {
-  if @screen == :sounding { sound_screen.press_key(event) }
+  if @is_at_the_keys { sound_screen.press_key(event) }
 }
 
 pub fn focus_keys() {
-  if @screen == :sounding { sound_screen.focus_deck() }
+  if @is_at_the_keys { sound_screen.focus_deck() }
 }
 
 // A tab that's clicked would otherwise keep the focus, and Enter wouldn't end the row.
 action return_to_the_keys() {
   restart if running
 
-  await until @screen == :sounding
+  await until @is_at_the_keys
   sound_screen.focus_deck()
 }
 
@@ -50,6 +51,9 @@ pub view Workspace(plate: Plate) {
     }
   }
 
+  // The form or the list that led here may have been scrolled.
+  task open_at_the_top { Window.scroll("html", 0, 0) }
+
   <div class="plate-bar">
     <h1>{plate.title()}</h1>
     <tabs.Tabs
@@ -58,7 +62,7 @@ pub view Workspace(plate: Plate) {
       items={Screen.all}
       selected={@screen}
       on.select={@screen = value}
-      on.pointerup={return_to_the_keys()}
+      on.mouseup={return_to_the_keys()}
     >
       view label(choice) { {choice.label} }
     </tabs.Tabs>

@@ -1,0 +1,1 @@
+.alert { margin-bottom: 0.5rem }
