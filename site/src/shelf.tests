@@ -1,0 +1,60 @@
+import test_tabs { BrowserTab, css, open_tab }
+import ./page_helpers { drawn_call, place, press_all, set_up }
+import ./speaker { Speaker }
+import ./call { Call }
+
+data Silence {}
+
+Silence is Speaker {
+  fn say(self, _words: Str) {}
+  fn ring(self, _call: Call) {}
+}
+
+with test_tabs, Speaker = Silence {}
+
+// Goes from the list to a new plate with this name.
+fn add_plate(tab: BrowserTab, name: Str) {
+  set_up(tab, 2, 3)
+  tab.type("Plate name", name)
+  tab.click("Begin sounding")
+}
+
+fn pick(tab: BrowserTab, name: Str) {
+  if tab.is_visible("All plates") { tab.click("All plates") }
+  tab.click(css("strong", text: name))
+}
+
+// The open plate's name, or none on the list.
+fn shown(tab: BrowserTab) -> Text? { tab.texts(css(".plate-bar h1")).first() }
+
+test "a tab that came up on a plate is on it after a reload, though another has opened a different one" {
+  set_time_limit(120s)
+  earlier = open_tab("/")
+  add_plate(earlier, "One")
+  press_all(earlier, "111.")
+  earlier.click("All plates")
+  add_plate(earlier, "Two")
+  earlier.close()
+
+  tab = open_tab("/")
+  press_all(tab, "111.")
+  other = open_tab("/")
+  pick(other, "One")
+  other.close()
+  tab.reload()
+  press_all(tab, "131.")
+  expect shown(tab) == "Two" and drawn_call(tab, "B2") == "broken"
+  pick(tab, "One")
+  expect place(tab) == "B3" and drawn_call(tab, "B2") == "none"
+}
+
+test "a tab that came up on the list is on it after a reload, though another has opened a plate" {
+  set_time_limit(120s)
+  other = open_tab("/")
+  add_plate(other, "One")
+  other.click("All plates")
+  tab = open_tab("/")
+  pick(other, "One")
+  tab.reload()
+  expect shown(tab) is none and tab.count(css(".progress")) == 1
+}
