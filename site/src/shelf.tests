@@ -58,3 +58,40 @@ test "a tab that came up on the list is on it after a reload, though another has
   tab.reload()
   expect shown(tab) is none and tab.count(css(".progress")) == 1
 }
+
+type Slot = first | second | third
+type Name = one | two
+type Step = new_tab(Slot) | reload(Slot) | pick(Slot, Name) | go_to_list(Slot)
+type Steps = List<Step> where it.size <= 8
+
+// Only a tab's own clicks move it. A new one comes up wherever the latest click in any tab led.
+test "whatever other tabs do, each stays where it was" (steps: Steps) {
+  set_time_limit(240s)
+  setter = open_tab("/")
+  add_plate(setter, "one")
+  setter.click("All plates")
+  add_plate(setter, "two")
+  setter.close()
+
+  var latest: Text? = "two"
+  var tabs = Slot.all.map(_ => open_tab("/")), places = List.filled(3, latest)
+  for step in steps + Slot.all.map(slot => Step.reload(slot)) {
+    match step {
+      :new_tab(slot) => {
+        tabs[Int(slot)].close()
+        (tabs[Int(slot)], places[Int(slot)]) = (open_tab("/"), latest)
+      }
+      :reload(slot) => tabs[Int(slot)].reload()
+      :pick(slot, name) => {
+        pick(tabs[Int(slot)], name.name)
+        (places[Int(slot)], latest) = (name.name, name.name)
+      }
+      :go_to_list(slot) => if places[Int(slot)] is not none {
+        tabs[Int(slot)].click("All plates")
+        (places[Int(slot)], latest) = (none, none)
+      }
+    }
+
+    expect tabs.map(shown) == places
+  }
+}
