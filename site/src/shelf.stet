@@ -11,6 +11,9 @@ live plates = storage.records<Plate>("plates", shows_notice: false)
 // Each tab remembers its own, so that opening a plate elsewhere never redirects this tab's calls.
 pub var open_id = Storage.get(:tab, open_key) else Storage.get(:local, open_key) else ""
 
+// A new tab comes up where any tab last went, and that's its own from then on.
+task remember_first_plate { _ = Storage.set(:tab, open_key, @open_id) }
+
 // This is kept only in memory, so that no other tab has it, and nor has this one after a reload.
 pub var visit = Visit { id: page.uuid() }
 

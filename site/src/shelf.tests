@@ -1,3 +1,4 @@
+import random
 import test_tabs { BrowserTab, css, open_tab }
 import ./page_helpers { drawn_call, place, press_all, set_up }
 import ./speaker { Speaker }
@@ -62,11 +63,26 @@ test "a tab that came up on the list is on it after a reload, though another has
 type Slot = first | second | third
 type Name = one | two
 type Step = new_tab(Slot) | reload(Slot) | pick(Slot, Name) | go_to_list(Slot)
-type Steps = List<Step> where it.size <= 8
+
+// A session is slow to set up, so there are a few long ones.
+fn drawn_steps(seed: u64) -> List<Step> {
+  var dice = random.new(seed)
+  List.filled_by(30, _ => {
+    slot = Slot.all[dice.below(3)]
+    match dice.below(6) {
+      0 => Step.new_tab(slot)
+      1 => :pick(slot, :one)
+      2 => :pick(slot, :two)
+      3 => :go_to_list(slot)
+      else => :reload(slot)
+    }
+  })
+}
 
 // Only a tab's own clicks move it. A new one comes up wherever the latest click in any tab led.
-test "whatever other tabs do, each stays where it was" (steps: Steps) {
+test "whatever other tabs do, each stays where it was" {
   set_time_limit(240s)
+  steps = drawn_steps(each(1, 2, 3, 4))
   setter = open_tab("/")
   add_plate(setter, "one")
   setter.click("All plates")
