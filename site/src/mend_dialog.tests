@@ -192,3 +192,21 @@ test "on a phone, the notice of a change covers none of the keys" {
   notice = tab.bounding_box(css("[data-kind=success]"))
   expect not tab.bounding_boxes(css("#deck button")).any(key => key.overlaps(notice))
 }
+
+test "a stay that's added at a row's end is listed for a call that may have been its own" {
+  set_time_limit(120s)
+  (rows, gap, keys, listed, directions) = each(
+    (1, "A1", "3111.", "A1 or A2", "or close by"),
+    (1, "A1", "1311.", "A2 or A3", "or close by"),
+    (1, "A4", "1113.", "A3 or A4", "or close by, or in the next row tapped"),
+    (2, "B4", "1111.3111.", "B3 or B4", "or close by"),
+  )
+  tab = open_with_gap(rows, 4, gap)
+  press_all(tab, keys)
+  mend(tab, gap)
+  tab.click("Report")
+  expect tab.texts(css(".item-place")) == [listed] and tab.texts(css("td small")) == [directions]
+  expect tab.texts(css(".item-call")) == ["Broken"]
+  expect totals(tab) == "{4 * (rows - 1)}, 0, 0, 1, 4, 0, {rows - 1} of {rows}"
+  expect tab.is_visible("Row {gap[..1]} is unconfirmed, with 4 calls for 3 stays.")
+}

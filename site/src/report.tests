@@ -256,6 +256,25 @@ test "an extra call that's broken may be for the stay that was skipped" {
   expect tab.is_visible("A broken call that isn’t placed may belong to this stay.")
 }
 
+test "a row's first call may be for a stay that was skipped at its start, unless the row is short" {
+  set_time_limit(120s)
+  (keys, listed, left, width) = each(
+    ("3111111111", "A1 to A6", "-16", "232"),
+    ("3111111111.", "A1 to A6", "-16", "232"),
+    ("3111.", "A6 or A7", "184", "72"),
+  )
+  tab = open_grid(1, 10)
+  mark(tab, "A1 A5", "Inside")
+  press_all(tab, keys)
+  tab.click("Report")
+  expect column(tab, "place") == listed and column(tab, "call") == "Broken"
+  ring = css(".seen-inside rect.stray")
+  expect tab.attribute(ring, "x") == left and tab.attribute(ring, "width") == width
+  show_card(tab, "A1")
+  expect tab.is_visible("A broken call that isn’t placed may belong to this stay.")
+    == listed.starts_with("A1")
+}
+
 test "stays that are out of reach from both sides are listed, and leave the test complete" {
   set_time_limit(120s)
   tab = open_grid(2, 3)
