@@ -1,7 +1,7 @@
 // A bad call in a miscounted row can't be pinned on one stay, but it mustn't be forgotten either.
 import ./call { Call }
 import ./logbook { Pass }
-import ./pattern { Pattern, Row, Stay }
+import ./pattern { End, Pattern, Row, Stay }
 
 // The call at `position` in its pass. `near` has the stays of its row that it could belong to.
 // One that came after the row's last stay may be from the next row, if nobody ended this one.
@@ -160,4 +160,28 @@ pub fn strays_in_open(pattern: Pattern, pass: Pass) -> List<Stray> {
   claim every stray in result { is_stray_of(stray, pattern, pass, surplus) }
 
   bad_calls(pattern, pass, max(pass.calls.size, pass.route(pattern).size))
+}
+
+// How far along its row a stay is, for a hammer that begins at this end.
+spec fn along(stay: Stay, from: End) -> Int {
+  if from == :low { stay.column } else { -stay.column }
+}
+
+// `tapped` has the stay that each call was really for. The hammer never turned back, and missed no
+// stay in reach. It may have tapped any that were skipped or have been added since, or some twice.
+pub spec fn missed_none(tapped: [Stay], pattern: Pattern, pass: Pass) -> Bool {
+  tapped.size == pass.calls.size
+    and (every stay in tapped { stay.row == pass.row })
+    and (every stay in pass.route(pattern) { tapped.has(stay) })
+    and every later in 0..tapped.size {
+      every earlier in 0..later {
+        along(tapped[earlier], pass.from) <= along(tapped[later], pass.from)
+      }
+    }
+}
+
+pub proof fn names_tapped_stay(stray: Stray, pattern: Pattern, pass: Pass, tapped: [Stay]) {
+  require missed_none(tapped, pattern, pass) and pass.surplus(pattern) > 0
+  require is_stray_of(stray, pattern, pass, pass.surplus(pattern))
+  claim if pattern.has(tapped[stray.position]) { stray.near.has(tapped[stray.position]) }
 }

@@ -1,5 +1,4 @@
 import ./helpers { names, pass_on, stay }
-import ./pattern { End }
 
 fn places(pass: Pass) -> List<Text> {
   strays_in(Pattern { rows: 1, columns: 5 }, pass).map(stray => names(stray.near))
@@ -35,6 +34,25 @@ test "wherever calls are missed, or doubled, the stay that's really broken is li
   strays = strays_in(pattern, pass_on("A", keys.join(""), from: from))
   expect strays.size == keys[broken].size
   expect strays.all(stray => stray.near.has(stay(route[broken])))
+}
+
+type Fate = in_reach | skipped | skipped_but_tapped
+
+// This too acts it out. Each of five stays has each fate, and every call is broken.
+test "whichever skipped stays are tapped, each call is listed with the stay that it was for" {
+  pattern = Pattern { rows: 1, columns: 5 }
+  (fates, from) = (List.filled_by(5, _ => Fate.all[each(0..3)]), each(End.low, End.high))
+  tapped = pattern.route(0, from).filter(it => fates[it.column] != :skipped)
+  pass = Pass {
+    ..pass_on("A", "b".repeat(tapped.size), from: from),
+    skipped: pattern.stays().map(it => it.column).filter(column => fates[column] != :in_reach),
+  }
+
+  if not fates.has(:skipped_but_tapped) { return }
+  for strays in [strays_in(pattern, pass), strays_in_open(pattern, pass)] {
+    expect strays.size == tapped.size
+    expect strays.all(stray => stray.near.has(tapped[stray.position]))
+  }
 }
 
 test "a call is counted along the stays in reach, and may be for one that was skipped between" {

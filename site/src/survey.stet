@@ -1,10 +1,12 @@
 // All that the screens and the report say about a plate, worked out once so that they agree.
 import ./call { Call }
-import ./logbook { RowState, was_called }
+import ./logbook { Pass, RowState, was_called }
 import ./pattern { Pattern, Stay }
 import ./reach { OutOfReach }
 import ./sounding { Sounding }
-import ./strays { Stray, has_bad_calls, is_stray_of, strays_in, strays_in_open }
+import ./strays {
+  Stray, has_bad_calls, is_stray_of, missed_none, names_tapped_stay, strays_in, strays_in_open,
+}
 import ./suspects { Cluster, Suspect, find_clusters, list_suspects }
 
 pub data Mark { key stay: Stay, call: Call?, is_disputed: Bool }
@@ -85,3 +87,29 @@ pub fn Survey.new(sounding: Sounding) -> Survey {
 pub fn Survey.count(self, call: Call?) -> Int { @marks.count(mark => mark.call == call) }
 
 pub fn Survey.confirmed_rows(self) -> Int { @rows.count(state => state == :confirmed) }
+
+// If a row ran over just by extra taps, the inspector is sent to the stay that was really bad,
+// unless it has been removed.
+pub proof fn overrun_hides_no_stay(sounding: Sounding, pass: Pass, tapped: [Stay], at: Size) {
+  spec pattern = sounding.log.pattern
+
+  require sounding.log.passes.has(pass) or (sounding.stage == :tapping and sounding.pass == pass)
+  require missed_none(tapped, pattern, pass) and pass.surplus(pattern) > 0
+  require pass.calls.get(at) is some(some(:doubtful | :broken)) and pattern.has(tapped[at])
+
+  claim if Survey(sounding) returns survey {
+    any stray in survey.strays {
+      some(stray.call) == pass.calls[at] and stray.near.has(tapped[at])
+    }
+  }
+
+  prove every stray: Stray {
+    if stray.position == at and is_stray_of(stray, pattern, pass, pass.surplus(pattern)) {
+      stray.near.has(tapped[at])
+    }
+  } by {
+    if is_stray_of(stray, pattern, pass, pass.surplus(pattern)) {
+      names_tapped_stay(stray, pattern, pass, tapped)
+    }
+  }
+}
