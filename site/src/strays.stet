@@ -29,8 +29,11 @@ pub spec fn is_stray_of(stray: Stray, pattern: Pattern, pass: Pass, surplus: Int
     and pass.calls.get(stray.position) == some(some(stray.call))
     and stray.is_past_end == (stray.position >= pass.route(pattern).size)
     and any counted: List<Stay> {
-      are_candidates(counted, pass.route(pattern), stray.position, surplus)
-        and spans(stray.near, pattern, pass.row, counted)
+      are_candidates(counted, pass.route(pattern), stray.position, surplus) and every stay: Stay {
+        stray.near.has(stay)
+          == (is_spanned(stay, pattern, pass.row, counted)
+            or is_off_an_end(stay, pattern, pass, stray.position, surplus))
+      }
     }
 }
 
@@ -48,17 +51,36 @@ spec fn is_beside(stay: Stay, counted: [Stay], stays: [Stay]) -> Bool {
   }
 }
 
-// `near` has those of these stays that the row still has, and any that lie between them. If that
-// leaves none, it has the nearest on either side.
-spec fn spans(near: [Stay], pattern: Pattern, row: Row, counted: [Stay]) -> Bool {
+// The stay is one of those that were counted, or lies between them. If the row has none such any
+// more, it's the nearest on either side.
+spec fn is_spanned(stay: Stay, pattern: Pattern, row: Row, counted: [Stay]) -> Bool {
   stays = pattern.stays_in(row)
-  are_all_gone = every stay in stays { not is_among(stay, counted) }
-  every stay: Stay {
-    near.has(stay)
-      == (stay.row == row
-        and pattern.has(stay)
-        and if are_all_gone { is_beside(stay, counted, stays) } else { is_among(stay, counted) })
-  }
+  are_all_gone = every other in stays { not is_among(other, counted) }
+  stay.row == row
+    and pattern.has(stay)
+    and if are_all_gone { is_beside(stay, counted, stays) } else { is_among(stay, counted) }
+}
+
+// How far along its row a stay is, for a hammer that begins at this end.
+spec fn along(stay: Stay, from: End) -> Int {
+  if from == :low { stay.column } else { -stay.column }
+}
+
+// With N calls too many, each of the first N may be for a stay before all those in reach, and each
+// of the last N for one after them.
+spec fn is_off_an_end(
+  stay: Stay,
+  pattern: Pattern,
+  pass: Pass,
+  position: Int,
+  surplus: Int,
+) -> Bool {
+  route = pass.route(pattern)
+  is_before = every met in route { along(stay, pass.from) < along(met, pass.from) }
+  is_after = every met in route { along(stay, pass.from) > along(met, pass.from) }
+  stay.row == pass.row
+    and pattern.has(stay)
+    and ((position < surplus and is_before) or (position >= route.size and is_after))
 }
 
 spec fn are_candidates(near: [Stay], route: [Stay], position: Int, surplus: Int) -> Bool {
@@ -94,7 +116,7 @@ fn candidates(route: [Stay], position: Size, call_count: Size) -> List<Stay> {
 
 // The inspector may have tapped a stay that the cursor skipped, which would explain an extra call.
 fn with_skipped(pattern: Pattern, row: Row, counted: [Stay]) -> List<Stay> {
-  claim spans(result, pattern, row, counted)
+  claim every stay: Stay { result.has(stay) == is_spanned(stay, pattern, row, counted) }
 
   // Removing stays never leaves the inspector with nowhere to look.
   claim result.is_empty() == (counted.is_empty() or pattern.stays_in(row).is_empty())
@@ -111,6 +133,32 @@ fn with_skipped(pattern: Pattern, row: Row, counted: [Stay]) -> List<Stay> {
   stays[max(above - 1, 0)..min(above + 1, stays.size)]
 }
 
+fn is_beyond(stay: Stay, route: [Stay], end: End) -> Bool {
+  route.all(met => if end == :low { stay.column < met.column } else { stay.column > met.column })
+}
+
+// The extra calls may all have come before the first stay in reach, or after the last.
+fn with_ends(
+  pattern: Pattern,
+  pass: Pass,
+  near: [Stay],
+  position: Size,
+  surplus: Int,
+) -> List<Stay> {
+  claim every stay: Stay {
+    result.has(stay)
+      == ((stay.row == pass.row and pattern.has(stay) and near.has(stay))
+        or is_off_an_end(stay, pattern, pass, position, surplus))
+  }
+
+  route = pass.route(pattern)
+  pattern.stays_in(pass.row).filter(stay => {
+    near.has(stay)
+      or (position < surplus and is_beyond(stay, route, pass.from))
+      or (position >= route.size and is_beyond(stay, route, pass.from.other()))
+  })
+}
+
 // The bad calls in a pass that has, or is expected to have, `call_count` calls in all.
 fn bad_calls(pattern: Pattern, pass: Pass, call_count: Size) -> List<Stray> {
   proved require pass.calls.size <= call_count
@@ -122,11 +170,13 @@ fn bad_calls(pattern: Pattern, pass: Pass, call_count: Size) -> List<Stray> {
 
   var strays = List<Stray>()
   route = pass.route(pattern)
+  extra = call_count - route.size
   for position, heard in pass.calls {
     call = heard else continue
     if call == :sound { continue }
-    near = with_skipped(pattern, pass.row, candidates(route, position, call_count))
+    var near = with_skipped(pattern, pass.row, candidates(route, position, call_count))
     is_past_end = position >= route.size
+    if position < extra or is_past_end { near = with_ends(pattern, pass, near, position, extra) }
     strays.push(Stray { round: pass.round, row: pass.row, position, call, near, is_past_end })
   }
 
@@ -162,11 +212,6 @@ pub fn strays_in_open(pattern: Pattern, pass: Pass) -> List<Stray> {
   bad_calls(pattern, pass, max(pass.calls.size, pass.route(pattern).size))
 }
 
-// How far along its row a stay is, for a hammer that begins at this end.
-spec fn along(stay: Stay, from: End) -> Int {
-  if from == :low { stay.column } else { -stay.column }
-}
-
 // `tapped` has the stay that each call was really for. The hammer never turned back, and missed no
 // stay in reach. It may have tapped any that were skipped or have been added since, or some twice.
 pub spec fn missed_none(tapped: [Stay], pattern: Pattern, pass: Pass) -> Bool {
@@ -184,4 +229,32 @@ pub proof fn names_tapped_stay(stray: Stray, pattern: Pattern, pass: Pass, tappe
   require missed_none(tapped, pattern, pass) and pass.surplus(pattern) > 0
   require is_stray_of(stray, pattern, pass, pass.surplus(pattern))
   claim if pattern.has(tapped[stray.position]) { stray.near.has(tapped[stray.position]) }
+
+  route = pass.route(pattern)
+  if stray.position < route.size { route_is_ahead(tapped, pattern, pass, stray.position) }
+  if stray.position >= pass.surplus(pattern) {
+    route_is_behind(tapped, pattern, pass, stray.position - pass.surplus(pattern))
+  }
+}
+
+// Extra taps only hold the hammer back, so it's never past the stay that a call is counted at.
+proof fn route_is_ahead(tapped: [Stay], pattern: Pattern, pass: Pass, at: Size) {
+  spec route = pass.route(pattern)
+
+  require missed_none(tapped, pattern, pass) and at < route.size <= tapped.size
+
+  claim along(tapped[at], pass.from) <= along(route[at], pass.from)
+
+  if at > 0 { route_is_ahead(tapped, pattern, pass, at - 1) }
+}
+
+// Nor is it held back by more than there are extra taps.
+proof fn route_is_behind(tapped: [Stay], pattern: Pattern, pass: Pass, at: Size) {
+  spec route = pass.route(pattern)
+
+  require missed_none(tapped, pattern, pass) and at < route.size <= tapped.size
+
+  claim along(route[at], pass.from) <= along(tapped[at + tapped.size - route.size], pass.from)
+
+  if at + 1 < route.size { route_is_behind(tapped, pattern, pass, at + 1) }
 }

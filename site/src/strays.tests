@@ -61,6 +61,30 @@ test "a call is counted along the stays in reach, and may be for one that was sk
     == ["A3 A4 A5", "A2 A3"]
 }
 
+test "only as many calls as are extra run on to each end, and never to a stay that's been removed" {
+  pattern = Pattern { rows: 1, columns: 9, gaps: Set.of([stay("A1")]) }
+  (from, listed) = each(
+    (End.low, "A2 A3, A2 A3 A4, A3 A4 A5, A4 A5 A6, A5 A6 A7 A8 A9, A6 A7 A8 A9"),
+    (End.high, "A6 A7 A8 A9, A5 A6 A7 A8 A9, A4 A5 A6, A3 A4 A5, A2 A3 A4, A2 A3"),
+  )
+  pass = Pass { ..pass_on("A", "bbbbbb", from: from), skipped: [0, 1, 6, 7, 8] }
+  expect strays_in(pattern, pass).map(it => names(it.near)).join(", ") == listed
+  expect strays_in_open(pattern, pass).map(it => names(it.near)).join(", ") == listed
+}
+
+test "a row that's short, or open and not yet over, runs on to neither end" {
+  pass = Pass { ..pass_on("A", "bb"), skipped: [0, 4] }
+  expect places(pass) == ["A2 A3", "A3 A4"]
+  expect strays_in_open(Pattern { rows: 1, columns: 5 }, pass).map(it => names(it.near))
+    == ["A2", "A3"]
+}
+
+test "a call whose own stay has been removed keeps its neighbors, and runs back to the end too" {
+  pattern = Pattern { rows: 1, columns: 5, gaps: Set.of([stay("A3")]) }
+  pass = Pass { ..pass_on("A", "bsss"), skipped: [0, 1], removed: [2] }
+  expect strays_in(pattern, pass).map(it => names(it.near)) == ["A1 A2 A4"]
+}
+
 test "a row's end comes after its last stay in reach" {
   pass = Pass { ..pass_on("A", "sbb"), skipped: [1] }
   strays = strays_in_open(Pattern { rows: 1, columns: 3 }, pass)
