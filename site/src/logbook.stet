@@ -49,6 +49,8 @@ pub fn Pass.route(self, pattern: Pattern) -> List<Stay> {
   var stays = List<Stay>()
   for column in 0..pattern.columns {
     invariant every listed in stays { listed.column < column }
+
+    // The list is built from the low end, whichever end the hammer starts at.
     invariant every later in 0..stays.size {
       every earlier in 0..later { stays[earlier].column < stays[later].column }
     }
