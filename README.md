@@ -18,19 +18,40 @@ been tried only in Chromium.
    as the cursor snakes down the plate. <kbd>Backspace</kbd> takes a call back. The page says "End of
    row Charlie" when its count runs out. Press <kbd>Enter</kbd> when *the inspector* reaches the end.
    If the two disagree, the keys stop until you choose to tap the row again or go on. The stays
-   that this round has tapped are lit in blue.
+   that this round has tapped are lit in blue. A plate opens at the top of the page, and no press
+   scrolls it or moves a key, though the layout may change when a miscount or a round's end stops
+   the keys. If the browser isn't saving, the warning lies over the foot of the plate.
 3. **Both sides** rings the same stay in the inside and outside views. It lists that stay's tests,
    and takes a retest or a note.
 4. **Report** prints both views and the work list, with boxes for the inspector to tick on paper.
    Under its totals, it says if a bad call isn't placed, if stays are out of reach and have no
-   result, or if the test isn't complete.
+   result, or if the test isn't complete. "Print" and Ctrl+P both print every line, and split one
+   between pages only if it's taller than a page.
 
 A row end or a retest can be taken back only in the tab that made it, and only until that tab leaves
 the plate or is reloaded. Changing among the three screens isn't leaving. Calls in an open row can
 always be taken back.
 
 Each key press is saved in the browser. "This plate" downloads a backup, or copies the pattern for
-the next examination.
+the next examination. A reload brings a tab back to its own plate, or to the list if it was there. A
+new tab comes up on the plate, or the list, that was last chosen in any tab.
+
+## A bad call that isn't placed
+
+A bad call in a miscounted or open row is listed with a run of stays, such as "A1 to A6". The drawings
+and the stays' cards follow that list.
+
+- **The run** has each stay in reach that the call could be for, if the row's slips were all missed
+  calls or all extra ones, and any stay between them. An open row is taken to have missed none.
+- **In a row with N calls too many,** ended or open, the run for each of its first N calls also goes
+  back to the end of the row that it began from. The run for each of its last N goes on to the other
+  end. That takes in stays that were skipped or added later.
+- **A removed stay is never listed.** If all that a call was counted at have gone, the nearest stay on
+  either side is, and the run still goes out to the row's end where the rule above says so.
+- **It can still miss the bad stay** if a row had both a missed call and an extra one, such as a tap on
+  a skipped stay. They cancel in the count, so the run is too short, or the row counts right and its
+  calls go to the wrong stays. It can also miss while an open row has had an extra call and hasn't yet
+  run over, or if the call was for a stay in another row or one that the pattern doesn't have.
 
 ## Stays that are out of reach
 
@@ -123,11 +144,10 @@ retested, and each pass along its row either skipped it or had "Can't reach" in 
   extra call never spills into the next row.
 - Each bad call in a miscounted or open row is kept as "not placed". One from a miscounted row stays
   so, even after the row is tapped again.
-- Such a call is listed with a run of stays. The run has each stay in reach that the call could be for,
-  if the row's slips were all missed calls or all doubled ones. An open row is taken to have missed none.
-- A stay that was skipped, or added later, is listed only if it lies inside that run, so **the stay
-  that's really bad may not be named.** A removed stay is left out, and if the whole run has gone, the
-  nearest stay on either side is listed.
+- Such a call is listed with just the stays that the rule above gives.
+- **If a row ran over only by extra taps, each bad call is listed with the stay that it was for,** so
+  long as that stay is on the plate. The taps may be on stays that were skipped or added later, or
+  doubled, but the hammer must have missed no stay in reach and never turned back.
 - A bad call that came after the row's last stay in reach is flagged, since it may be from the next row.
 
 **When two tests disagree, both are kept and the worse is displayed.** It's proved that:
@@ -144,9 +164,8 @@ six if the rows are staggered, and that any two neighboring suspects are in the 
 cluster is two or more suspects in one piece, and touches no other. They're numbered by most broken
 stays, and then by size.
 
-**The report leaves nothing out, but a printout can.** The "Print" button drops most of a long work
-list, from about 84 lines, so **print with Ctrl+P** until that's mended (see REVIEWS.md). Of the report
-as it's worked out, it's proved that:
+**The report leaves nothing out.** Printing it is only tested. Of the report as it's worked out, it's
+proved that:
 - Every stay that a test called doubtful or broken is on the work list, with its worst call, its
   cluster, its note and a line for each of its tests.
 - Every bad call that isn't placed is on it too, and so is every stay that has a note.
@@ -175,8 +194,11 @@ finer, and broken and doubtful stays are larger and edged in black. Their size i
 was judged from pictures in color and in gray.
 
 **Where the proofs stop.** Apart from deleting, they're about what the page works out, and not what it
-shows, saves or prints. They don't rule out a crash. The "Print" button is neither proved nor tested.
-These are only tested:
+shows, saves or prints. They don't rule out a crash. These are only tested:
+- that every line of the work list is printed, and on one page. The tests read Chromium's PDFs, from
+  the button and from the browser's own printing, and nothing has been printed on paper.
+- that no press scrolls the page or moves a key, which was on Chromium's emulation of a phone
+- that a tab comes back on its own plate
 - that a key or a button makes its move, that the result is saved, and that nothing else overwrites or
   removes a saved plate, as when another is deleted or its names are edited
 - that a visit ends when its tab leaves the plate. Going to another site and back was tried by hand.
@@ -201,6 +223,16 @@ logbook, has rounds that are out of order, has a cursor that doesn't skip just t
 a removed stay in a pass that's open or can be reopened. A new plate or a backup is also refused if a
 row has no stays.
 
+## Limits
+
+- A reload needs the network.
+- A double click on a retest enters two.
+- A gap in the wrong column can't be moved once its row is confirmed.
+- A copied plate keeps its name when its kind is changed.
+- A plate and its older backup can look alike in the list.
+- Very long non-Latin names can stop a backup from being saved.
+- Two tabs lost calls that were 50 ms apart, and none at 200 ms.
+
 ## Choices that the brief left open
 
 - Ending a row takes a fourth key. A cursor that turned by itself could never see a miscount.
@@ -213,9 +245,6 @@ row has no stays.
   suspects are enough for a cluster.
 - "Can't reach" and a call in a miscounted row aren't tests, and a blank note isn't a note, so none of
   them stops a stay from being removed.
-- A call that isn't placed is never listed with a stay that has been removed. If all of its stays have
-  gone, it's listed with the nearest one on either side. A stay that's added counts as one that the
-  pass skipped, so it's listed only if it lies between two that are.
 - "Added B2." is shown and spoken. The voice goes on to give the inspector's place, if that has changed.
 - A block can be marked from both sides at once, and its corner may be at a gap. "Mark" and "Clear"
   settle the earlier entries even if every stay was already that way.
@@ -230,8 +259,8 @@ row has no stays.
 - Opening "New plate with this pattern…" counts as leaving the plate, even if it's then canceled, and
   so does going to another site.
 - Two tabs can work on one plate, with no lock, so the later save wins. That loses a change if both
-  make one within about 20 ms, and nobody is told. It also does if one tab saves while the other says
-  that it isn't saving, and that tab's warning says so.
+  make one at nearly the same moment, and nobody is told. It also does if one tab saves while the other
+  says that it isn't saving, and that tab's warning says so.
 
 ## The code
 
@@ -243,6 +272,10 @@ row has no stays.
 It's all in site/src. Read the rules first: `pattern`, `call`, `reach`, `logbook`, `sounding`,
 `moves`, `plate`, `groups`, `suspects`, `strays`, `survey`, `work_list` and `frame`. The saved plates
 are in `shelf`, and the views start at `app`.
+
+The scripts in test/ print the built page from a real Chromium, and need Python 3. The longest work
+lists take about five minutes, so they're in slow/. After `stet build`, run
+`SITE=site/tmp/site slow/print_longest_lists.py`.
 
 The page uses Stet's look, icons, tabs, menus, dialogs, toasts, shortcuts, uploads, data table and
 zoomable frame. The sounding screen does without that frame, since a zoomed plate could hide the
