@@ -37,6 +37,18 @@ test "every screen fits a phone, and the keys never move under a finger" {
   }
 }
 
+test "every screen says just once that the browser isn't saving" {
+  set_time_limit(120s)
+  tab = open_example()
+  tab.set_storage_full(true)
+  press_all(tab, "1")
+  for screen in ["Sounding", "Both sides", "Report", "All plates", "Set up a plate"] {
+    tab.click(screen)
+    expect tab.screen().split_text("This browser isn’t saving your work").list().size == 2
+    expect tab.count(css(".alert")) == 1
+  }
+}
+
 test "nothing that's clicked or typed makes the page panic" {
   set_time_limit(120s)
   open_example().run_random_steps(150)

@@ -97,6 +97,35 @@ test "each refusal gives its reason and changes nothing" {
   expect stays(tab) == "A1 A2 B1"
 }
 
+test "each dialog says what an open row is holding up, and the row can then be finished" {
+  set_time_limit(120s)
+  tab = open_grid(2, 3, keys: "111.1")
+  still_open = "Row B is still open. End it, or take its calls back, and then"
+  tab.click("Move the cursor…")
+  expect tab.texts(css("dialog p")) == ["{still_open} move."]
+  tab.click("Stay here")
+  tab.click("Out of reach…")
+  expect tab.texts(css("dialog p")) == ["{still_open} change the marks."]
+  tab.click("Cancel")
+  expect refused(tab, "A1") == "{still_open} change the pattern."
+  expect refused(tab, "C1") == "The place has to be on the grid, from A1 to B3."
+
+  press_all(tab, "31.")
+  expect tab.is_visible("Rows confirmed: 2 of 2.") and drawn_call(tab, "B2") == "broken"
+}
+
+test "a test, or being a row's only stay, is given as the reason before a note is" {
+  set_time_limit(120s)
+  tab = open_grid(2, 1, keys: "1.")
+  for name in ["A1", "B1"] {
+    show_card(tab, name)
+    tab.type("Note for the work list", "weeps")
+  }
+
+  expect refused(tab, "A1") == "That stay has a test, so it can’t be removed."
+  expect refused(tab, "B1") == "That’s the only stay in its row, so it can’t be removed."
+}
+
 test "a removed stay's marks go with it, and don't come back" {
   set_time_limit(120s)
   tab = open_grid(1, 3)

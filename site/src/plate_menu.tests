@@ -1,4 +1,4 @@
-import test_tabs { css, open_tab }
+import test_tabs { css, open_tab, wait }
 import ./page_helpers {
   choose, drawn_call, open_example, open_file, open_grid, place, press_all, record, set_up, totals,
 }
@@ -65,6 +65,29 @@ test "editing the names changes nothing else" {
   expect tab.texts(css("h1")) == ["4501 · Other plate"] and place(tab) == "B3"
   tab.click("Report")
   expect tab.texts(css(".item-place")) == ["A2"] and tab.texts(css(".evidence em")) == ["weeps"]
+}
+
+test "a plate whose name is blanked goes by its kind, and the newest plate is listed first" {
+  set_time_limit(120s)
+  tab = open_tab("/")
+  set_up(tab, 2, 3)
+  tab.type("Plate name", "Crown")
+  tab.type("Locomotive", "4501")
+  tab.click("Begin sounding")
+  choose(tab, "Edit the names…")
+  tab.type("Plate name", "  ")
+  tab.click("Save")
+  expect tab.texts(css("h1")) == ["4501 · Other plate"]
+  choose(tab, "Download a backup")
+  expect tab.downloads().map(file => file.name) == ["4501 · Other plate.json"]
+
+  wait(1s)
+  tab.click("All plates")
+  set_up(tab, 2, 3)
+  tab.type("Plate name", "Later")
+  tab.click("Begin sounding")
+  tab.click("All plates")
+  expect tab.texts(css("li button strong")) == ["Later", "4501 · Other plate"]
 }
 
 test "a plate is deleted only after a yes" {

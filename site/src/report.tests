@@ -191,6 +191,48 @@ test "a row that's confirmed from one side doesn't make up for the other" {
 
 const incomplete = "This test isn’t complete."
 
+test "each round's summary goes by its own latest passes, and the totals by the plate's" {
+  set_time_limit(120s)
+  tab = open_grid(2, 2, keys: "1.")
+  tab.click("Tap row A again")
+  press_all(tab, "11.11.")
+  tab.click("Sound it from outside")
+  press_all(tab, "111.")
+  tab.click("Report")
+  expect tab.texts(css(".rounds"))
+    == ["Round 1, from inside, confirmed 2 rows. Round 2, from outside, confirmed 0 rows."]
+  expect totals(tab) == "4, 0, 0, 0, 0, 0, 1 of 2"
+  expect warning(tab) == [
+    incomplete,
+    "Row A is unconfirmed, with 3 calls for 2 stays.",
+    "Not confirmed from outside: A, B.",
+  ]
+}
+
+test "a stagger parts two suspects that would be neighbors in a square pattern" {
+  set_time_limit(120s)
+  (is_staggered, clusters, count) = each((true, "–, –", 0), (false, "1, 1", 1))
+  tab = open_tab("/")
+  set_up(tab, 2, 3)
+  if is_staggered { tab.click("Staggered rows") }
+  tab.click("Begin sounding")
+  press_all(tab, "311.121.")
+  tab.click("Report")
+  expect column(tab, "place") == "A1, B2" and column(tab, "call") == "Broken, Doubtful"
+  expect column(tab, "cluster") == clusters and totals(tab) == "4, 1, 1, 0, 0, {count}, 2 of 2"
+}
+
+test "the work list has the worst first, and its heading sorts the stays by their numbers" {
+  set_time_limit(120s)
+  tab = open_grid(1, 12, keys: "121111111313.")
+  tab.click("Report")
+  expect column(tab, "place") == "A10, A12, A2"
+  tab.click("Stay")
+  expect column(tab, "place") == "A2, A10, A12"
+  tab.click("Stay")
+  expect column(tab, "place") == "A12, A10, A2"
+}
+
 test "a stay that was skipped is still to tap, with or without its mark, until it's retested" {
   set_time_limit(120s)
   tab = open_grid(1, 5)

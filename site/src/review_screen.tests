@@ -1,6 +1,6 @@
 import test_tabs { BrowserTab, css, open_tab }
 import ./page_helpers {
-  drawn_call, mark, open_example, open_grid, place, press_all, set_up, totals,
+  drawn_call, mark, open_example, open_grid, place, press_all, set_up, show_card, totals,
 }
 
 with test_tabs
@@ -141,6 +141,28 @@ test "a bad call past the end of its row may be in the next" {
   press_all(tab, "112113.")
   tab.click("Both sides")
   expect tab.is_visible("Doubtful, near A1 to A3. Broken, near A3, or in the next row tapped.")
+}
+
+test "an open row that has run over from the high end lists its calls out to both ends" {
+  set_time_limit(120s)
+  tab = open_tab("/")
+  set_up(tab, 1, 6)
+  tab.type("Tapped first from", "Outside")
+  tab.click("Begin sounding")
+  mark(tab, "A5 A6", "Outside")
+  mark(tab, "A1", "Outside")
+  press_all(tab, "3112")
+  tab.click("Both sides")
+  expect tab.is_visible(
+    "Broken, near A4 to A6. Doubtful, near A1 or A2, or in the next row tapped."
+  )
+
+  broken = "A broken call that isn’t placed may belong to this stay."
+  doubtful = "A doubtful call that isn’t placed may belong to this stay."
+  for at, expected in [doubtful, doubtful, "", broken, broken, broken] {
+    show_card(tab, "A{at + 1}")
+    expect tab.texts(css(".warning")).join("") == expected
+  }
 }
 
 test "a card gives its stay's marks, and a retest from either side leaves them alone" {
