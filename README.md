@@ -2,7 +2,7 @@
 
 A three-key record of a hammer test on the stays of a locomotive's firebox. The inspector taps each
 stay and calls what they hear, and an assistant presses a key. The page keeps their place, catches a
-slipped count, finds clusters of suspects and prints a marked plate with a work list. It records
+slipped count, finds clusters of suspects and prints the plate with a work list. It records
 what was called, and leaves every judgment to the inspector.
 
 It runs in the browser, with no server. It's written in Stet, whose pages are experimental, and has
@@ -152,7 +152,7 @@ retested, and each pass along its row either skipped it or had "Can't reach" in 
 
 **When two tests disagree, both are kept and the worse is displayed.** It's proved that:
 - A stay's record has each of its tests and retests, with its round, side and call, and nothing else.
-- Its result is the worst of those calls, and it's marked as disputed just when any two differ.
+- Its result is the worst of those calls, and it's shown as disputed just when any two differ.
 - No step changes a test, except for taking back the latest entry if that's a row end or a retest.
   None changes the pattern, except for adding or removing a stay.
 - Only the visit that made that entry can take it back. A visit is one tab's time at the plate.

@@ -3,7 +3,7 @@ import ./page_helpers { open_example, press_all }
 
 with test_tabs
 
-test "a stay keeps its name and its mark when the plate is turned round" {
+test "a stay keeps its name and its result when the plate is turned round" {
   tab = open_tab("/")
   c15 = css("[data-stay=C15][data-call=broken]")
   fifteen = css(".column-number", text: "15")

@@ -1,11 +1,11 @@
 // The layer of a drawing that shows the inspector's place.
 import ./call { Call }
 import ./geometry { center, path_through }
-import ./marks { Glyph }
+import ./glyphs { Glyph }
 import ./pattern { Side }
 import ./sounding { Sounding }
 
-// This goes under the marks, and lights up the row that's being tapped.
+// This goes under the glyphs, and lights up the row that's being tapped.
 pub view Trail(sounding: Sounding, side: Side) {
   if sounding.stage != :tapping { return }
 

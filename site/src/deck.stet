@@ -1,7 +1,7 @@
 // The count of the open row, and the keys that add to it.
 import widgets/shortcuts { KeyCaps, Keys }
 import ./call { Call }
-import ./marks { CallIcon }
+import ./glyphs { CallIcon }
 import ./moves { Move }
 import ./pattern { Side, row_letter }
 import ./plate { Plate }

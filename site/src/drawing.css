@@ -11,7 +11,7 @@ path { stroke-linecap: round; stroke-linejoin: round }
 .halo-edge { fill: none; stroke: var(--cluster-edge); stroke-width: 39 }
 .halo { fill: none; stroke: var(--cluster); stroke-width: 36 }
 
-/* A crowded sheet's bad stays are larger (marks.css), and would hide the usual halo. */
+/* A crowded sheet's bad stays are larger (glyphs.css), and would hide the usual halo. */
 :global(.crowded) .halo-edge { stroke-width: 53 }
 :global(.crowded) .halo { stroke-width: 47 }
 

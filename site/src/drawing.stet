@@ -2,7 +2,7 @@
 import ./frame { Frame, usual_cluster_size }
 import ./geometry { Point, center, links, openings, outline, pitch, right_x, row_y }
 import ./kinds { Kind }
-import ./marks { DisputeGlyph, Glyph, Shade, Tapped }
+import ./glyphs { DisputeGlyph, Glyph, Shade, Tapped }
 import ./pattern { Pattern, Row, Side, Stay, row_letter }
 import ./reach { OutOfReach }
 import ./strays { Stray }
@@ -97,19 +97,19 @@ pub view Findings(
   for index, stray in survey.strays key index {
     <StrayRing pattern={pattern} stray={stray} side={side}/>
   }
-  for mark in survey.marks {
-    at = center(pattern, mark.stay, side)
+  for verdict in survey.verdicts {
+    at = center(pattern, verdict.stay, side)
     <g
       class="stay"
       role="presentation"
-      data-stay={mark.stay.name()}
-      data-call={mark.call}
+      data-stay={verdict.stay.name()}
+      data-call={verdict.call}
       transform="translate({at.x} {at.y})"
-      on.click={on.pick(mark.stay)}
+      on.click={on.pick(verdict.stay)}
     >
       <circle class="reach" r={pitch / 2}/>
-      <Glyph call={mark.call}/>
-      if mark.is_disputed {
+      <Glyph call={verdict.call}/>
+      if verdict.is_disputed {
         <g class="disputed" transform="translate(11 -11)"><DisputeGlyph/></g>
       }
     </g>

@@ -4,7 +4,7 @@ import ./page_helpers { choose, mark, open_file, open_grid, record }
 
 with test_tabs
 
-test "each kind of mark is drawn as often as the example calls for" {
+test "each kind of glyph is drawn as often as the example calls for" {
   tab = open_tab("/")
   shapes = ["sound", "doubtful", "broken", "untested", "dispute"]
   expect shapes.map(shape => tab.count(css(".drawing .glyph-{shape}"))) == [137, 7, 3, 15, 4]

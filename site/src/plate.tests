@@ -24,8 +24,8 @@ fn mend_all(edit plate: Plate, places: Str) {
 }
 
 fn results(plate: Plate) -> Text {
-  marks = Survey(plate.sounding).marks.filter(mark => mark.stay.row == 0)
-  marks.map(mark => "{mark.stay.name()} {mark.call?.name else "-"}").join(", ")
+  verdicts = Survey(plate.sounding).verdicts.filter(verdict => verdict.stay.row == 0)
+  verdicts.map(verdict => "{verdict.stay.name()} {verdict.call?.name else "-"}").join(", ")
 }
 
 fn warnings(plate: Plate) -> List<Text> { unfinished_rows(plate, Survey(plate.sounding)) }
@@ -84,7 +84,7 @@ test "a change that explains a miscount doesn't make it count right, until the r
   var plate = plate_after(keys)
   mend_all(edit plate, name)
   expect plate.sounding.stage == :miscounted
-  expect Survey(plate.sounding).marks.all(mark => mark.call is none)
+  expect Survey(plate.sounding).verdicts.all(verdict => verdict.call is none)
   expect warnings(plate)[0] == "Row A is unconfirmed, with {count} for 3 stays."
   expect work_items(plate, Survey(plate.sounding)).map(item => item.place) == [near]
 

@@ -4,7 +4,7 @@ import locale
 import extra/data_table
 import ./drawing { Drawing, Findings }
 import ./frame { Frame }
-import ./marks { CallIcon, Legend }
+import ./glyphs { CallIcon, Legend }
 import ./pattern { Side }
 import ./plate { Plate }
 import ./survey { Survey }

@@ -2,7 +2,7 @@
 import extra/zoomable { Zoomable }
 import ./drawing { Drawing, Findings }
 import ./geometry { center }
-import ./marks { CallIcon, Legend }
+import ./glyphs { CallIcon, Legend }
 import ./pattern { Side, Stay }
 import ./plate { Plate }
 import ./stay_card { StayCard }
@@ -11,7 +11,7 @@ import ./survey { Survey }
 import ./suspects { Suspect }
 import ./wording { or_next_row, stray_place }
 
-fn first_pick(survey: Survey) -> Stay { survey.suspects.first()?.stay else survey.marks[0].stay }
+fn first_pick(survey: Survey) -> Stay { survey.suspects.first()?.stay else survey.verdicts[0].stay }
 
 pub view ReviewScreen(plate: Plate, survey: Survey) {
   var picked = first_pick(survey)

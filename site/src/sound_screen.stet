@@ -7,7 +7,7 @@ import ./call { Call }
 import ./cursor { Cursor, Trail }
 import ./deck { Counter, Keypad, key_for }
 import ./drawing { Drawing, Findings }
-import ./marks { Legend }
+import ./glyphs { Legend }
 import ./move_dialog { MoveDialog }
 import ./moves { Move }
 import ./pattern { Side }

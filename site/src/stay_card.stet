@@ -1,7 +1,7 @@
 // All that's known about one stay, with a way to test it again.
 import ./call { Call, worst }
 import ./logbook { Retest }
-import ./marks { CallIcon }
+import ./glyphs { CallIcon }
 import ./pattern { Side, Stay, row_letter }
 import ./plate { Plate }
 import ./shelf

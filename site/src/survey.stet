@@ -9,12 +9,13 @@ import ./strays {
 }
 import ./suspects { Cluster, Suspect, find_clusters, list_suspects }
 
-pub data Mark { key stay: Stay, call: Call?, is_disputed: Bool }
+// A stay's result, which is the worst call in its tests, or none if it has no test.
+pub data Verdict { key stay: Stay, call: Call?, is_disputed: Bool }
 
 pub data Survey {
   pattern: Pattern,
   out_of_reach: OutOfReach,
-  marks: List<Mark>,
+  verdicts: List<Verdict>,
   rows: List<RowState>,
   clusters: List<Cluster>,
   suspects: List<Suspect>,
@@ -24,9 +25,12 @@ pub data Survey {
 pub fn Survey.new(sounding: Sounding) -> Survey {
   spec pattern = sounding.log.pattern
   claim identical(result.pattern, pattern) and identical(result.out_of_reach, sounding.out_of_reach)
-  claim result.marks.map(mark => mark.stay) == pattern.stays()
-  claim every mark in result.marks { mark.call == sounding.log.verdict(mark.stay) }
-  claim every mark in result.marks { mark.is_disputed == sounding.log.is_disputed(mark.stay) }
+  claim result.verdicts.map(verdict => verdict.stay) == pattern.stays()
+  claim every verdict in result.verdicts { verdict.call == sounding.log.verdict(verdict.stay) }
+  claim every verdict in result.verdicts {
+    verdict.is_disputed == sounding.log.is_disputed(verdict.stay)
+  }
+
   claim result.rows.size == sounding.log.pattern.rows
   claim every row in 0..sounding.log.pattern.rows {
     result.rows[row] == sounding.log.row_state(row)
@@ -74,8 +78,8 @@ pub fn Survey.new(sounding: Sounding) -> Survey {
   Survey {
     pattern: log.pattern,
     out_of_reach: sounding.out_of_reach,
-    marks: log.pattern.stays()
-      .map(stay => Mark { stay, call: log.verdict(stay), is_disputed: log.is_disputed(stay) }),
+    verdicts: log.pattern.stays()
+      .map(stay => Verdict { stay, call: log.verdict(stay), is_disputed: log.is_disputed(stay) }),
     rows: log.row_states(),
     suspects: list_suspects(log, clusters),
     clusters,
@@ -84,7 +88,7 @@ pub fn Survey.new(sounding: Sounding) -> Survey {
 }
 
 // With none, this counts the stays that have no result yet.
-pub fn Survey.count(self, call: Call?) -> Int { @marks.count(mark => mark.call == call) }
+pub fn Survey.count(self, call: Call?) -> Int { @verdicts.count(verdict => verdict.call == call) }
 
 pub fn Survey.confirmed_rows(self) -> Int { @rows.count(state => state == :confirmed) }
 

@@ -1,7 +1,7 @@
 // The first screen, which shows while no plate is open.
 import ./drawing { Drawing, Findings }
 import ./example { example_plate }
-import ./marks { Legend }
+import ./glyphs { Legend }
 import ./pattern { Side }
 import ./shelf
 import ./survey { Survey }

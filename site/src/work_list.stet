@@ -6,7 +6,7 @@ import ./pattern { Row, Side, Stay, row_letter }
 import ./plate { Plate }
 import ./sounding { Sounding }
 import ./strays { Stray }
-import ./survey { Mark, Survey }
+import ./survey { Verdict, Survey }
 import ./wording { count_against, or_next_row, source_of, stray_place, whereabouts }
 
 pub data Item {
@@ -80,25 +80,27 @@ fn stray_item(stray: Stray) -> Item {
   }
 }
 
-fn is_left_untested(survey: Survey, mark: Mark) -> Bool {
-  mark.call is none and survey.out_of_reach.has_from_both(mark.stay)
+fn is_left_untested(survey: Survey, verdict: Verdict) -> Bool {
+  verdict.call is none and survey.out_of_reach.has_from_both(verdict.stay)
 }
 
-fn is_noted(plate: Plate, mark: Mark) -> Bool {
-  mark.call is none | some(:sound) and not plate.note(mark.stay).is_blank()
+fn is_noted(plate: Plate, verdict: Verdict) -> Bool {
+  verdict.call is none | some(:sound) and not plate.note(verdict.stay).is_blank()
 }
 
 fn other_items(plate: Plate, survey: Survey) -> List<Item> {
   claim every item in result { item.call is none | some(:sound) }
-  claim every mark in survey.marks {
-    if is_noted(plate, mark) or is_left_untested(survey, mark) {
-      any item in result { is_about(item, plate, mark.stay) and item.call == mark.call }
+  claim every verdict in survey.verdicts {
+    if is_noted(plate, verdict) or is_left_untested(survey, verdict) {
+      any item in result {
+        is_about(item, plate, verdict.stay) and item.call == verdict.call
+      }
     }
   }
 
-  survey.marks
-    .filter(mark => is_noted(plate, mark) or is_left_untested(survey, mark))
-    .map(mark => stay_item(plate, mark.stay, mark.call, none))
+  survey.verdicts
+    .filter(verdict => is_noted(plate, verdict) or is_left_untested(survey, verdict))
+    .map(verdict => stay_item(plate, verdict.stay, verdict.call, none))
 }
 
 // The suspects, then the bad calls that aren't placed, and then any other stay that has a note or
@@ -118,15 +120,15 @@ pub fn work_items(plate: Plate, survey: Survey) -> List<Item> {
   }
 
   claim every at in bad_count..result.size { result[at].call is none | some(:sound) }
-  claim every mark in survey.marks {
-    if mark.call is none | some(:sound) and not plate.note(mark.stay).is_blank() {
-      any item in result { is_about(item, plate, mark.stay) }
+  claim every verdict in survey.verdicts {
+    if verdict.call is none | some(:sound) and not plate.note(verdict.stay).is_blank() {
+      any item in result { is_about(item, plate, verdict.stay) }
     }
   }
 
-  claim every mark in survey.marks {
-    if is_left_untested(survey, mark) {
-      any item in result { is_about(item, plate, mark.stay) and item.call is none }
+  claim every verdict in survey.verdicts {
+    if is_left_untested(survey, verdict) {
+      any item in result { is_about(item, plate, verdict.stay) and item.call is none }
     }
   }
 
@@ -155,9 +157,10 @@ pub fn not_placed_notice(strays: [Stray]) -> Text? {
 }
 
 pub fn out_of_reach_notice(survey: Survey) -> Text? {
-  claim (result is none) == (every mark in survey.marks { not is_left_untested(survey, mark) })
+  claim (result is none)
+    == (every verdict in survey.verdicts { not is_left_untested(survey, verdict) })
 
-  count = survey.marks.count(mark => is_left_untested(survey, mark))
+  count = survey.verdicts.count(verdict => is_left_untested(survey, verdict))
   if count == 0 { return none }
   "Out of reach: {count.with_noun("stay has", "stays have")} no result. See the work list."
 }
@@ -189,16 +192,17 @@ fn unfinished_sides(sounding: Sounding) -> List<Text> {
 // The stays that a confirmed row left without a result, and that could be tapped from one side.
 fn still_to_tap(survey: Survey) -> List<Stay> {
   claim every stay: Stay {
-    result.has(stay) == any mark in survey.marks { mark.stay == stay and is_owed(survey, mark) }
+    result.has(stay)
+      == any verdict in survey.verdicts { verdict.stay == stay and is_owed(survey, verdict) }
   }
 
-  survey.marks.filter(mark => is_owed(survey, mark)).map(mark => mark.stay)
+  survey.verdicts.filter(verdict => is_owed(survey, verdict)).map(verdict => verdict.stay)
 }
 
-fn is_owed(survey: Survey, mark: Mark) -> Bool {
-  mark.call is none
-    and survey.rows[mark.stay.row] == :confirmed
-    and not survey.out_of_reach.has_from_both(mark.stay)
+fn is_owed(survey: Survey, verdict: Verdict) -> Bool {
+  verdict.call is none
+    and survey.rows[verdict.stay.row] == :confirmed
+    and not survey.out_of_reach.has_from_both(verdict.stay)
 }
 
 // The row is confirmed, or it hasn't been tapped and can't be.
@@ -217,7 +221,7 @@ pub fn unfinished_rows(plate: Plate, survey: Survey) -> List<Text> {
     == (not has_open_row
       and not is_half_done(plate.sounding)
       and (every row, state in survey.rows { is_settled(plate.sounding, row, state) })
-      and every mark in survey.marks { not is_owed(survey, mark) })
+      and every verdict in survey.verdicts { not is_owed(survey, verdict) })
   claim every row, state in survey.rows {
     if state is :unconfirmed(_, _) { names_unconfirmed(result, row) }
   }
@@ -329,7 +333,7 @@ pub proof fn sheet_has_untestable_stay(plate: Plate, stay: Stay) {
   }
 
   prove if Survey(plate.sounding) returns survey {
-    any mark in survey.marks { mark.stay == stay and is_left_untested(survey, mark) }
+    any verdict in survey.verdicts { verdict.stay == stay and is_left_untested(survey, verdict) }
   }
 }
 

@@ -1,4 +1,4 @@
-// The mark for each call. Each has its own shape, so that it can be read without color.
+// The glyph for each call. Each has its own shape, so that it can be read without color.
 import ./call { Call }
 
 // For use inside an SVG, where it's centered on the origin.
@@ -22,7 +22,7 @@ pub view DisputeGlyph() {
   <path class="glyph-dispute-sign" d="M-3.5 -1.6h7M-3.5 1.6h7M2 -4L-2 4"/>
 }
 
-// This goes round a stay's mark. It's hatched, so that it doesn't rely on a printer's grays.
+// This goes round a stay's glyph. It's hatched, so that it doesn't rely on a printer's grays.
 pub view Shade() {
   <path class="glyph-shade" d="M-18 -18H18V18H-18ZM0 -12a12 12 0 0 0 0 24a12 12 0 0 0 0 -24Z"/>
   <path
@@ -31,7 +31,7 @@ pub view Shade() {
   />
 }
 
-// This goes under the mark of a stay that the round has tapped.
+// This goes under the glyph of a stay that the round has tapped.
 pub view Tapped() { <circle class="glyph-tapped" r="17"/> }
 
 pub view CallIcon(call: Call?) {
