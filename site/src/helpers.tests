@@ -1,8 +1,11 @@
 import ./call { Call }
 import ./logbook { Pass }
-import ./pattern { End, Side, Stay }
+import ./pattern { End, Pattern, Side, Stay }
+import ./plate { Details, Plate }
 import ./reach { Marking }
 import ./sounding { Sounding, Visit }
+import ./survey { Survey }
+import ./work_list { unfinished_rows }
 
 // The visit that `play` makes its entries in.
 pub const this_visit = Visit { id: "this" }
@@ -45,3 +48,15 @@ pub fn marking(corners: Str, sides: List<Side>, is_marked: Bool = true) -> Marki
   (first, second) = corners.cut(' ')
   Marking { sides, corner: stay(first), opposite: stay(second else first), is_marked }
 }
+
+// A left side with this pattern, once these keys have been played from inside.
+pub fn sounded_plate(pattern: Pattern, keys: Str) -> Plate {
+  var sounding = Sounding(pattern, :inside)
+  play(edit sounding, keys)
+  Plate { details: Details { name: "Test" }, kind: :left_side, begun: Clock.now(), sounding }
+}
+
+// Three rows of four stays. The cursor runs along row B from B4 to B1.
+pub fn full_plate_after(keys: Str) -> Plate { sounded_plate(Pattern { rows: 3, columns: 4 }, keys) }
+
+pub fn warnings(plate: Plate) -> List<Text> { unfinished_rows(plate, Survey(plate.sounding)) }

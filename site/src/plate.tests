@@ -1,17 +1,14 @@
 import ./backup
-import ./helpers { marking, names, play, stay, this_visit }
+import ./helpers { marking, names, play, sounded_plate, stay, this_visit, warnings }
 import ./logbook { Retest }
 import ./pattern { Pattern, Side }
 import ./sounding { Sounding }
 import ./survey { Survey }
-import ./work_list { unfinished_rows, work_items }
+import ./work_list { work_items }
 
-// Two rows of four places, with gaps at A2 and B3, sounded from inside.
-fn plate_after(keys: Str) -> Plate {
-  pattern = Pattern { rows: 2, columns: 4, gaps: Set.of([stay("A2"), stay("B3")]) }
-  var sounding = Sounding(pattern, :inside)
-  play(edit sounding, keys)
-  Plate { details: Details { name: "Test" }, kind: :other, begun: Clock.now(), sounding }
+// Two rows of four places, with gaps at A2 and B3.
+fn gapped_plate_after(keys: Str) -> Plate {
+  sounded_plate(Pattern { rows: 2, columns: 4, gaps: Set.of([stay("A2"), stay("B3")]) }, keys)
 }
 
 // Adds or removes each of these, and sees that the plate can still be saved and read.
@@ -28,8 +25,6 @@ fn results(plate: Plate) -> Text {
   verdicts.map(verdict => "{verdict.stay.name()} {verdict.call?.name else "-"}").join(", ")
 }
 
-fn warnings(plate: Plate) -> List<Text> { unfinished_rows(plate, Survey(plate.sounding)) }
-
 test "a refused change gives its reason, and changes nothing" {
   (keys, name, reason) = each(
     ("s", "B3", Refusal.open_row),
@@ -39,7 +34,7 @@ test "a refused change gives its reason, and changes nothing" {
     ("sss.", "A1", Refusal.tested),
     ("sss.", "B4", Refusal.noted),
   )
-  var plate = plate_after(keys)
+  var plate = gapped_plate_after(keys)
   plate.set_note(stay("B4"), "Weeping")
   before = copy plate
   plate.mend(stay(name))
@@ -47,7 +42,7 @@ test "a refused change gives its reason, and changes nothing" {
 }
 
 test "a row keeps its last stay, whatever is in the others" {
-  var plate = plate_after("")
+  var plate = gapped_plate_after("")
   plate.set_note(stay("A1"), " ")
   mend_all(edit plate, "A1 A3")
   expect plate.refusal(stay("A4")) == some(Refusal.only_stay)
@@ -56,7 +51,7 @@ test "a row keeps its last stay, whatever is in the others" {
 }
 
 test "a stay that's added to a confirmed row is still to tap, and the others keep their results" {
-  var plate = plate_after("sbd.sss.")
+  var plate = gapped_plate_after("sbd.sss.")
   mend_all(edit plate, "A2")
   expect results(plate) == "A1 sound, A2 -, A3 broken, A4 doubtful"
   expect plate.sounding.stage == :finished and warnings(plate) == ["Still to tap: A2."]
@@ -67,7 +62,7 @@ test "a stay that's added to a confirmed row is still to tap, and the others kee
 }
 
 test "a stay that couldn't be reached can be removed and added again, and no call moves" {
-  var plate = plate_after("0bd.sss.")
+  var plate = gapped_plate_after("0bd.sss.")
   mend_all(edit plate, "A1")
   expect results(plate) == "A3 broken, A4 doubtful" and warnings(plate).is_empty()
   mend_all(edit plate, "A1")
@@ -81,7 +76,7 @@ test "a change that explains a miscount doesn't make it count right, until the r
     ("sbss.", "A2", "4 calls", "A1 to A3", "A1 sound, A2 broken, A3 sound, A4 sound"),
     ("sb.", "A3", "2 calls", "A4", "A1 sound, A4 broken"),
   )
-  var plate = plate_after(keys)
+  var plate = gapped_plate_after(keys)
   mend_all(edit plate, name)
   expect plate.sounding.stage == :miscounted
   expect Survey(plate.sounding).verdicts.all(verdict => verdict.call is none)
@@ -94,7 +89,7 @@ test "a change that explains a miscount doesn't make it count right, until the r
 }
 
 test "a change settles the latest row end or retest" {
-  var plate = plate_after("sss.")
+  var plate = gapped_plate_after("sss.")
   if each(true, false) {
     plate.sounding.retest(Retest { stay: stay("A1"), side: :inside, call: :broken }, this_visit)
   }
@@ -105,7 +100,7 @@ test "a change settles the latest row end or retest" {
 }
 
 test "a round is over once its last stay in reach is removed, and stays over when one is added" {
-  var plate = plate_after("sss.")
+  var plate = gapped_plate_after("sss.")
   plate.sounding.mark(marking("B1 B2", Side.all))
   mend_all(edit plate, "B4")
   expect plate.sounding.stage == :finished and warnings(plate).is_empty()

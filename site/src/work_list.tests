@@ -1,15 +1,5 @@
-import ./helpers { marking, play, stay, this_visit }
+import ./helpers { full_plate_after, marking, play, stay, this_visit, warnings }
 import ./logbook { Retest }
-import ./pattern { Pattern }
-import ./plate { Details }
-import ./sounding { Sounding }
-
-// Three rows of four stays, sounded from inside. The cursor runs along row B from B4 to B1.
-fn plate_after(keys: Str) -> Plate {
-  var sounding = Sounding(Pattern { rows: 3, columns: 4 }, :inside)
-  play(edit sounding, keys)
-  Plate { details: Details { name: "Test" }, kind: :left_side, begun: Clock.now(), sounding }
-}
 
 fn items(plate: Plate) -> List<Item> { work_items(plate, Survey(plate.sounding)) }
 
@@ -20,15 +10,10 @@ fn headings(plate: Plate) -> List<Text> {
   })
 }
 
-fn warnings(keys: Str) -> List<Text> {
-  plate = plate_after(keys)
-  unfinished_rows(plate, Survey(plate.sounding))
-}
-
-expect headings(plate_after(each("", "ssss.ssss.ssss."))).is_empty()
+expect headings(full_plate_after(each("", "ssss.ssss.ssss."))).is_empty()
 
 test "a bad stay is listed whether or not it's in a cluster" {
-  expect headings(plate_after("dssb.ssss.sdbs.")) == [
+  expect headings(full_plate_after("dssb.ssss.sdbs.")) == [
     "1. C3: broken in cluster 1",
     "2. C2: doubtful in cluster 1",
     "3. A4: broken",
@@ -37,7 +22,7 @@ test "a bad stay is listed whether or not it's in a cluster" {
 }
 
 test "a stay's line has every test and retest, each with its round and side" {
-  var plate = plate_after("ssss.")
+  var plate = full_plate_after("ssss.")
   plate.sounding.begin_round(:outside)
   play(edit plate.sounding, "sssb.")
   plate.sounding.begin_round(:inside)
@@ -57,7 +42,7 @@ test "a stay's line has every test and retest, each with its round and side" {
 }
 
 test "a retest alone puts a stay on the list" {
-  var plate = plate_after("")
+  var plate = full_plate_after("")
   plate.sounding.retest(Retest { stay: stay("C3"), side: :inside, call: :broken }, this_visit)
   expect headings(plate) == ["1. C3: broken"]
   expect items(plate)[0].evidence == "Retest, inside: broken"
@@ -65,7 +50,7 @@ test "a retest alone puts a stay on the list" {
 }
 
 test "calls that aren't placed follow the suspects, and stays with only a note come last" {
-  var plate = plate_after("ssds.sbssd.")
+  var plate = full_plate_after("ssds.sbssd.")
   plate.sounding.go_on()
   play(edit plate.sounding, "b")
   for (name, note) in [("A1", " Weeping "), ("A2", "  "), ("A3", "Wasted"), ("C4", "Hidden")] {
@@ -83,7 +68,9 @@ test "calls that aren't placed follow the suspects, and stays with only a note c
   expect items(plate).map(item => item.note) == ["Wasted", "", "", "", "Weeping", "Hidden"]
 }
 
-test warnings {
+fn warnings_after(keys: Str) -> List<Text> { warnings(full_plate_after(keys)) }
+
+test warnings_after {
   ""                 => ["Rows not tapped: A, B, C."]
   "ssss.ssss.sss."   => ["Row C is unconfirmed, with 3 calls for 4 stays."]
   "ssss.ssss.sssss." => ["Row C is unconfirmed, with 5 calls for 4 stays."]
@@ -94,7 +81,7 @@ test warnings {
 }
 
 fn notice(keys: Str) -> Text {
-  not_placed_notice(Survey(plate_after(keys).sounding).strays) else ""
+  not_placed_notice(Survey(full_plate_after(keys).sounding).strays) else ""
 }
 
 test notice {
@@ -105,10 +92,10 @@ test notice {
 }
 
 test "a miscounted row that's being tapped again is both unconfirmed and open" {
-  var plate = plate_after("ssss.ssss.sssss.")
+  var plate = full_plate_after("ssss.ssss.sssss.")
   plate.sounding.go_to(2, :low)
   play(edit plate.sounding, "ss")
-  expect unfinished_rows(plate, Survey(plate.sounding)) == [
+  expect warnings(plate) == [
     "Row C is unconfirmed, with 5 calls for 4 stays.",
     "Row C is still open, with 2 calls for 4 stays.",
   ]
@@ -116,7 +103,7 @@ test "a miscounted row that's being tapped again is both unconfirmed and open" {
 
 test "if a row isn't ended, the next row's broken stay isn't said to be close by the far end" {
   // The inspector went along row A and back along row B, and B1 is the one that's broken.
-  listed = items(plate_after("sssssssb."))
+  listed = items(full_plate_after("sssssssb."))
   expect listed.map(item => "{item.place}, {item.directions}")
     == ["A4, or close by, or in the next row tapped"]
 }
@@ -126,7 +113,7 @@ test "however far a row runs on, the sheet leads to the stay that's really broke
   route = "A1 A2 A3 A4 B4 B3 B2 B1".split(' ').list()
   (presses, broken, ending) = (each(5..=8), each(0..8), each("", "."))
   if broken >= presses { return }
-  plate = plate_after("s".repeat(broken) + "b" + "s".repeat(presses - broken - 1) + ending)
+  plate = full_plate_after("s".repeat(broken) + "b" + "s".repeat(presses - broken - 1) + ending)
 
   is_in_next_row = route[broken].starts_with("B")
   expect items(plate)[0].directions.contains("next row") == is_in_next_row
@@ -134,7 +121,7 @@ test "however far a row runs on, the sheet leads to the stay that's really broke
 }
 
 test "a stay that couldn't be tested is listed once, in reading order among those with notes" {
-  var plate = plate_after("ssss.")
+  var plate = full_plate_after("ssss.")
   plate.sounding.mark(marking("A4 B4", Side.all))
   plate.sounding.mark(marking("C2", Side.all))
   plate.sounding.mark(marking("C3", [:inside]))
@@ -151,10 +138,10 @@ test "a stay that couldn't be tested is listed once, in reading order among thos
 }
 
 test "stays still to tap are named last and in reading order, if their row is confirmed" {
-  var plate = plate_after("ss0s.0ss0.")
+  var plate = full_plate_after("ss0s.0ss0.")
   plate.sounding.begin_round(:outside)
   play(edit plate.sounding, "0s0s.")
-  expect unfinished_rows(plate, Survey(plate.sounding)) == [
+  expect warnings(plate) == [
     "Rows not tapped: C.",
     "Not confirmed from inside: C.",
     "Not confirmed from outside: B, C.",
@@ -163,10 +150,9 @@ test "stays still to tap are named last and in reading order, if their row is co
 }
 
 test "a miscounted row is still named when it's wholly out of reach" {
-  var plate = plate_after("ssss.ssss.sss.")
+  var plate = full_plate_after("ssss.ssss.sss.")
   plate.sounding.mark(marking("C1 C4", Side.all))
-  expect unfinished_rows(plate, Survey(plate.sounding))
-    == ["Row C is unconfirmed, with 3 calls for 4 stays."]
+  expect warnings(plate) == ["Row C is unconfirmed, with 3 calls for 4 stays."]
 }
 
 type Trip { is_new_round: Bool, side: Side, row: u8, is_right: Bool }
@@ -175,7 +161,7 @@ type Trip { is_new_round: Bool, side: Side, row: u8, is_right: Bool }
 test "the warning ends with the rows that each side lacks, once both have been tapped" (
   trips: List<Trip>,
 ) {
-  var plate = plate_after(""), side = Side.inside, is_right = Map<(Side, Int), Bool>()
+  var plate = full_plate_after(""), side = Side.inside, is_right = Map<(Side, Int), Bool>()
   for trip in trips {
     if trip.is_new_round {
       side = trip.side
@@ -197,7 +183,7 @@ test "the warning ends with the rows that each side lacks, once both have been t
     }
 
     if Side.all.any(from => not is_right.any((key, _) => key.0 == from)) { expected.clear() }
-    lines = unfinished_rows(plate, Survey(plate.sounding))
+    lines = warnings(plate)
     expect lines == lines.filter(line => line.starts_with("Row")) + expected
   }
 }
