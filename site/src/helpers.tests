@@ -3,9 +3,9 @@ import ./logbook { Pass }
 import ./pattern { End, Pattern, Side, Stay }
 import ./plate { Details, Plate }
 import ./reach { Marking }
+import ./sheet_warning { unfinished_rows }
 import ./sounding { Sounding, Visit }
 import ./survey { Survey }
-import ./work_list { unfinished_rows }
 
 // The visit that `play` makes its entries in.
 pub const this_visit = Visit { id: "this" }

@@ -1,8 +1,9 @@
 import ./pattern { Pattern, Stay }
 import ./helpers { this_visit }
 import ./plate { Details, Plate }
+import ./sheet_warning { unfinished_rows }
 import ./survey { Survey }
-import ./work_list { unfinished_rows, work_items }
+import ./work_list { work_items }
 
 // A plate of three rows by three columns, written from the rules for stays that are out of reach
 // and for mending a pattern. It ties each call to its stay as it's made, and never works that out

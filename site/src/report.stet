@@ -7,11 +7,12 @@ import ./frame { Frame }
 import ./glyphs { CallIcon, Legend }
 import ./pattern { Side }
 import ./plate { Plate }
+import ./sheet_notices { not_placed_notice, out_of_reach_notice }
+import ./sheet_rounds { round_summaries }
+import ./sheet_warning { unfinished_rows }
 import ./survey { Survey }
 import ./tally { Tally }
-import ./work_list {
-  Item, not_placed_notice, out_of_reach_notice, round_summaries, unfinished_rows, work_items,
-}
+import ./work_list { Item, work_items }
 
 pub view Report(plate: Plate, survey: Survey) {
   // Only the lines in view are drawn at first, which keeps a long work list quick to open. This

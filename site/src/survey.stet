@@ -92,6 +92,11 @@ pub fn Survey.count(self, call: Call?) -> Int { @verdicts.count(verdict => verdi
 
 pub fn Survey.confirmed_rows(self) -> Int { @rows.count(state => state == :confirmed) }
 
+// The stay has no result, and the hammer can't get at it from either side.
+pub fn Survey.is_left_untested(self, verdict: Verdict) -> Bool {
+  verdict.call is none and @out_of_reach.has_from_both(verdict.stay)
+}
+
 // If a row ran over just by extra taps, the inspector is sent to the stay that was really bad,
 // unless it has been removed.
 pub proof fn overrun_hides_no_stay(sounding: Sounding, pass: Pass, tapped: [Stay], at: Size) {
