@@ -3,7 +3,7 @@ import ./logbook { Pass }
 import ./pattern { End, Pattern, Side, Stay }
 import ./plate { Details, Plate }
 import ./reach { Marking }
-import ./sheet_warning { unfinished_rows }
+import ./sheet_warning { warning_lines }
 import ./sounding { Sounding, Visit }
 import ./survey { Survey }
 
@@ -59,4 +59,6 @@ pub fn sounded_plate(pattern: Pattern, keys: Str) -> Plate {
 // Three rows of four stays. The cursor runs along row B from B4 to B1.
 pub fn full_plate_after(keys: Str) -> Plate { sounded_plate(Pattern { rows: 3, columns: 4 }, keys) }
 
-pub fn warnings(plate: Plate) -> List<Text> { unfinished_rows(plate, Survey(plate.sounding)) }
+pub fn warnings(plate: Plate) -> List<Text> {
+  warning_lines(plate.sounding, Survey(plate.sounding))
+}

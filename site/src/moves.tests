@@ -1,7 +1,7 @@
 import ./pattern { Pattern, Stay }
 import ./helpers { this_visit }
 import ./plate { Details, Plate }
-import ./sheet_warning { unfinished_rows }
+import ./sheet_warning { warning_lines }
 import ./survey { Survey }
 import ./work_list { work_items }
 
@@ -184,7 +184,7 @@ fn check_sheet(sounding: Sounding, model: Model) {
     expect not stray.near.is_empty() and stray.near.all(it => model.stays_in(stray.row).has(it))
   }
 
-  lines = unfinished_rows(plate, survey)
+  lines = warning_lines(plate.sounding, survey)
   owed = untested.filter(it => not hidden.has(it) and model.is_confirmed.get(it.row) == true)
   if owed.is_empty() {
     expect not lines.any(line => line.starts_with("Still"))

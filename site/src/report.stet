@@ -9,7 +9,7 @@ import ./pattern { Side }
 import ./plate { Plate }
 import ./sheet_notices { not_placed_notice, out_of_reach_notice }
 import ./sheet_rounds { round_summaries }
-import ./sheet_warning { unfinished_rows }
+import ./sheet_warning { warning_lines }
 import ./survey { Survey }
 import ./tally { Tally }
 import ./work_list { Item, work_items }
@@ -52,7 +52,7 @@ pub view Report(plate: Plate, survey: Survey) {
     if out_of_reach_notice(survey) is some(notice) {
       <p class="out-of-reach"><strong>{notice}</strong></p>
     }
-    <Unfinished lines={unfinished_rows(plate, survey)}/>
+    <Warning lines={warning_lines(plate.sounding, survey)}/>
     for side in Side.all {
       <figure>
         <h3>"Seen from {side.name}"</h3>
@@ -79,7 +79,7 @@ pub view Report(plate: Plate, survey: Survey) {
   </article>
 }
 
-view Unfinished(lines: List<Text>) {
+view Warning(lines: List<Text>) {
   if lines.is_empty() { return }
 
   <div class="unfinished">

@@ -4,7 +4,7 @@ import ./logbook { was_called, was_confirmed_from }
 import ./pattern { Row, Side, Stay }
 import ./plate { Plate }
 import ./sheet_notices { not_placed_notice, out_of_reach_notice }
-import ./sheet_warning { is_half_done, is_settled, unfinished_rows }
+import ./sheet_warning { is_half_done, is_settled, warning_lines }
 import ./survey { Survey }
 import ./work_list { Item, is_about, is_untestable, work_items }
 
@@ -33,7 +33,8 @@ pub proof fn totals_show_bad_call(plate: Plate, call: Call) {
 // can't be tapped at all, neither side is half done, and no stay is still to tap.
 pub proof fn sheet_owns_up(plate: Plate) {
   spec log = plate.sounding.log
-  claim if Survey(plate.sounding) returns survey and unfinished_rows(plate, survey) returns lines {
+  claim if Survey(plate.sounding) returns survey
+      and warning_lines(plate.sounding, survey) returns lines {
     lines.is_empty()
       == (not plate.sounding.is_mid_row()
         and not is_half_done(plate.sounding)
@@ -76,7 +77,7 @@ pub proof fn sheet_has_untestable_stay(plate: Plate, stay: Stay) {
 pub proof fn sheet_accounts_for_stay(plate: Plate, stay: Stay) {
   require plate.sounding.log.pattern.has(stay) and plate.sounding.log.verdict(stay) is none
   claim if Survey(plate.sounding) returns survey
-      and unfinished_rows(plate, survey) returns lines
+      and warning_lines(plate.sounding, survey) returns lines
       and work_items(plate, survey) returns items {
     if lines.is_empty() { lists_as_out_of_reach(items, stay) }
   }
@@ -95,7 +96,8 @@ spec fn was_tapped_from(plate: Plate, side: Side) -> Bool {
 pub proof fn sheet_owns_up_to_each_side(plate: Plate, row: Row, side: Side) {
   require was_tapped_from(plate, :inside) and was_tapped_from(plate, :outside)
   require plate.sounding.can_tap(row, side)
-  claim if Survey(plate.sounding) returns survey and unfinished_rows(plate, survey) returns lines {
+  claim if Survey(plate.sounding) returns survey
+      and warning_lines(plate.sounding, survey) returns lines {
     if lines.is_empty() { was_confirmed_from(plate.sounding.log, row, side) }
   }
 }
