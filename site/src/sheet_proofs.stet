@@ -5,8 +5,19 @@ import ./pattern { Row, Side, Stay }
 import ./plate { Plate }
 import ./sheet_notices { not_placed_notice, out_of_reach_notice }
 import ./sheet_warning { is_half_done, is_settled, warning_lines }
+import ./sounding { Sounding }
 import ./survey { Survey }
-import ./work_list { Item, is_about, is_untestable, work_items }
+import ./work_list { Item, describes, work_items }
+
+// The stay has no result, and is marked from both sides.
+spec fn is_untestable(sounding: Sounding, stay: Stay) -> Bool {
+  sounding.log.verdict(stay) is none and every side: Side { sounding.out_of_reach.has(stay, side) }
+}
+
+// The item has all that the plate's own record says of this stay.
+spec fn is_about(item: Item, plate: Plate, stay: Stay) -> Bool {
+  describes(item, plate, stay, is_untestable(plate.sounding, stay))
+}
 
 // From the calls to the sheet: no stay that ever sounded bad is left off it, or looks better there.
 pub proof fn sheet_has_bad_stay(plate: Plate, stay: Stay, call: Call) {
@@ -15,6 +26,14 @@ pub proof fn sheet_has_bad_stay(plate: Plate, stay: Stay, call: Call) {
     any item in items {
       is_about(item, plate, stay) and (item.call == some(call) or item.call == some(Call.broken))
     }
+  }
+}
+
+// A stay that has a note is on the work list, whatever its result.
+pub proof fn sheet_has_noted_stay(plate: Plate, stay: Stay) {
+  require plate.sounding.log.pattern.has(stay) and not plate.note(stay).is_blank()
+  claim if Survey(plate.sounding) returns survey and work_items(plate, survey) returns items {
+    any item in items { is_about(item, plate, stay) }
   }
 }
 

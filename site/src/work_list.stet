@@ -2,12 +2,11 @@
 import fields
 import ./call { Call }
 import ./logbook { Reading }
-import ./pattern { Side, Stay }
+import ./pattern { Stay }
 import ./plate { Plate }
-import ./sounding { Sounding }
 import ./strays { Stray }
 import ./survey { Survey, Verdict }
-import ./wording { or_next_row, source_of, stray_place, whereabouts }
+import ./wording { or_next_row, reach_of, source_of, stray_place, whereabouts }
 
 pub data Item {
   number: Int = 0,
@@ -21,36 +20,54 @@ pub data Item {
 
 pub Item is fields.Fields
 
-spec fn written(reading: Reading) -> Text {
-  match reading.round {
-    some(round) => "Round {round}, {reading.side.name}: {reading.call.name}"
-    none => "Retest, {reading.side.name}: {reading.call.name}"
+// The suspects, then the bad calls that aren't placed, and then any other stay that has a note or
+// couldn't be tested.
+pub fn work_items(plate: Plate, survey: Survey) -> List<Item> {
+  spec bad_count = survey.suspects.size + survey.strays.size
+  claim result.size >= bad_count
+  claim every at, suspect in survey.suspects {
+    describes(result[at], plate, suspect.stay, false)
+      and result[at].call == some(suspect.call)
+      and result[at].cluster == suspect.cluster
   }
-}
 
-// The stay has no result, and is marked from both sides.
-pub spec fn is_untestable(sounding: Sounding, stay: Stay) -> Bool {
-  sounding.log.verdict(stay) is none and every side: Side { sounding.out_of_reach.has(stay, side) }
-}
+  claim every at, stray in survey.strays {
+    item = result[survey.suspects.size + at]
+    item.place == stray_place(stray) and item.call == some(stray.call)
+  }
 
-// The item names this stay, and has its note and a line for each of its tests, or why it has none.
-pub spec fn is_about(item: Item, plate: Plate, stay: Stay) -> Bool {
-  item.place == stay.name()
-    and item.note == plate.note(stay).trim()
-    and item.evidence
-      == if is_untestable(plate.sounding, stay) {
-        "Out of reach from both sides"
-      } else {
-        plate.sounding.log.readings(stay).map(written).join("\n")
+  claim every at in bad_count..result.size { result[at].call is none | some(:sound) }
+  claim every verdict in survey.verdicts {
+    if verdict.call is none | some(:sound) and not plate.note(verdict.stay).is_blank() {
+      any item in result {
+        describes(item, plate, verdict.stay, survey.is_left_untested(verdict))
       }
+    }
+  }
+
+  claim every verdict in survey.verdicts {
+    if survey.is_left_untested(verdict) {
+      any item in result {
+        describes(item, plate, verdict.stay, true) and item.call is none
+      }
+    }
+  }
+
+  // The table tells its rows apart by these numbers.
+  claim every at, item in result { item.number == at + 1 }
+
+  var items = survey.suspects.map(it => stay_item(plate, it.stay, it.call, it.cluster))
+  items.append(survey.strays.map(stray_item))
+  items.append(other_items(plate, survey))
+  for index in 0..items.size { items[index].number = index + 1 }
+  items
 }
 
 fn stay_item(plate: Plate, stay: Stay, call: Call?, cluster: Int?) -> Item {
-  claim is_about(result, plate, stay)
+  claim describes(result, plate, stay, false)
   claim result.call == call and result.cluster == cluster
 
   log = plate.sounding.log
-  readings = log.readings(stay)
   is_in_low_half = stay.column * 2 < log.pattern.columns
   Item {
     place: stay.name(),
@@ -62,11 +79,7 @@ fn stay_item(plate: Plate, stay: Stay, call: Call?, cluster: Int?) -> Item {
     ),
     call,
     cluster,
-    evidence: if readings.is_empty() and plate.sounding.out_of_reach.has_from_both(stay) {
-      "Out of reach from both sides"
-    } else {
-      readings.map(it => "{source_of(it)}: {it.call.name}").join("\n")
-    },
+    evidence: log.readings(stay).map(it => "{source_of(it)}: {it.call.name}").join("\n"),
     note: plate.note(stay).trim(),
   }
 }
@@ -80,60 +93,54 @@ fn stray_item(stray: Stray) -> Item {
   }
 }
 
-fn is_noted(plate: Plate, verdict: Verdict) -> Bool {
-  verdict.call is none | some(:sound) and not plate.note(verdict.stay).is_blank()
-}
-
 fn other_items(plate: Plate, survey: Survey) -> List<Item> {
   claim every item in result { item.call is none | some(:sound) }
   claim every verdict in survey.verdicts {
     if is_noted(plate, verdict) or survey.is_left_untested(verdict) {
       any item in result {
-        is_about(item, plate, verdict.stay) and item.call == verdict.call
+        describes(item, plate, verdict.stay, survey.is_left_untested(verdict))
+          and item.call == verdict.call
       }
     }
   }
 
   survey.verdicts
     .filter(verdict => is_noted(plate, verdict) or survey.is_left_untested(verdict))
-    .map(verdict => stay_item(plate, verdict.stay, verdict.call, none))
+    .map(verdict => other_item(plate, survey, verdict))
 }
 
-// The suspects, then the bad calls that aren't placed, and then any other stay that has a note or
-// couldn't be tested.
-pub fn work_items(plate: Plate, survey: Survey) -> List<Item> {
-  spec bad_count = survey.suspects.size + survey.strays.size
-  claim result.size >= bad_count
-  claim every at, suspect in survey.suspects {
-    is_about(result[at], plate, suspect.stay)
-      and result[at].call == some(suspect.call)
-      and result[at].cluster == suspect.cluster
+fn is_noted(plate: Plate, verdict: Verdict) -> Bool {
+  verdict.call is none | some(:sound) and not plate.note(verdict.stay).is_blank()
+}
+
+// A stay that was left untested has the reason in place of its tests.
+fn other_item(plate: Plate, survey: Survey, verdict: Verdict) -> Item {
+  claim describes(result, plate, verdict.stay, survey.is_left_untested(verdict))
+  claim result.call == verdict.call
+
+  var item = stay_item(plate, verdict.stay, verdict.call, none)
+  if survey.is_left_untested(verdict) {
+    item.evidence = reach_of(survey.out_of_reach, verdict.stay) else panic("the stay is marked")
   }
 
-  claim every at, stray in survey.strays {
-    item = result[survey.suspects.size + at]
-    item.place == stray_place(stray) and item.call == some(stray.call)
+  item
+}
+
+// The item names this stay, and has its note and a line for each of its tests, or why it has none.
+pub spec fn describes(item: Item, plate: Plate, stay: Stay, is_left_untested: Bool) -> Bool {
+  item.place == stay.name()
+    and item.note == plate.note(stay).trim()
+    and item.evidence
+      == if is_left_untested {
+        "Out of reach from both sides"
+      } else {
+        plate.sounding.log.readings(stay).map(written).join("\n")
+      }
+}
+
+spec fn written(reading: Reading) -> Text {
+  match reading.round {
+    some(round) => "Round {round}, {reading.side.name}: {reading.call.name}"
+    none => "Retest, {reading.side.name}: {reading.call.name}"
   }
-
-  claim every at in bad_count..result.size { result[at].call is none | some(:sound) }
-  claim every verdict in survey.verdicts {
-    if verdict.call is none | some(:sound) and not plate.note(verdict.stay).is_blank() {
-      any item in result { is_about(item, plate, verdict.stay) }
-    }
-  }
-
-  claim every verdict in survey.verdicts {
-    if survey.is_left_untested(verdict) {
-      any item in result { is_about(item, plate, verdict.stay) and item.call is none }
-    }
-  }
-
-  // The table tells its rows apart by these numbers.
-  claim every at, item in result { item.number == at + 1 }
-
-  var items = survey.suspects.map(it => stay_item(plate, it.stay, it.call, it.cluster))
-  items.append(survey.strays.map(stray_item))
-  items.append(other_items(plate, survey))
-  for index in 0..items.size { items[index].number = index + 1 }
-  items
 }

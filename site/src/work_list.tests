@@ -1,5 +1,6 @@
 import ./helpers { full_plate_after, marking, play, stay, this_visit }
 import ./logbook { Retest }
+import ./pattern { Side }
 import ./sheet_notices { out_of_reach_notice }
 
 fn items(plate: Plate) -> List<Item> { work_items(plate, Survey(plate.sounding)) }
