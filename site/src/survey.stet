@@ -4,9 +4,8 @@ import ./logbook { Pass, RowState, was_called }
 import ./pattern { Pattern, Stay }
 import ./reach { OutOfReach }
 import ./sounding { Sounding }
-import ./strays {
-  Stray, has_bad_calls, is_stray_of, missed_none, names_tapped_stay, strays_in, strays_in_open,
-}
+import ./stray_specs { has_bad_calls, is_stray_of, missed_none, names_tapped_stay }
+import ./strays { Stray, strays_in, strays_in_open }
 import ./suspects { Cluster, Suspect, find_clusters, list_suspects }
 
 // A stay's result, which is the worst call in its tests, or none if it has no test.
@@ -58,13 +57,13 @@ pub fn Survey.new(sounding: Sounding) -> Survey {
   }
 
   // Nor does a row that's left open.
-  spec overrun = max(sounding.pass.surplus(pattern), 0)
+  spec open_surplus = max(sounding.pass.surplus(pattern), 0)
   claim if sounding.stage == :tapping {
-    has_bad_calls(result.strays, pattern, sounding.pass, overrun)
+    has_bad_calls(result.strays, pattern, sounding.pass, open_surplus)
   }
 
   claim every stray in result.strays {
-    (sounding.stage == :tapping and is_stray_of(stray, pattern, sounding.pass, overrun))
+    (sounding.stage == :tapping and is_stray_of(stray, pattern, sounding.pass, open_surplus))
       or any pass in sounding.log.passes {
         pass.surplus(pattern) != 0 and is_stray_of(stray, pattern, pass, pass.surplus(pattern))
       }
@@ -99,7 +98,7 @@ pub fn Survey.is_left_untested(self, verdict: Verdict) -> Bool {
 
 // If a row ran over just by extra taps, the inspector is sent to the stay that was really bad,
 // unless it has been removed.
-pub proof fn overrun_hides_no_stay(sounding: Sounding, pass: Pass, tapped: [Stay], at: Size) {
+pub proof fn surplus_hides_no_stay(sounding: Sounding, pass: Pass, tapped: [Stay], at: Size) {
   spec pattern = sounding.log.pattern
 
   require sounding.log.passes.has(pass) or (sounding.stage == :tapping and sounding.pass == pass)
