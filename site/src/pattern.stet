@@ -121,8 +121,9 @@ pub fn Pattern.empty_row(self) -> Row? {
   none
 }
 
-// A row's stays, in the order that a hammer meets them.
-pub fn Pattern.route(self, row: Row, from: End) -> List<Stay> {
+// All of a row's stays from one end, in reach or not, as directions count them. The hammer's order
+// is `Pass.route`.
+pub fn Pattern.stays_from(self, row: Row, from: End) -> List<Stay> {
   claim result.size == @stays_in(row).size
   claim every at in 1..result.size {
     (result[at - 1].column < result[at].column) == (from == :low)

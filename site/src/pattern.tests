@@ -7,8 +7,8 @@ fn neighbors(pattern: Pattern, name: Str) -> Text {
 test "a gap is skipped, and the stays beyond it keep their numbers" {
   pattern = Pattern { rows: 2, columns: 4, gaps: Set.of([stay("B2")]) }
   expect names(pattern.stays()) == "A1 A2 A3 A4 B1 B3 B4"
-  expect names(pattern.route(1, :low)) == "B1 B3 B4"
-  expect names(pattern.route(1, :high)) == "B4 B3 B1"
+  expect names(pattern.stays_from(1, :low)) == "B1 B3 B4"
+  expect names(pattern.stays_from(1, :high)) == "B4 B3 B1"
 }
 
 test "a staggered row leans the other way from outside" {

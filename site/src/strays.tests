@@ -42,7 +42,7 @@ type Fate = in_reach | skipped | skipped_but_tapped
 test "whichever skipped stays are tapped, each call is listed with the stay that it was for" {
   pattern = Pattern { rows: 1, columns: 5 }
   (fates, from) = (List.filled_by(5, _ => Fate.all[each(0..3)]), each(End.low, End.high))
-  tapped = pattern.route(0, from).filter(it => fates[it.column] != :skipped)
+  tapped = pattern.stays_from(0, from).filter(it => fates[it.column] != :skipped)
   pass = Pass {
     ..pass_on("A", "b".repeat(tapped.size), from: from),
     skipped: pattern.stays().map(it => it.column).filter(column => fates[column] != :in_reach),

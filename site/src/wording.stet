@@ -16,7 +16,7 @@ pub fn source_of(reading: Reading) -> Text {
 
 // How to find a stay by counting along its row, which comes out the same from either side.
 pub fn whereabouts(pattern: Pattern, kind: Kind, stay: Stay, from: End) -> Text {
-  position = pattern.route(stay.row, from).find(stay) else panic("the stay is on the plate")
+  position = pattern.stays_from(stay.row, from).find(stay) else panic("the stay is on the plate")
   "stay {position + 1} from the {kind.edge(from)}"
 }
 
