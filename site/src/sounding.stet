@@ -110,8 +110,16 @@ pub spec fn is_starting(now: Sounding, round: Int, side: Side, row: Row, from: E
 }
 
 // Whether this round has yet to go along this row, and can.
-spec fn is_waiting(now: Sounding, round: Int, side: Side, row: Row) -> Bool {
-  now.can_tap(row, side) and every pass in now.log.passes { pass.round != round or pass.row != row }
+spec fn is_waiting(
+  log: Logbook,
+  out_of_reach: OutOfReach,
+  round: Int,
+  side: Side,
+  row: Row,
+) -> Bool {
+  (any stay: Stay {
+    stay.row == row and log.pattern.has(stay) and not out_of_reach.has(stay, side)
+  }) and every pass in log.passes { pass.round != round or pass.row != row }
 }
 
 // How many rows down from `first` this one is, going on at the top after the last.
@@ -125,13 +133,15 @@ pub spec fn has_gone_on(now: Sounding, round: Int, side: Side, first: Row, from:
   if now.stage == :finished {
     return now.pass.round == round
       and now.pass.side == side
-      and every row in 0..now.log.pattern.rows { not is_waiting(now, round, side, row) }
+      and every row in 0..now.log.pattern.rows {
+        not is_waiting(now.log, now.out_of_reach, round, side, row)
+      }
   }
 
   is_starting(now, round, side, now.pass.row, from)
-    and is_waiting(now, round, side, now.pass.row)
+    and is_waiting(now.log, now.out_of_reach, round, side, now.pass.row)
     and every row in 0..now.log.pattern.rows {
-      if is_waiting(now, round, side, row) {
+      if is_waiting(now.log, now.out_of_reach, round, side, row) {
         rows_on(now.log, first, now.pass.row) <= rows_on(now.log, first, row)
       }
     }
@@ -147,6 +157,66 @@ fn first_pass(round: Int, side: Side) -> Pass {
   Pass { round, side, row: 0, from: side.left_end() }
 }
 
+// The next three functions give the cursor's new pass and stage. They take a Sounding's parts,
+// because its claims have to hold whenever it's passed on whole, and between a change to the
+// logbook or the marks and the cursor's move they don't.
+
+// The start of a row that's in reach, in the same round as `pass`.
+fn start_row(
+  pass: Pass,
+  row: Row,
+  from: End,
+  pattern: Pattern,
+  out_of_reach: OutOfReach,
+) -> (Pass, Stage) {
+  proved require not out_of_reach.has_row(pattern, row, pass.side)
+
+  skipped = out_of_reach.columns_in(pattern, row, pass.side)
+  (Pass { round: pass.round, side: pass.side, row, from, skipped }, :tapping)
+}
+
+// Carries a round on at the next row in reach that it hasn't been along, coming back for any that
+// were missed. The round is finished only if there's none.
+fn next_row(take pass: Pass, from: End, log: Logbook, out_of_reach: OutOfReach) -> (Pass, Stage) {
+  proved require pass.row < log.pattern.rows
+  claim if result.1 == :finished { result.0 == old pass }
+
+  rows = log.pattern.rows
+  for step in 0..rows {
+    invariant every passed in 0..rows {
+      if rows_on(log, pass.row, passed) < step {
+        not is_waiting(log, out_of_reach, pass.round, pass.side, passed)
+      }
+    }
+
+    row: Row = (pass.row + step) % rows
+    if not out_of_reach.has_row(log.pattern, row, pass.side)
+        and not log.passes.any(ended => ended.round == pass.round and ended.row == row) {
+      return start_row(pass, row, from, log.pattern, out_of_reach)
+    }
+  }
+
+  (pass, :finished)
+}
+
+// After a change to the marks or the pattern, a row that's about to be tapped starts again from the
+// same end, or gives way to the next if it has nothing left in reach. A stopped cursor stays put.
+fn keep_place(
+  take pass: Pass,
+  stage: Stage,
+  log: Logbook,
+  out_of_reach: OutOfReach,
+) -> (Pass, Stage) {
+  proved require pass.row < log.pattern.rows
+
+  if stage != :tapping { return (pass, stage) }
+  if out_of_reach.has_row(log.pattern, pass.row, pass.side) {
+    next_row(pass, pass.from, log, out_of_reach)
+  } else {
+    start_row(pass, pass.row, pass.from, log.pattern, out_of_reach)
+  }
+}
+
 pub fn Sounding.new(
   take pattern: Pattern,
   side: Side,
@@ -156,15 +226,9 @@ pub fn Sounding.new(
   claim identical(result.out_of_reach, old out_of_reach)
   claim has_gone_on(result, 1, side, 0, side.left_end())
 
-  var sounding = Sounding {
-    log: Logbook { pattern },
-    pass: first_pass(1, side),
-    stage: :finished,
-    out_of_reach,
-  }
-
-  sounding.start_next_row(side.left_end())
-  sounding
+  log = Logbook { pattern }
+  (pass, stage) = next_row(first_pass(1, side), side.left_end(), log, out_of_reach)
+  Sounding { log, pass, stage, out_of_reach }
 }
 
 // Whether this row is on the plate, and has a stay that's in reach from this side.
@@ -283,53 +347,7 @@ pub fn Sounding.end_row(edit self, visit: Visit) {
   }
 
   @out_of_reach.set(@pass.unreached(@log.pattern), @pass.side, true)
-  @stage = :finished
-  @start_next_row(@pass.from.other())
-}
-
-fn Sounding.start_row(edit self, row: Row, from: End) {
-  proved require @can_tap(row, @pass.side)
-  claim identical(self, Sounding { ..old self, pass: @pass, stage: :tapping })
-  claim is_starting(self, old @pass.round, old @pass.side, row, from)
-
-  skipped = @out_of_reach.columns_in(@log.pattern, row, @pass.side)
-  @pass = Pass { ..@pass, row, from, calls: [], skipped, removed: [] }
-  @stage = :tapping
-}
-
-// Carries a round on at the next row in reach that it hasn't been along, coming back for any that
-// were missed. If there's none, the round stays finished.
-fn Sounding.start_next_row(edit self, from: End) {
-  proved require @stage == :finished
-  claim identical(self, Sounding { ..old self, pass: @pass, stage: @stage })
-  claim has_gone_on(self, old @pass.round, old @pass.side, old @pass.row, from)
-  claim if @stage == :finished { @pass == old @pass }
-
-  rows = @log.pattern.rows
-  for step in 0..rows {
-    invariant every passed in 0..rows {
-      if rows_on(@log, @pass.row, passed) < step {
-        not is_waiting(self, @pass.round, @pass.side, passed)
-      }
-    }
-
-    row: Row = (@pass.row + step) % rows
-    if @can_tap(row, @pass.side)
-        and not @log.passes.any(ended => ended.round == @pass.round and ended.row == row) {
-      return @start_row(row, from)
-    }
-  }
-}
-
-// Starts the cursor's row again from the same end, or the next if it has nothing left in reach.
-fn Sounding.restart_row(edit self) {
-  proved require @stage == :finished
-
-  if @can_tap(@pass.row, @pass.side) {
-    @start_row(@pass.row, @pass.from)
-  } else {
-    @start_next_row(@pass.from)
-  }
+  (@pass, @stage) = next_row(@pass, @pass.from.other(), @log, @out_of_reach)
 }
 
 // Leaves a miscounted row as it is, and carries on.
@@ -342,8 +360,7 @@ pub fn Sounding.go_on(edit self) {
   }
 
   if @stage != :miscounted { return }
-  @stage = :finished
-  @start_next_row(@pass.from.other())
+  (@pass, @stage) = next_row(@pass, @pass.from.other(), @log, @out_of_reach)
 }
 
 // The cursor can't leave a row halfway, since the calls in it would be lost.
@@ -357,7 +374,7 @@ pub fn Sounding.go_to(edit self, row: Row, from: End) {
 
   if @is_mid_row() or not @can_tap(row, @pass.side) { return }
   @fresh = :nothing
-  @start_row(row, from)
+  (@pass, @stage) = start_row(@pass, row, from, @log.pattern, @out_of_reach)
 }
 
 // Starts over the whole plate again. A round that has nothing in it yet just changes sides.
@@ -376,9 +393,9 @@ pub fn Sounding.begin_round(edit self, side: Side) {
   }
 
   if @is_mid_row() { return }
-  @pass = first_pass((@log.passes.last()?.round else 0) + 1, side)
-  (@stage, @fresh) = (:finished, :nothing)
-  @start_next_row(side.left_end())
+  @fresh = :nothing
+  first = first_pass((@log.passes.last()?.round else 0) + 1, side)
+  (@pass, @stage) = next_row(first, side.left_end(), @log, @out_of_reach)
 }
 
 // A row that's about to be tapped starts again with the new marks, or gives way to the next.
@@ -406,10 +423,7 @@ pub fn Sounding.mark(edit self, marking: Marking) {
   if @is_mid_row() or not marking.fits(@log.pattern) { return }
   @out_of_reach.change(@log.pattern, marking)
   @fresh = :nothing
-  if @stage != :tapping { return }
-
-  @stage = :finished
-  @restart_row()
+  (@pass, @stage) = keep_place(@pass, @stage, @log, @out_of_reach)
 }
 
 // Notes are kept with the plate, which has the last word.
@@ -459,10 +473,7 @@ pub fn Sounding.mend(edit self, place: Stay) {
   @out_of_reach.set([place], :inside, false)
   @out_of_reach.set([place], :outside, false)
   @fresh = :nothing
-  if @stage != :tapping { return }
-
-  @stage = :finished
-  @restart_row()
+  (@pass, @stage) = keep_place(@pass, @stage, @log, @out_of_reach)
 }
 
 pub fn Sounding.can_take_back(self, visit: Visit) -> Bool {
