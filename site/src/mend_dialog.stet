@@ -2,19 +2,18 @@
 import widgets/dialog
 import widgets/toasts
 import ./announcements { with_new_place }
-import ./pattern { Stay, named, row_letter }
+import ./pattern { named }
 import ./plate { Plate }
 import ./shelf
 import ./sounding { Refusal }
 import ./voice
+import ./wording { off_the_grid, still_open }
 import ./workspace
 
 fn explain(refusal: Refusal, plate: Plate) -> Text {
-  pattern = plate.sounding.log.pattern
-  last = Stay { row: pattern.rows - 1, column: pattern.columns - 1 }
   match refusal {
-    :open_row => "Row {row_letter(plate.sounding.pass.row)} is still open. End it, or take its calls back, and then change the pattern."
-    :outside_grid => "The place has to be on the grid, from A1 to {last.name()}."
+    :open_row => still_open(plate.sounding.pass.row, "change the pattern")
+    :outside_grid => off_the_grid("The place", plate.sounding.log.pattern)
     :tested => "That stay has a test, so it can’t be removed."
     :noted => "That stay has a note, so it can’t be removed."
     :only_stay => "That’s the only stay in its row, so it can’t be removed."

@@ -1,9 +1,10 @@
 // Sends the cursor to another row, or starts a new round.
 import widgets/dialog
+import ./logbook { RowState }
 import ./moves { Move }
 import ./pattern { End, Row, Side, row_letter }
 import ./plate { Plate }
-import ./logbook { RowState }
+import ./wording { still_open }
 
 table describe(state: RowState) -> Str {
   :untapped          => "not tapped"
@@ -16,9 +17,7 @@ pub view MoveDialog(plate: Plate, on.move: Move, on.close) {
     <div class="stack">
       <h2>"Move the cursor"</h2>
       if plate.sounding.is_mid_row() {
-        <p>
-          "Row {row_letter(plate.sounding.pass.row)} is still open. End it, or take its calls back, and then move."
-        </p>
+        <p>{still_open(plate.sounding.pass.row, "move")}</p>
       } else {
         <Destinations plate={plate} on.move={on.move(value)}/>
       }

@@ -58,8 +58,7 @@ pub fn OutOfReach.set(edit self, stays: [Stay], from: Side, is_marked: Bool) {
 
 // A corner may be at a gap, but not outside the grid.
 pub fn Marking.fits(self, pattern: Pattern) -> Bool {
-  max(@corner.row, @opposite.row) < pattern.rows
-    and max(@corner.column, @opposite.column) < pattern.columns
+  pattern.fits(@corner) and pattern.fits(@opposite)
 }
 
 spec fn is_between(at: Int, one: Int, other: Int) -> Bool {

@@ -1,8 +1,9 @@
 // Marks a block of stays as out of reach, or clears it.
 import widgets/dialog
-import ./pattern { Pattern, Side, Stay, named, row_letter }
+import ./pattern { Pattern, Side, named }
 import ./reach { Marking }
 import ./sounding { Sounding }
+import ./wording { off_the_grid, still_open }
 
 table Choice | label: Str {
   inside     | "Inside"
@@ -23,9 +24,7 @@ pub view ReachDialog(sounding: Sounding, on.mark: Marking, on.close) {
     <div class="stack">
       <h2>"Out of reach"</h2>
       if sounding.is_mid_row() {
-        <p>
-          "Row {row_letter(sounding.pass.row)} is still open. End it, or take its calls back, and then change the marks."
-        </p>
+        <p>{still_open(sounding.pass.row, "change the marks")}</p>
       } else {
         <Block pattern={sounding.log.pattern} side={sounding.pass.side} on.mark={on.mark(value)}/>
       }
@@ -44,8 +43,7 @@ view Block(pattern: Pattern, side: Side, on.mark: Marking) {
     typed = [@first, @second].filter(name => not name.is_blank())
     corners = typed.filter_map(name => named(pattern.places(), name))
     if typed.is_empty() or corners.size < typed.size {
-      last = Stay { row: pattern.rows - 1, column: pattern.columns - 1 }
-      @problem = "A corner has to be on the grid, from A1 to {last.name()}."
+      @problem = off_the_grid("A corner", pattern)
       return
     }
 

@@ -1,7 +1,7 @@
 // Phrases that the screens and the report share.
 import ./kinds { Kind }
 import ./logbook { Reading }
-import ./pattern { End, Pattern, Side, Stay }
+import ./pattern { End, Pattern, Row, Side, Stay, row_letter }
 import ./reach { OutOfReach }
 import ./strays { Stray }
 
@@ -34,4 +34,15 @@ pub fn stray_place(stray: Stray) -> Text {
 // This follows a stray's place, wherever that's given.
 pub fn or_next_row(stray: Stray) -> Text {
   if stray.is_past_end { ", or in the next row tapped" } else { "" }
+}
+
+// Why a dialog can't do its job yet. `job` is such as "move".
+pub fn still_open(row: Row, job: Str) -> Text {
+  "Row {row_letter(row)} is still open. End it, or take its calls back, and then {job}."
+}
+
+// Why a dialog can't use a name that was typed. `subject` is such as "A corner".
+pub fn off_the_grid(subject: Str, pattern: Pattern) -> Text {
+  last = Stay { row: pattern.rows - 1, column: pattern.columns - 1 }
+  "{subject} has to be on the grid, from A1 to {last.name()}."
 }
