@@ -32,6 +32,8 @@ pub fn spoken_place(sounding: Sounding, kind: Kind) -> Text {
 // A sound call gets no words, so that the page keeps quiet while the inspector is listening. A bad
 // one is read back, and so is "Can't reach".
 pub fn announcement(move: Move, before: Sounding, after: Sounding, kind: Kind) -> Text? {
+  if move is :mark(_) { return new_place(before, after, kind) }
+
   place = spoken_place(after, kind)
   match move {
     :hear(_) if after.stage != :tapping => place
@@ -41,14 +43,18 @@ pub fn announcement(move: Move, before: Sounding, after: Sounding, kind: Kind) -
       if after.cursor() is none { "{words}. {place}" } else { "{words}." }
     }
     _ if after == before => none
-    :mark(_) if place == spoken_place(before, kind) => none
     :end_row if after.stage != :miscounted => "Count agrees. {place}"
     else => place
   }
 }
 
-// The inspector is told their place again if a change to the pattern has altered it.
+// What's said when a stay has been added or removed.
 pub fn with_new_place(news: Str, before: Sounding, after: Sounding, kind: Kind) -> Text {
+  if new_place(before, after, kind) is some(place) { "{news} {place}" } else { news }
+}
+
+// The inspector is told their place again if a change to the marks or the pattern has altered it.
+fn new_place(before: Sounding, after: Sounding, kind: Kind) -> Text? {
   place = spoken_place(after, kind)
-  if place == spoken_place(before, kind) { news } else { "{news} {place}" }
+  if place == spoken_place(before, kind) { none } else { place }
 }

@@ -5,10 +5,9 @@ import ./announcements { with_new_place }
 import ./pattern { named }
 import ./plate { Plate }
 import ./shelf
+import ./sound_screen { commit }
 import ./sounding { Refusal }
-import ./voice
 import ./wording { off_the_grid, still_open }
-import ./workspace
 
 fn explain(refusal: Refusal, plate: Plate) -> Text {
   match refusal {
@@ -39,12 +38,10 @@ pub view MendDialog(on.close) {
 
     var after = copy before
     after.mend(place)
-    shelf.change(it => it.sounding = copy after.sounding)
     news = if pattern.has(place) { "Removed {place.name()}." } else { "Added {place.name()}." }
+    commit(after.sounding, with_new_place(news, before.sounding, after.sounding, before.kind))
     toasts.show(news, kind: :success)
-    voice.say(with_new_place(news, before.sounding, after.sounding, before.kind))
     on.close()
-    workspace.focus_keys()
   }
 
   <dialog.Dialog aria-label="Add or remove a stay" on.close={on.close()}>

@@ -16,6 +16,7 @@ import ./prompts { Miscount, RoundOver }
 import ./reach_dialog { ReachDialog }
 import ./save_warning { SaveWarning }
 import ./shelf
+import ./sounding { Sounding }
 import ./speaker { Speaker }
 import ./survey { Survey }
 import ./tally { Tally }
@@ -25,7 +26,8 @@ import ./voice { VoiceSwitches }
 var listener = shortcuts.Listener()
 
 // Each control hands the focus back, so that Enter ends the row and doesn't press it again.
-// Window.focus would also scroll, and put another key under the finger.
+// Window.focus would also scroll, and put another key under the finger. On the other screens
+// there's no deck, and this does nothing.
 pub action focus_deck() {
   restart if running
 
@@ -33,15 +35,21 @@ pub action focus_deck() {
   if document.get_element_by_id("deck") is some(deck) { deck.focus(prevent_scroll: true) }
 }
 
+// Saves a change to the open plate, hands the focus back, and tells the inspector.
+pub fn commit(after: Sounding, words: Text?, tone: Call? = none) {
+  shelf.change(plate => plate.sounding = copy after)
+  focus_deck()
+
+  if tone is some(call) { voice.ring(call) }
+  if words is some(news) { voice.say(news) }
+}
+
 fn make(move: Move) {
   before = shelf.open_plate else return
   var after = copy before.sounding
   move.apply(edit after, shelf.visit)
-  shelf.change(plate => plate.sounding = copy after)
-  focus_deck()
-
-  if move is :hear(some(call)) and after.stage == :tapping { voice.ring(call) }
-  if announcement(move, before.sounding, after, before.kind) is some(words) { voice.say(words) }
+  tone = if move is :hear(call) and after.stage == :tapping { call } else { none }
+  commit(after, announcement(move, before.sounding, after, before.kind), tone: tone)
 }
 
 fn commands() -> List<Command<Move>> {

@@ -27,11 +27,8 @@ pub fn press_key(event: KeyEvent) {
   if @is_at_the_keys { sound_screen.press_key(event) }
 }
 
-pub fn focus_keys() {
-  if @is_at_the_keys { sound_screen.focus_deck() }
-}
-
-// A tab that's clicked would otherwise keep the focus, and Enter wouldn't end the row.
+// A tab that's clicked would otherwise keep the focus, and Enter wouldn't end the row. This is
+// called at mouseup, since a touch gives the tab the focus after pointerup, and would take it back.
 action return_to_the_keys() {
   restart if running
 
