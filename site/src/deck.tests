@@ -1,15 +1,8 @@
 import test_tabs { BoundingBox, BrowserTab, css, open_blank_tab }
-import ./page_helpers { choose, drawn_call, open_grid, place, press_all, set_up, totals }
+import ./page_helpers { Silence, choose, drawn_call, open_grid, place, press_all, set_up, totals }
 import ./speaker { Speaker }
 
-data Listener {}
-
-Listener is Speaker {
-  fn say(self, _words: Str) {}
-  fn ring(self, _call: Call) {}
-}
-
-with test_tabs, Speaker = Listener {}
+with test_tabs, Speaker = Silence {}
 
 fn open_phone(width: Int, height: Int) -> BrowserTab {
   tab = open_blank_tab()

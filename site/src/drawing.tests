@@ -1,6 +1,5 @@
 import test_tabs { BrowserTab, css, open_tab }
-import ./backup
-import ./page_helpers { choose, mark, open_file, open_grid, record }
+import ./page_helpers { choose, mark, open_grid, reopen_from_backup }
 
 with test_tabs
 
@@ -40,11 +39,7 @@ test "a stay is shaded only from its side, on every screen, and wherever its pla
   mark(tab, "A1", "Outside")
   match each("as it is", "reload", "backup", "copy") {
     "reload" => tab.reload()
-    "backup" => {
-      file = backup.write(record(tab))
-      tab.click("All plates")
-      open_file(tab, file)
-    }
+    "backup" => reopen_from_backup(tab)
     "copy" => {
       choose(tab, "New plate with this pattern…")
       tab.type("Tapped first from", "Outside")

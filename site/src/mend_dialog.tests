@@ -1,21 +1,12 @@
 import test_tabs { BrowserTab, css, open_tab }
-import ./backup
-import ./call { Call }
 import ./helpers { names }
 import ./page_helpers {
-  choose, drawn_call, mark, mend, open_file, open_grid, place, press_all, record, set_up, show_card,
-  totals, warning,
+  Silence, choose, drawn_call, mark, mend, open_grid, place, press_all, record, reopen_from_backup,
+  set_up, show_card, totals, warning,
 }
 import ./speaker { Speaker }
 
-data Listener {}
-
-Listener is Speaker {
-  fn say(self, _words: Str) {}
-  fn ring(self, _call: Call) {}
-}
-
-with test_tabs, Speaker = Listener {}
+with test_tabs, Speaker = Silence {}
 
 fn last_spoken() -> Text { Speaker.say.calls.last()?.args.words else "" }
 
@@ -160,11 +151,7 @@ test "the new pattern is drawn from both sides, saved, backed up and copied" {
   mend(tab, "B3")
   match each("as it is", "reload", "backup", "copy") {
     "reload" => tab.reload()
-    "backup" => {
-      file = backup.write(record(tab))
-      tab.click("All plates")
-      open_file(tab, file)
-    }
+    "backup" => reopen_from_backup(tab)
     "copy" => {
       choose(tab, "New plate with this pattern…")
       tab.click("Begin sounding")

@@ -1,8 +1,18 @@
 import test_tabs { BrowserTab, css, open_tab }
 import ./backup
+import ./call { Call }
 import ./helpers { names }
 import ./pattern { Side }
 import ./plate { Plate }
+import ./speaker { Speaker }
+
+// A speaker that makes no sound. A test reads what it was given from `Speaker.say.calls`.
+pub data Silence {}
+
+pub Silence is Speaker {
+  fn say(self, _words: Str) {}
+  fn ring(self, _call: Call) {}
+}
 
 // The example opens at E7, in a round from outside, with seven stays of the row to go.
 pub fn open_example() -> BrowserTab {
@@ -59,6 +69,13 @@ pub fn record(tab: BrowserTab) -> Plate {
   choose(tab, "Download a backup")
   file = tab.downloads().last() else panic("a backup has been downloaded")
   backup.read(file.text()) else panic("a backup reads back")
+}
+
+// Leaves the open plate, and opens its backup as another.
+pub fn reopen_from_backup(tab: BrowserTab) {
+  file = backup.write(record(tab))
+  tab.click("All plates")
+  open_file(tab, file)
 }
 
 // Marks or clears a block such as "B3 A1", or one stay.

@@ -53,10 +53,7 @@ test "a broken call is listed while its row is open, and after the row is tapped
 }
 
 test "a plate is incomplete until its last row, and a sound stay is listed only for its note" {
-  tab = open_tab("/")
-  set_up(tab, 3, 2)
-  tab.click("Begin sounding")
-  press_all(tab, "11.")
+  tab = open_grid(3, 2, keys: "11.")
   tab.click("Report")
   expect tab.texts(css(".unfinished span")) == ["Rows not tapped: B, C."]
   expect tab.is_visible("Nothing has been called doubtful or broken.")
@@ -106,9 +103,7 @@ test "the sheet has a lone broken stay with all its tests, and owns up to a row 
 }
 
 test "a stay that has a note but no test isn't printed as sound" {
-  tab = open_tab("/")
-  set_up(tab, 1, 1)
-  tab.click("Begin sounding")
+  tab = open_grid(1, 1)
   tab.click("Both sides")
   tab.type("Note for the work list", "Behind the arch")
   tab.click("Report")
@@ -117,10 +112,7 @@ test "a stay that has a note but no test isn't printed as sound" {
 
 test "a long work list is printed whole, without the page's controls" {
   set_time_limit(120s)
-  tab = open_tab("/")
-  set_up(tab, 2, 60)
-  tab.click("Begin sounding")
-  press_all(tab, ("2".repeat(60) + ".").repeat(2))
+  tab = open_grid(2, 60, keys: ("2".repeat(60) + ".").repeat(2))
   tab.click("Report")
   expect tab.is_visible("Print") and tab.is_visible(role(:tab, "Report"))
   tab.set_printing(true)

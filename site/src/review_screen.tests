@@ -41,10 +41,7 @@ test "a stay's card owns up to a bad call that might be its own" {
 }
 
 test "a card warns of the worst call that may be its own, just as far as the slip could reach" {
-  tab = open_tab("/")
-  set_up(tab, 2, 5)
-  tab.click("Begin sounding")
-  press_all(tab, "31111.2311.")
+  tab = open_grid(2, 5, keys: "31111.2311.")
   tab.click("Both sides")
   expect tab.texts(css(".chips button")) == ["A1"]
   expect tab.is_visible("Doubtful, near B4 or B5. Broken, near B3 or B4.")
@@ -126,19 +123,14 @@ test "a note stays with its stay, and keys aren't calls on this screen" {
 }
 
 test "a new plate has nothing to review" {
-  tab = open_tab("/")
-  set_up(tab, 1, 1)
-  tab.click("Begin sounding")
+  tab = open_grid(1, 1)
   tab.click("Both sides")
   expect tab.texts(css("h2")) == ["A1 No result"]
   expect tab.is_visible("Nothing has been called doubtful or broken so far.")
 }
 
 test "a bad call past the end of its row may be in the next" {
-  tab = open_tab("/")
-  set_up(tab, 2, 3)
-  tab.click("Begin sounding")
-  press_all(tab, "112113.")
+  tab = open_grid(2, 3, keys: "112113.")
   tab.click("Both sides")
   expect tab.is_visible("Doubtful, near A1 to A3. Broken, near A3, or in the next row tapped.")
 }

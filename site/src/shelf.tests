@@ -1,15 +1,7 @@
 import random
 import test_tabs { BrowserTab, css, open_tab }
-import ./page_helpers { drawn_call, place, press_all, set_up }
+import ./page_helpers { Silence, drawn_call, place, press_all, set_up }
 import ./speaker { Speaker }
-import ./call { Call }
-
-data Silence {}
-
-Silence is Speaker {
-  fn say(self, _words: Str) {}
-  fn ring(self, _call: Call) {}
-}
 
 with test_tabs, Speaker = Silence {}
 

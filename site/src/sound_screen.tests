@@ -1,7 +1,5 @@
 import test_tabs { css, open_tab }
-import ./page_helpers {
-  drawn_call, marks, open_example, open_grid, place, press_all, set_up, totals,
-}
+import ./page_helpers { drawn_call, marks, open_example, open_grid, place, press_all, totals }
 
 with test_tabs
 
@@ -29,10 +27,7 @@ test "a sound call never covers a worse one, even while its row is open" {
 }
 
 test "an open row's calls are drawn on their stays if they're worse, and go at a miscount" {
-  tab = open_tab("/")
-  set_up(tab, 1, 3)
-  tab.click("Begin sounding")
-  press_all(tab, "321.")
+  tab = open_grid(1, 3, keys: "321.")
   tab.click("Sound it from outside")
   press_all(tab, "232")
   expect tab.count(css("[data-pending=A3] .glyph-doubtful")) == 1
@@ -47,10 +42,7 @@ test "an open row's calls are drawn on their stays if they're worse, and go at a
 }
 
 test "a row that ran over is offered again, from the end where it was begun" {
-  tab = open_tab("/")
-  set_up(tab, 2, 2)
-  tab.click("Begin sounding")
-  press_all(tab, "11.111.")
+  tab = open_grid(2, 2, keys: "11.111.")
   tab.click("Tap row B again")
   expect place(tab) == "B2"
   press_all(tab, "111.")
@@ -172,9 +164,7 @@ test "after a miscount, a finger that goes on tapping Sound chooses nothing" {
 // The assistant watches the hammer, and finds the keys by feel.
 test "when the cursor stops, all that's offered is in sight, and none of it is where a key was" {
   set_time_limit(120s)
-  tab = open_tab("/")
-  set_up(tab, 4, 2)
-  tab.click("Begin sounding")
+  tab = open_grid(4, 2)
   (width, height) = each((320, 780), (360, 780), (820, 1180), (1280, 800))
   tab.resize(width, height)
 

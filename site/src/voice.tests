@@ -1,14 +1,7 @@
 import test_tabs { css, role }
-import ./page_helpers { mark, open_example, open_grid, place, press_all }
+import ./page_helpers { Silence, mark, open_example, open_grid, place, press_all }
 
-data Listener {}
-
-Listener is Speaker {
-  fn say(self, _words: Str) {}
-  fn ring(self, _call: Call) {}
-}
-
-with test_tabs, Speaker = Listener {}
+with test_tabs, Speaker = Silence {}
 
 fn spoken() -> List<Text> { Speaker.say.calls.map(it => it.args.words) }
 

@@ -1,7 +1,7 @@
 import test_tabs { BrowserTab, css, open_tab }
-import ./backup
 import ./page_helpers {
   choose, drawn_call, marks, mend, open_file, open_grid, place, press_all, record,
+  reopen_from_backup,
 }
 
 with test_tabs
@@ -75,11 +75,7 @@ fn come_back(tab: BrowserTab, absence: Absence) -> BrowserTab {
     }
     :reload => tab.reload()
     :second_tab => return open_tab("/")
-    :backup => {
-      file = backup.write(record(tab))
-      tab.click("All plates")
-      open_file(tab, file)
-    }
+    :backup => reopen_from_backup(tab)
   }
 
   tab
