@@ -102,7 +102,7 @@ test "no key scrolls the page or moves a key, at any size and however it's scrol
   expect totals(tab) == "0, 3, 3, 0, 6, 1, 3 of 4"
 }
 
-test "nor does the keyboard, as a row runs far over or the totals grow" {
+test "the keyboard never scrolls the page or moves a key, as a row runs over or the totals grow" {
   set_time_limit(240s)
   tab = open_grid(11, 1, keys: "1.".repeat(9))
   (width, height) = each((320, 400), (861, 300))
@@ -121,7 +121,7 @@ test "nor does the keyboard, as a row runs far over or the totals grow" {
   expect keys_and_scroll(tab) == before and place(tab) == "149 over"
 }
 
-test "nor does a key whose call can't be saved, and the warning is in sight" {
+test "a call that can't be saved doesn't scroll the page or move a key, and the warning is in sight" {
   set_time_limit(120s)
   (width, height) = each((390, 664), (1280, 800))
   tab = open_phone(width, height)
@@ -139,7 +139,7 @@ test "nor does a key whose call can't be saved, and the warning is in sight" {
 }
 
 // A second tap on one of these could otherwise land on a key, and be taken for a call.
-test "nor does a control that hands the focus back to the keys" {
+test "a control that hands the focus back to the keys doesn't scroll the page or move a key" {
   set_time_limit(120s)
   tab = open_phone(375, 553)
   tab.click("Try the example")
