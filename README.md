@@ -1,277 +1,341 @@
 # Boiler Stay Sounding
 
-A three-key record of a hammer test on the stays of a locomotive's firebox. The inspector taps each
-stay and calls what they hear, and an assistant presses a key. The page keeps their place, catches a
-slipped count, finds clusters of suspects and prints the plate with a work list. It records
-what was called, and leaves every judgment to the inspector.
+A steam locomotive's firebox is held by hundreds of rods called *stays*. They stand in rows across
+each of its walls, and a wall is called a *plate*. To check a plate, an inspector taps each stay with
+a hammer and makes a *call*, which is "sound", "doubtful" or "broken". That can be done from either
+*side*, inside the firebox or outside it.
 
-It runs in the browser, with no server. It's written in Stet, whose pages are experimental, and has
-been tried only in Chromium.
+This page is for the assistant who records the calls, with one key for each. It keeps the inspector's
+place, catches a slipped count and finds bad stays that lie together. Then it prints a *sheet*, which
+has a drawing of each side and a *work list* of the stays to look at. The page records what was
+called, and leaves every judgment to the inspector.
 
-## Using it
+## Starting the page
 
-1. **Set up a plate,** or try the example. Start from a typical shape of up to 26 rows by 60 columns,
-   and click stays in or out until it matches the real one. The form outlasts a reload, but not the
-   closing of its tab. Choosing another kind of plate starts the pattern again, and asks first.
-   The grid's size and stagger are fixed once you begin, but stays can still be added and removed.
-2. **Sounding.** Press <kbd>1</kbd> for sound, <kbd>2</kbd> for doubtful and <kbd>3</kbd> for broken,
-   as the cursor snakes down the plate. <kbd>Backspace</kbd> takes a call back. The page says "End of
-   row Charlie" when its count runs out. Press <kbd>Enter</kbd> when *the inspector* reaches the end.
-   If the two disagree, the keys stop until you choose to tap the row again or go on. The stays
-   that this round has tapped are lit in blue. A plate opens at the top of the page, and no press
-   scrolls it or moves a key, though the layout may change when a miscount or a round's end stops
-   the keys. If the browser isn't saving, the warning lies over the foot of the plate.
-3. **Both sides** rings the same stay in the inside and outside views. It lists that stay's tests,
-   and takes a retest or a note.
-4. **Report** prints both views and the work list, with boxes for the inspector to tick on paper.
-   Under its totals, it says if a bad call isn't placed, if stays are out of reach and have no
-   result, or if the test isn't complete. "Print" and Ctrl+P both print every line, and split one
-   between pages only if it's taller than a page.
+The page is written in Stet, and does all its work in the browser. Run this in the project's folder,
+and open http://127.0.0.1:8080.
 
-A row end or a retest can be taken back only in the tab that made it, and only until that tab leaves
-the plate or is reloaded. Changing among the three screens isn't leaving. Calls in an open row can
-always be taken back.
+    stet run --watch
 
-Each key press is saved in the browser. "This plate" downloads a backup, or copies the pattern for
-the next examination. A reload brings a tab back to its own plate, or to the list if it was there. A
-new tab comes up on the plate, or the list, that was last chosen in any tab.
+To put it on a web host, run `stet release` and upload site/dist.
 
-## A bad call that isn't placed
+## Sounding a small plate
 
-A bad call in a miscounted or open row is listed with a run of stays, such as "A1 to A6". The drawings
-and the stays' cards follow that list.
+"Try the example" opens a plate that's half done. These steps make one from the start.
 
-- **The run** has each stay in reach that the call could be for, if the row's slips were all missed
-  calls or all extra ones, and any stay between them. An open row is taken to have missed none.
-- **In a row with N calls too many,** ended or open, the run for each of its first N calls also goes
-  back to the end of the row that it began from. The run for each of its last N goes on to the other
-  end. That takes in stays that were skipped or added later.
-- **A removed stay is never listed.** If all that a call was counted at have gone, the nearest stay on
-  either side is, and the run still goes out to the row's end where the rule above says so.
-- **It can still miss the bad stay** if a row had both a missed call and an extra one, such as a tap on
-  a skipped stay. They cancel in the count, so the run is too short, or the row counts right and its
-  calls go to the wrong stays. It can also miss while an open row has had an extra call and hasn't yet
-  run over, or if the call was for a stay in another row or one that the pattern doesn't have.
+1. Click "Set up a plate". Choose "Other plate" as the kind, enter 2 rows and 4 columns, and click
+   "Begin sounding". The *cursor*, a ring round the stay to tap next, is on A1. A stay's name is its
+   row's letter and its column's number, counted from the left inside the firebox.
+2. The keys are <kbd>1</kbd> for sound, <kbd>2</kbd> for doubtful and <kbd>3</kbd> for broken, and
+   <kbd>Backspace</kbd> takes a call back. Press `1 3 1 1`. The page says "End of row Alpha" aloud,
+   since its count has run out.
+3. Press <kbd>Enter</kbd>, as you would when the inspector reaches the end of the row. There was one
+   call for each stay, so the row *counts right* and is *confirmed*. The cursor turns, and is on B4.
+4. Now miss a call: press `1 1 1` and <kbd>Enter</kbd>. The page says "Stop. Row Bravo is 1 short."
+   The row is *miscounted*, and the keys stop until you choose to tap it again or go on.
+5. Click "Tap row B again", and press `1 2 1 1` and <kbd>Enter</kbd>. That ends the first *round*,
+   which is one trip over the plate from one side.
+6. Click "See the report". The sheet counts 6 sound stays, 1 doubtful and 1 broken. The two bad ones
+   are neighbors, so they make a *cluster*, and this is the work list:
 
-## Stays that are out of reach
+   | Stay | Called | Cluster | Tests and notes |
+   |-|-|-|-|
+   | A2, stay 2 from the datum end | Broken | 1 | Round 1, inside: broken |
+   | B3, stay 2 from the far end | Doubtful | 1 | Round 1, inside: doubtful |
 
-- **Marking.** "Out of reach…" marks or clears a block of stays, from one side or both. It takes two
-  opposite corners, or one for a single stay. It's refused while a row is open, or if a corner is
-  outside the grid. Afterward, no earlier row end or retest can be taken back. Marks are saved, go
-  into backups and are copied with the pattern.
-- **Sounding.** The cursor skips the stays that are marked from the round's side, and a row needs a
-  call for each of the rest. Directions to a stay still count them all. A row with nothing in reach
-  isn't offered, and the cursor skips it without changing ends.
-- **Key <kbd>0</kbd>,** or "Can't reach", counts as a call but is never a test. If the row counts
-  right, it marks that stay from that side, and taking back the row end removes the mark.
-- **Earlier work.** A pass is judged for good by the marks that it began with. A marked stay keeps
-  its tests, result and cluster, and can be retested from either side.
-- **Showing it.** Each view shades the stays that are out of reach from its side, and a stay's card
-  gives its marks.
-- **The sheet.** A stay with no result that's marked from both sides goes on the work list, and a
-  notice counts those. Any other with no result in a confirmed row is "Still to tap". A side doesn't
-  lack a row that's wholly marked from it, and a row that's wholly marked from both needn't be
-  tapped.
+   The words after each name are *directions* to the stay. An "Other plate" has a "datum end" at
+   column 1, and a "far end" opposite.
+7. Click "Print". Each line has boxes for the inspector to tick on paper.
 
-## Mending a pattern
+A plate has three screens. You have used "Sounding" and "Report". The third, "Both sides", rings the
+same stay in the inside and outside views. It shows that stay's *card*, which lists what has been
+heard of it, and takes a note or a *retest*, which is a call for that stay alone.
 
-- **Adding or removing.** "Add or remove a stay…", under "This plate", turns a gap into a stay or a
-  stay into a gap, in any row and at any stage. An added stay has no result and no marks, and a
-  removed stay's marks go with it. Afterward, no earlier row end or retest can be taken back. The new
-  pattern is saved, goes into backups and is the one that's copied.
-- **It's refused,** with the reason, while a row is open, for a place outside the grid, for a stay
-  that has a test or a note, and for a row's only stay.
-- **The cursor.** A row that's about to be tapped begins from the same end with its new count, or is
-  skipped if it has nothing left in reach. A round that's over stays over.
-- **Earlier work.** A pass is judged for good by the stays that its row had then. A miscounted row
-  stays unconfirmed until it's tapped again, even if the change explains the miscount. A confirmed row
-  stays confirmed, and a stay that's added to it is "Still to tap".
+## The other words that are used here
 
-## The rules, and what's proved
+- A plate's *pattern* is a grid of *places*, each of which has a stay or is a *gap*. If it's
+  *staggered*, every second row is moved along by half a place.
+- A *mark* says that the hammer can't reach a stay from one side. From a side where it has no mark,
+  the stay is *in reach*. "Can't reach" is a fourth call, for a stay that turns out not to be.
+- A *pass* is one trip along a row. The row is *open* from its first call until Enter makes a *row
+  end*. It has *run over* if it has too many calls, and is *unconfirmed* if its latest pass was
+  miscounted.
+- A *test* is a retest, or a stay's call in a pass that counted right. "Can't reach" is never a test.
+  A stay's *result* is the worst call in its tests.
+- A *bad* call is doubtful or broken, and a *suspect* is a stay with a bad test. A bad call in a
+  miscounted or open row is *not placed*, since nobody knows for sure which stay it was for.
+- Under its totals, the sheet may have two *notices*. One counts the calls that aren't placed, and the
+  other the stays that are out of reach and have no result. It may also have a *warning* that the
+  plate's test isn't complete.
+- A *visit* is one browser tab's time at a plate, and a *backup* is a file with a plate's whole record.
 
-A *pass* is one trip along a row, and a *round* is one trip over the plate from one side. A *test* is a
-stay's call in a pass that counted right, or a retest. A *bad* call is doubtful or broken, and a
-*suspect* is a stay with a bad test. A *mark* says that a stay is out of reach from one side.
+## What is proved, and what is only tested
 
-The proofs know only which keys were pressed. If one call is missed and another is doubled in the same
-row, it counts right, and the calls between them go to the wrong stays.
+A proof covers every plate and every order of key presses, and a test covers the cases that it tries.
+In short, it's proved that:
 
-**A stay keeps its identity from either side.** Its name is its row's letter and its column's number,
-counted from the left inside the firebox. It's proved that a stay's positions in the two views are
-mirror images, with the numbers rising to the right from inside, that no two stays share a position or
-a name, and that writing one stay's note changes no other's.
+- A stay keeps its identity from either side.
+- The page keeps the inspector's place, and a stay that nobody tapped never has a result.
+- A row with too many or too few calls stays unconfirmed.
+- When two tests disagree, both are kept and the worse is the result.
+- Changing a mark, or adding or removing a stay, alters no earlier test.
+- Neighboring suspects are grouped.
+- The sheet, as it's worked out, leaves out no bad call, and looks complete only if every stay has a
+  result or is on the work list as out of reach.
 
-**The page keeps the inspector's place.** It's proved that:
+[The rules](#the-rules) give the exact terms, after the words "It's proved that". Take any other rule
+there as only tested.
+
+The proofs know only which keys were pressed, and not what the hammer did. Apart from the one on
+deleting a plate, they're about what the page works out, and not what it shows, saves or prints. They
+don't rule out a crash. They take the code's word for which places have a stay, and for whether a row
+is open. Those two facts are only tested, and so are these:
+
+- **The controls.** Tests check that each makes its move, that only rows in reach are offered, and
+  which reason a refusal gives. They cover setting up a pattern, copying one with its marks, and
+  reading typed names. That the keys keep still was tested on Chromium's emulation of a phone.
+- **Saving.** Tests check that a move is saved, and that nothing else overwrites or removes a plate, as
+  when another is deleted or renamed. They cover backups, which plate a tab comes back on, and when a
+  visit ends. Going to another site and back was tried by hand.
+- **What's shown.** Tests check that the screens and the sheet draw what they're given, in the right
+  place. They cover which stays show as tapped, a card's marks, how a name is spelled, and which edge
+  of a plate is its front.
+- **The sheet's words and figures.** Tests check the totals, the order of the suspects, the directions,
+  each round's summary and the wording for a call that isn't placed. They cover the words and numbers
+  in the notices and the warning, and the rows and stays that the warning says are lacking.
+- **Printing.** Tests read Chromium's PDFs, and nothing has been printed on paper. They check that the
+  drawings' labels are in the chosen type, whole and apart, and the size of bad stays. How a crowded
+  drawing looks was otherwise judged from pictures in color and in gray.
+- **The voice.** Tests check the words that are sent to it, but nobody has listened, so try "Say my
+  place" before you start.
+
+## The rules
+
+### Setting up a plate
+
+A new plate starts from the typical shape for its kind, and you click stays in or out until it matches
+the real one. The form outlasts a reload, but not the closing of its tab. Choosing another kind of
+plate starts the pattern again and drops its marks, and asks first.
+
+For the next examination, "New plate with this pattern…", under "This plate", copies the pattern as it
+now is. The copy keeps the marks of the stays that it still has.
+
+It's proved that a stay's positions in the two views are mirror images, with the numbers rising to the
+right from inside. No two stays share a position or a name, and writing one stay's note changes no
+other's.
+
+### Sounding
+
+Ending a row takes a key of its own, since a cursor that turned by itself could never see a miscount.
+A stay is lit in blue if this round has a call for it in the open row or in one that counted right. A
+miscounted row lights none, and nor does "Can't reach".
+
+A plate opens at the top of the page, and no press scrolls it or moves a key, though the layout may
+change when a miscount or a round's end stops the keys.
+
+It's proved that:
+
 - A call adds just that call, and taking one back removes just the last. No other move of the cursor
   adds, loses or alters a call.
-- In a row that counts right, each call becomes a test of the stay that the cursor was on, except
-  for "Can't reach", which becomes none.
+- In a row that counts right, each call but "Can't reach" becomes a test of the stay that the cursor
+  was on.
 - The next row starts with no calls, from the other end. The cursor goes down the plate and then on
-  from the top, passing over rows that this round has been along or that have nothing in reach. The
-  round is over only when no row is left.
+  from the top. It passes over rows that this round has been along or that have nothing in reach,
+  without changing ends for them. The round is over only when no row is left.
 - A new round begins at the inspector's left, in the top row that has a stay in reach, and never takes
   an earlier round's number.
+- A row is confirmed just when its latest pass has one call for each stay that was in reach as that
+  pass began. So a retest never confirms a row, and a miscount makes a row unconfirmed even if an
+  earlier round confirmed it, though the earlier results stand.
+- A miscounted pass gives no stay a result, and no call is taken until someone chooses what to do. An
+  extra call never spills into the next row.
 
-**Changing a mark never moves a call, alters a result or changes whether a row counted right.** It's
-proved that:
-- Marking or clearing changes just the stays in the block, from just the chosen sides. It leaves every
-  ended pass and retest as it was, and does nothing in an open row. Results and counts are worked out
-  from those alone.
+### Results and clusters
+
+It's proved that:
+
+- A stay's record has each of its tests, with its round, side and call, and nothing else. Its result
+  is the worst of those calls, and it counts as disputed just when any two differ.
+- A stay has no result if it hasn't been retested, and each pass along its row either skipped it or
+  had "Can't reach" in its place.
+- A stay's neighbors are the eight round it, or six if the pattern is staggered. Any two neighboring
+  suspects are in the same cluster. Each cluster is two or more suspects in one piece, and touches no
+  other. They're numbered by most broken stays, and then by size.
+
+### Taking an entry back
+
+Calls in an open row can always be taken back. A visit ends when its tab leaves the plate or is
+reloaded. Changing among the three screens isn't leaving. Going to another site is, and so is opening
+"New plate with this pattern…", even if it's then canceled.
+
+It's proved that:
+
+- No action changes a test, except for taking back the latest entry if that's a row end or a retest.
+  Only the visit that made that entry can take it back.
+- After marks are set or cleared, even if every stay was already that way, no earlier row end or
+  retest can be taken back. The same goes for adding or removing a stay.
+
+### A bad call that isn't placed
+
+Such a call has a total of its own, and isn't counted in the other totals or the clusters. It's listed
+with a *run* of stays, such as "A1 to A6", and the drawings and the cards follow that list.
+
+1. The run has each stay in reach that the call could be for, if the row's slips were all missed calls
+   or all extra ones, and any stay between them. An open row is taken to have missed none.
+2. In a row with N calls too many, ended or open, the run for each of its first N calls also goes back
+   to the end of the row that it began from. The run for each of its last N goes on to the other end.
+   That takes in stays that were skipped or added later.
+3. A removed stay is never listed. If all that a call was counted at have gone, the nearest stay on
+   either side is, and the run still goes out to the row's end where step 2 says so.
+
+It's proved that:
+
+- Each such call is kept, and its run has just the stays that those steps give. One from a miscounted
+  row stays not placed, even after the row is tapped again.
+- If a row ran over only by extra taps, each bad call is listed with the stay that it was for, so long
+  as that stay is on the plate. The taps may be on stays that were skipped or added later, or doubled,
+  but the hammer must have missed no stay in reach and never turned back.
+- A bad call that came after the row's last stay in reach is flagged, since it may be from the next row.
+
+### Stays that are out of reach
+
+"Out of reach…" marks or clears a block of stays, from one side or both. It takes two opposite
+corners, or one for a single stay. A corner may be at a gap, but one outside the grid is refused. Each
+view shades the stays that are marked from its side, and a stay's card gives its marks. A marked stay
+can still be retested from either side.
+
+A row with nothing in reach isn't offered for tapping. "Next is stay 2 of 4" counts the stays in reach.
+Directions to a stay count them all, as does the spoken "Next is stay 3 from the back". The key for
+"Can't reach" is <kbd>0</kbd>, and unlike the other calls it has no tone.
+
+Clearing a mark never moves the cursor back to a row, or reopens a round that's over. A round that's
+still going comes back for that row, if it hasn't been along it.
+
+It's proved that:
+
+- Marking or clearing changes just the stays in the block, from just the chosen sides, and is refused
+  in an open row.
+- It leaves every ended pass and retest as it was, and results and counts are worked out from those
+  alone. So a pass is judged for good by the marks that it began with, and a marked stay keeps its
+  tests, result and cluster.
 - The cursor skips just the stays that are marked from the round's side.
-- A row end marks just the stays that were called "Can't reach", and only if it counts right. Taking
-  it back puts that row's marks back to those that it began with. No other move of the cursor, and no
-  entering of a retest, changes a mark.
+- A row end marks just the stays that were called "Can't reach", from the round's side, and only if
+  the row counts right. Taking it back puts that row's marks back to those that it began with. No
+  other move of the cursor, and no entering of a retest, changes a mark.
 
-**Adding or removing a stay changes no other stay, and no earlier work.** It's proved that:
+### Adding or removing a stay
+
+"Add or remove a stay…", under "This plate", turns a gap into a stay or a stay into a gap, in any row
+and at any stage. A refusal gives its reason. Otherwise words such as "Added B2." are shown and spoken,
+and the voice goes on to give the inspector's place, if that has changed.
+
+It's proved that:
+
+- A change is refused just when a row is open, the place is outside the grid, or the stay has a test
+  or a note or is its row's only one. So "Can't reach", a call in a miscounted row and a blank note
+  don't stop it. A change that's refused changes nothing.
 - Just that place gains or loses its stay, and it's left with no result and no marks. The grid, the
   other marks and the notes are as they were. No place moves in either view, and a name comes from the
   place alone.
-- No row ever loses its last stay.
-- A change is refused just when a row is open, the place is outside the grid, or the stay has a test
-  or a note or is its row's only one. A change that's refused changes nothing.
+- No other action changes the pattern, and no row ever loses its last stay.
 - Each ended pass keeps its calls and the stays that they're counted against. So every stay has the
-  same tests, and every row is confirmed or unconfirmed as it was.
-- A row that's about to be tapped starts from the same end, or gives way to the next if it has nothing
-  in reach. A miscount or a round that's over stays so, and no earlier entry can be taken back.
+  same tests, and every row is confirmed or unconfirmed as it was, even if the change explains a
+  miscount.
+- A row that's about to be tapped starts from the same end with its new count, or gives way to the next
+  if it has nothing in reach. A miscount or a round that's over stays so.
 
-**A stay that nobody tapped never has a result.** It's proved that a stay has none if it hasn't been
-retested, and each pass along its row either skipped it or had "Can't reach" in its place.
+### The sheet
 
-**A row with too many or too few calls stays unconfirmed.** It's proved that:
-- A row is confirmed just when its latest pass has one call for each stay that was in reach as that
-  pass began.
-- A miscounted pass gives no stay a result, and no call is taken until someone chooses what to do. An
-  extra call never spills into the next row.
-- Each bad call in a miscounted or open row is kept as "not placed". One from a miscounted row stays
-  so, even after the row is tapped again.
-- Such a call is listed with just the stays that the rule above gives.
-- **If a row ran over only by extra taps, each bad call is listed with the stay that it was for,** so
-  long as that stay is on the plate. The taps may be on stays that were skipped or added later, or
-  doubled, but the hammer must have missed no stay in reach and never turned back.
-- A bad call that came after the row's last stay in reach is flagged, since it may be from the next row.
+The warning lists as "Still to tap" each stay in a confirmed row that has no result and isn't marked
+from both sides, such as one that was skipped or has been added since.
 
-**When two tests disagree, both are kept and the worse is displayed.** It's proved that:
-- A stay's record has each of its tests and retests, with its round, side and call, and nothing else.
-- Its result is the worst of those calls, and it's shown as disputed just when any two differ.
-- No step changes a test, except for taking back the latest entry if that's a row end or a retest.
-  None changes the pattern, except for adding or removing a stay.
-- Only the visit that made that entry can take it back. A visit is one tab's time at the plate.
-- The function that deletes a plate is called only after a yes. This one relies on Stet's experimental
-  model of a page.
+Of the sheet as it's worked out, it's proved that:
 
-**Neighboring suspects are grouped.** It's proved that a stay's neighbors are the eight round it, or
-six if the rows are staggered, and that any two neighboring suspects are in the same cluster. Each
-cluster is two or more suspects in one piece, and touches no other. They're numbered by most broken
-stays, and then by size.
-
-**The report leaves nothing out.** Printing it is only tested. Of the report as it's worked out, it's
-proved that:
-- Every stay that a test called doubtful or broken is on the work list, with its worst call, its
-  cluster, its note and a line for each of its tests.
-- Every bad call that isn't placed is on it too, and so is every stay that has a note.
+- Every suspect is on the work list, with its worst call, its cluster, its note and a line for each of
+  its tests. Every bad call that isn't placed is on it too, and so is every stay that has a note.
 - If the work list has a broken call, then either the total for "Broken" isn't 0, or the one for "Not
-  placed" isn't and a notice goes under the totals. The same goes for a doubtful call.
-- A stay with no result that's marked from both sides is on the work list as out of reach, and a
-  notice goes under the totals.
-- **The sheet looks complete only if every stay has a result or is on the work list as out of reach.**
-  One result, from either side, is enough for a stay.
-- The sheet warns that the test isn't complete in these cases, and no others:
-  - A stay has no result, and isn't marked from both sides.
-  - A row is unconfirmed or open, or has a stay in reach and hasn't been tapped.
-  - Rows have been ended from both sides, and a row isn't confirmed from a side that can reach it. It's
-    confirmed from a side if its latest ended pass from there counted right, in whichever round, even
-    if every call was "Can't reach".
-- The warning names each unconfirmed row. Its lists of the rows that each side lacks, and of the stays
-  still to tap, are only tested.
+  placed" isn't and its notice is there. The same goes for a doubtful call.
+- A stay with no result that's marked from both sides is on the work list as out of reach, and its
+  notice is there.
+- The warning names each unconfirmed row, and it's given in these cases and no others:
+  - A stay has no result, and isn't marked from both sides. One result, from either side, is enough.
+  - A row is unconfirmed or open, or has a stay in reach from either side and hasn't been tapped.
+  - Rows have been ended from both sides, and a row isn't confirmed from a side where it has a stay in
+    reach. It's confirmed from a side if its latest ended pass from there counted right, in whichever
+    round, even if every call was "Can't reach".
 
-**A printed drawing can be read.** It's never split. It's proved that for any plate, the type that's
-chosen for the row letters, column numbers, edge names and clusters' numbers comes to at least 8 px,
-when the drawing is fitted into 720 px by 80 mm. That they're drawn in that type, whole and apart, is
-only tested. Where the column numbers don't all fit, the sheet gives 1 and the multiples of 5. The
-stays still shrink with the drawing, so on a large plate a cluster's number can cover part of a
-neighbor that isn't a suspect. Where they're printed less than about 20 px apart, the shading is
-finer, and broken and doubtful stays are larger and edged in black. Their size is tested, and the rest
-was judged from pictures in color and in gray.
+### Printing
 
-**Where the proofs stop.** Apart from deleting, they're about what the page works out, and not what it
-shows, saves or prints. They don't rule out a crash. These are only tested:
-- that every line of the work list is printed, and on one page. The tests read Chromium's PDFs, from
-  the button and from the browser's own printing, and nothing has been printed on paper.
-- that no press scrolls the page or moves a key, which was on Chromium's emulation of a phone
-- that a tab comes back on its own plate
-- that a key or a button makes its move, that the result is saved, and that nothing else overwrites or
-  removes a saved plate, as when another is deleted or its names are edited
-- that a visit ends when its tab leaves the plate. Going to another site and back was tried by hand.
-- which places have a stay, and whether a row is open. The proofs take the code's word for both.
-- that the screens and the printed sheet draw what they're given, in the right place, and offer only
-  the rows in reach
-- which stays are lit as tapped in this round, and the marks that a card gives
-- how a name is spelled, and which edge of a plate is its front
-- the totals' figures, the order of the suspects, the directions to a stay and each round's summary
-- the wording for a call that isn't placed, such as "E5 to E7", the notices' words and numbers, and
-  the rest of the warning's words
-- which reason is given when a stay can't be added or removed
-- setting up a pattern, reading a place or a block's corners, copying a pattern and its marks, backups,
-  and the words that are spoken
+"Print" and Ctrl+P both print both views and every line of the work list. A line is split between pages
+only if it's taller than a page, and a drawing is never split. Where the column numbers don't all fit,
+the sheet gives 1 and the multiples of 5. Where stays are printed less than about 20 px apart, the
+shading is finer, and broken and doubtful stays are larger and edged in black.
 
-The tests check what's sent to the browser's voice, but nobody has listened to it, so try "Say my
-place" before you start.
+It's proved that for any plate, the type that's chosen for the row letters, column numbers, edge names
+and clusters' numbers comes to at least 8 px, when the drawing is fitted into 720 px by 80 mm.
 
-**Checked at run time.** A saved plate or a backup is refused as it's read if it's larger than 26 by
-60, has a test of a row or a stay that isn't on the plate, has an ended row that's missing from its
-logbook, has rounds that are out of order, has a cursor that doesn't skip just the marked stays, or has
-a removed stay in a pass that's open or can be reopened. A new plate or a backup is also refused if a
-row has no stays.
+### Saving, backups and tabs
+
+Each key press is saved in the browser, as is each change to the marks or the pattern. "This plate"
+downloads a backup, which has those too. If the browser isn't saving, the page says so, and on the
+sounding screen that message lies over the foot of the plate.
+
+A reload brings a tab back to its own plate, or to the list of plates if it was there. A new tab comes
+up on the plate, or the list, that was last chosen in any tab.
+
+A saved plate or a backup is checked as it's read. It's refused if its grid is too large, or if it has
+any of these:
+
+- a test of a row or a stay that isn't on the plate
+- an ended row that's missing from its record of passes
+- rounds that are out of order
+- a cursor that doesn't skip just the marked stays
+- a removed stay in a pass that's open or can be reopened
+
+A new plate or a backup is also refused if a row has no stays.
+
+It's proved that the function that deletes a plate is called only after a yes. That proof relies on
+Stet's experimental model of a page.
 
 ## Limits
 
-- A reload needs the network.
-- A double click on a retest enters two.
+- A plate has at most 26 rows and 60 columns. The grid's size and stagger are fixed once you begin.
+- A missed call and an extra one in the same row cancel, and no count can catch that. The extra one may
+  be a doubled call, or a tap on a skipped stay. If the row then counts right, the calls between them
+  go to the wrong stays. If it doesn't, a bad call's run can be too short to have the bad stay.
+- A run can also miss the bad stay while an open row has had an extra call and hasn't yet run over, or
+  if the call was for a stay in another row or one that the pattern doesn't have.
 - A gap in the wrong column can't be moved once its row is confirmed.
+- A double click on a retest enters two.
+- Stays shrink with the printed drawing, so on a large plate a cluster's number can cover part of a
+  neighbor that isn't a suspect.
+- Two tabs can work on one plate, with no lock, so the later save wins. If both make a change at nearly
+  the same moment, one is lost and nobody is told. Calls were lost when they were 50 ms apart, and none
+  at 200 ms. A change is also lost if one tab saves while the other says that it isn't saving, and that
+  tab's message says so.
+- A reload needs the network.
 - A copied plate keeps its name when its kind is changed.
 - A plate and its older backup can look alike in the list.
 - Very long non-Latin names can stop a backup from being saved.
-- Two tabs lost calls that were 50 ms apart, and none at 200 ms.
-
-## Choices that the brief left open
-
-- Ending a row takes a fourth key. A cursor that turned by itself could never see a miscount.
-- One missed call and one doubled call in the same row cancel out, and no count can catch that.
-- A miscount makes a row unconfirmed even if an earlier round confirmed it. The earlier results still
-  show. Retests of single stays never confirm a row.
-- A bad call in a miscounted or open row is "not placed". It's listed with the stays that it could
-  belong to. It has a total of its own, and isn't counted in the other totals or the clusters.
-- Neighbors are the eight stays round one in a square pattern, or the six in a staggered one. Two
-  suspects are enough for a cluster.
-- "Can't reach" and a call in a miscounted row aren't tests, and a blank note isn't a note, so none of
-  them stops a stay from being removed.
-- "Added B2." is shown and spoken. The voice goes on to give the inspector's place, if that has changed.
-- A block can be marked from both sides at once, and its corner may be at a gap. "Mark" and "Clear"
-  settle the earlier entries even if every stay was already that way.
-- Clearing a mark never moves the cursor back to a row, or reopens a round that's over. A round that's
-  still going comes back for that row, if it hasn't been along it.
-- "Next is stay 2 of 4" counts the stays in reach. The spoken "Next is stay 3 from the back" is a
-  direction, and counts them all. "Can't reach" has no tone.
-- A stay is lit as tapped in this round if it has a call in the open row or in one that counted right.
-  A miscounted row lights none, and nor does "Can't reach".
-- A copied pattern keeps the marks of the stays that it still has. Choosing another kind of plate drops
-  them, and asks first.
-- Opening "New plate with this pattern…" counts as leaving the plate, even if it's then canceled, and
-  so does going to another site.
-- Two tabs can work on one plate, with no lock, so the later save wins. That loses a change if both
-  make one at nearly the same moment, and nobody is told. It also does if one tab saves while the other
-  says that it isn't saving, and that tab's warning says so.
+- Stet's pages are experimental, and this one has been tried only in Chromium.
 
 ## The code
 
-    stet run --watch                 # serves the page on port 8080
-    stet prove --thorough            # proves the claims
+    stet prove --thorough            # proves the rules
     stet test --thorough --scripts   # runs the tests, some of them in Chromium
-    stet release                     # writes the site to site/dist
 
-It's all in site/src. Read the rules first: `pattern`, `call`, `reach`, `logbook`, `sounding`,
-`moves`, `plate`, `groups`, `suspects`, `strays`, `survey`, `work_list` and `frame`. The saved plates
-are in `shelf`, and the views start at `app`.
+It's all in site/src. Read the rules first, in this order:
+
+- `pattern`, `call`, `reach`, `logbook`, `sounding`, `moves` and `plate` are a plate's record and the
+  ways to change it.
+- `groups`, `suspects`, `strays` and `survey` work out what the record says. A `Verdict` is a stay's
+  result, and a `Stray` is a bad call that isn't placed. `stray_specs` states the rule for those.
+- `work_list`, `sheet_notices`, `sheet_warning`, `sheet_rounds` and `frame` each work out one part of
+  the sheet, and `sheet_proofs` has the proofs about the whole of it.
+
+The saved plates are in `shelf`, and the views start at `app`. The symbols that they draw are in
+`glyphs`. Spec functions and the tests' models may look like copies of the code that they check. Keep
+them apart from it, so that one slip can't change both.
 
 The scripts in test/ print the built page from a real Chromium, and need Python 3. The longest work
 lists take about five minutes, so they're in slow/. After `stet build`, run

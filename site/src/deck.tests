@@ -1,5 +1,7 @@
 import test_tabs { BoundingBox, BrowserTab, css, open_blank_tab }
-import ./page_helpers { Silence, choose, drawn_call, open_grid, place, press_all, set_up, totals }
+import ./page_helpers {
+  Silence, choose, drawn_call, last_spoken, open_grid, place, press_all, set_up, totals,
+}
 import ./speaker { Speaker }
 
 with test_tabs, Speaker = Silence {}
@@ -41,7 +43,7 @@ test "on a small phone, seven taps in one spot on Sound are seven calls" {
   spot = spot_on(tab, "Sound")
   for _ in 0..7 { tap_spot(tab, (spot.0, spot.1 + 50.0)) }
   expect tab.count(css(".tape [data-heard=sound]")) == 18 and scrolled(tab) == 0.0
-  expect Speaker.say.calls.last()?.args.words == "End of row Echo."
+  expect last_spoken() == "End of row Echo."
 }
 
 test "a new plate opens at the top, and a key that's half in sight can be tapped twice" {

@@ -1,14 +1,12 @@
 import test_tabs { BrowserTab, css, open_tab }
 import ./helpers { names }
 import ./page_helpers {
-  Silence, choose, drawn_call, mark, mend, open_grid, place, press_all, record, reopen_from_backup,
-  set_up, show_card, totals, warning,
+  Silence, choose, drawn_call, last_spoken, mark, mend, open_grid, place, press_all, record,
+  reopen_from_backup, set_up, show_card, totals, warning,
 }
 import ./speaker { Speaker }
 
 with test_tabs, Speaker = Silence {}
-
-fn last_spoken() -> Text { Speaker.say.calls.last()?.args.words else "" }
 
 fn my_place(tab: BrowserTab) -> Text {
   tab.click("Say my place")

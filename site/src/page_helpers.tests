@@ -14,6 +14,8 @@ pub Silence is Speaker {
   fn ring(self, _call: Call) {}
 }
 
+pub fn last_spoken() -> Text { Speaker.say.calls.last()?.args.words else "" }
+
 // The example opens at E7, in a round from outside, with seven stays of the row to go.
 pub fn open_example() -> BrowserTab {
   tab = open_tab("/")
